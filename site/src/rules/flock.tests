@@ -1,5 +1,5 @@
 fn swarm(size: Size) -> List<Adult> {
-  List.filled_by(size, burrow => Adult { kind: :seventeen, count: 17, burrow })
+  List.filled_by(size, burrow => Adult { kind: :seventeen, count: 17, grove: 0, burrow })
 }
 
 test "a huge brood overwhelms the birds" {

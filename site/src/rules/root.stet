@@ -1,6 +1,9 @@
 // One grove's root, and the young cicadas that feed on it. Other modules can only change a Root
 // through these methods, so the rules here hold whatever they do.
 
+pub const grove_count = 10
+pub type Grove = Int where 0 <= it < grove_count
+
 // Soil feels warm from this many degrees Celsius.
 pub const warm_degrees = 18
 
@@ -15,18 +18,22 @@ pub table Kind | pulses: Int {
 pub data Nymph { kind: Kind, count: Size, missed: Size }
 
 // A cicada that has left the ground, and the burrow that it came from.
-pub data Adult { kind: Kind, count: Size, burrow: Size }
+pub data Adult { kind: Kind, count: Size, grove: Grove, burrow: Size }
 
-pub type Root { pub readonly burrows: List<Nymph?>, pub readonly pulses: Size = 0 }
+pub type Root {
+  pub readonly grove: Grove,
+  pub readonly burrows: List<Nymph?>,
+  pub readonly pulses: Size = 0,
+}
   // Each nymph has counted every pulse in this root since it arrived, once, and nothing else.
   claim every burrow in @burrows {
     if burrow is some(nymph) { nymph.count == @pulses - nymph.missed }
   }
 
-pub fn Root.new(burrow_count: Size) -> Root {
+pub fn Root.new(grove: Grove, burrow_count: Size) -> Root {
   claim result.burrows.size == burrow_count and result.population() == 0
 
-  Root { burrows: List.filled(burrow_count, none) }
+  Root { grove, burrows: List.filled(burrow_count, none) }
 }
 
 pub fn Root.population(self) -> Size { @burrows.count(burrow => burrow is not none) }
@@ -80,7 +87,7 @@ pub fn Root.emerge(edit self, soil_degrees: Int) -> List<Adult> {
   for at in 0..@burrows.size {
     nymph = @burrows[at] else continue
     if nymph.count < nymph.kind.pulses { continue }
-    adults.push(Adult { kind: nymph.kind, count: nymph.count, burrow: at })
+    adults.push(Adult { kind: nymph.kind, count: nymph.count, grove: @grove, burrow: at })
     @burrows[at] = none
   }
 

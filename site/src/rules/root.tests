@@ -1,5 +1,5 @@
 fn root_with(hatchlings: [Kind], pulses: Int) -> Root {
-  var root = Root.new(4)
+  var root = Root.new(3, 4)
   _ = root.settle(hatchlings)
   for _ in 0..pulses { root.pulse() }
   root
@@ -11,7 +11,7 @@ test "a cicada comes up at its own number, and not one pulse sooner" (kind: Kind
   expect root.emerge(25).is_empty()
 
   root.pulse()
-  expect root.emerge(25) == [Adult { kind, count: number, burrow: 0 }]
+  expect root.emerge(25) == [Adult { kind, count: number, grove: 3, burrow: 0 }]
   expect root.population() == 0
 }
 
@@ -20,7 +20,7 @@ test "a cicada whose count is complete waits for warm soil" {
   expect root.emerge(17).is_empty()
 
   root.pulse()
-  expect root.emerge(18) == [Adult { kind: :seventeen, count: 18, burrow: 0 }]
+  expect root.emerge(18) == [Adult { kind: :seventeen, count: 18, grove: 3, burrow: 0 }]
 }
 
 test "a hatchling doesn't count the pulses that came before it" {

@@ -1,0 +1,43 @@
+// The eggs that wait in a grove's twigs from summer until autumn.
+import ./root { Adult, Grove, Kind, grove_count }
+
+const eggs_per_survivor = 2
+
+// Out of each this many survivors, one flies to the grove on the left and one to the right.
+const one_wanderer_in = 8
+
+pub data Eggs { seventeen: Size = 0, thirteen: Size = 0 }
+
+// The grove that an adult sings and lays in.
+pub fn nesting_grove(adult: Adult) -> Grove {
+  step = match adult.burrow % one_wanderer_in {
+    0 => -1
+    1 => 1
+    else => 0
+  }
+
+  Grove.of(adult.grove + step) else adult.grove
+}
+
+// Returns the eggs that each grove gets.
+pub fn lay(survivors: [Adult]) -> [Eggs; grove_count] {
+  var laid = [Eggs {}; grove_count]
+  for adult in survivors {
+    edit eggs = laid[nesting_grove(adult)]
+    match adult.kind {
+      :seventeen => eggs.seventeen += eggs_per_survivor
+      :thirteen => eggs.thirteen += eggs_per_survivor
+    }
+  }
+
+  laid
+}
+
+// If there isn't room for them all, the two kinds share it in proportion to their eggs.
+pub fn Eggs.hatch(self, room: Size) -> List<Kind> {
+  total = @seventeen + @thirteen
+  if total == 0 { return [] }
+  hatching = min(total, room)
+  seventeens = hatching * @seventeen / total
+  List.filled(seventeens, Kind.seventeen) + List.filled(hatching - seventeens, Kind.thirteen)
+}

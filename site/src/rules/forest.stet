@@ -1,0 +1,130 @@
+// Ten groves and their birds, a season at a time. Each season can only follow the one before it, so
+// a year has one true spring and one hunt.
+import ./eggs { Eggs }
+import ./flock { Feast, Flock }
+import ./root { Adult, Grove, Kind, Root, grove_count }
+
+pub const burrows_per_root = 10_000
+
+pub type Season = winter | spring | summer | autumn
+
+// How warm each grove's soil gets in one summer, in degrees Celsius.
+pub type SoilDegrees = [Int; grove_count]
+
+pub type Forest {
+  pub readonly roots: List<Root>,
+  pub readonly flock: Flock = Flock(),
+  pub readonly year: Int,
+  pub readonly season: Season = :winter,
+  pub readonly has_thawed: [Bool; grove_count] = [false; grove_count],
+  eggs: [Eggs; grove_count] = [Eggs {}; grove_count],
+} where roots.size == grove_count
+
+// Brood X lives to the left and Brood XIX to the right, and they overlap in the middle.
+const brood_x_sizes: [Size; grove_count] = [
+  10_000, 10_000, 10_000, 9000, 7000, 6000, 5000, 3000, 0, 0,
+]
+
+// The forest as the year 2000 begins. Brood X hatched in 1987 and Brood XIX in 1998, as the real
+// ones did.
+pub fn Forest.new() -> Forest {
+  roots = List.filled_by(grove_count, grove => {
+    var root = Root.new(grove, burrows_per_root)
+    _ = root.settle(List.filled(brood_x_sizes[grove], Kind.seventeen))
+    for _ in 1988..=1998 { root.pulse() }
+    _ = root.settle(List.filled(burrows_per_root, Kind.thirteen))
+    root.pulse()
+    root
+  })
+
+  Forest { roots, year: 2000 }
+}
+
+pub fn Forest.population(self) -> Int { @roots.sum(root => root.population()) }
+
+// A false spring sends a pulse down one grove's root. It only works in winter, and once in each.
+// Returns whether it did.
+pub fn Forest.thaw(edit self, grove: Grove) -> Bool {
+  claim result == (old @season == :winter and not (old @has_thawed)[grove])
+  claim if result {
+    root.has_pulsed_once((old @roots)[grove], @roots[grove]) and @has_thawed[grove]
+  }
+
+  claim if not result { identical(self, old self) }
+
+  // No cicada hears of a thaw in another grove.
+  claim every other in 0..grove_count {
+    other == grove or identical(@roots[other], (old @roots)[other])
+  }
+
+  if @season != :winter or @has_thawed[grove] { return false }
+  @has_thawed[grove] = true
+  @roots[grove].pulse()
+  true
+}
+
+// The true spring sends one pulse down every root.
+pub fn Forest.begin_spring(edit self) {
+  require @season == :winter
+  claim every grove in 0..grove_count { root.has_pulsed_once((old @roots)[grove], @roots[grove]) }
+
+  for grove in 0..grove_count { @roots[grove].pulse() }
+  @season = :spring
+}
+
+// The cicadas that are ready come up, the birds eat what they can, and the survivors lay.
+pub fn Forest.begin_summer(edit self, soil: SoilDegrees) -> Feast {
+  require @season == :spring
+  claim every grove in 0..grove_count {
+    root.has_emptied((old @roots)[grove], @roots[grove], soil[grove])
+  }
+
+  claim every adult in result.eaten + result.survivors { adult.count >= adult.kind.pulses }
+  claim result.eaten.size <= (old @flock).appetite()
+
+  // No cicada is lost or made on the way up, so the birds can't get any that aren't counted.
+  claim result.eaten.size + result.survivors.size == ready_count(old @roots, soil, grove_count)
+
+  var adults = List<Adult>()
+  for grove in 0..grove_count { adults.append(@roots[grove].emerge(soil[grove])) }
+  feast = @flock.hunt(adults)
+  @flock.breed(feast.eaten.size)
+  @eggs = eggs.lay(feast.survivors)
+  @season = :summer
+  feast
+}
+
+// How many cicadas are ready to come up in the first few groves.
+spec fn ready_count(roots: [Root], soil: SoilDegrees, groves: Int) -> Int {
+  require 0 <= groves <= roots.size == grove_count
+
+  range_list(0, groves)
+    .sum(grove => roots[grove].burrows.count(burrow => root.is_ready(burrow, soil[grove])))
+}
+
+// The eggs hatch. Returns how many of the young find a place on a root.
+pub fn Forest.begin_autumn(edit self) -> Int {
+  require @season == :summer
+  claim every grove in 0..grove_count {
+    root.has_only_gained_hatchlings((old @roots)[grove], @roots[grove])
+  }
+
+  var settled = 0
+  for grove in 0..grove_count {
+    room = @roots[grove].burrows.size - @roots[grove].population()
+    settled += @roots[grove].settle(@eggs[grove].hatch(room))
+  }
+
+  @season = :autumn
+  settled
+}
+
+// A new year begins, and the roots are still.
+pub fn Forest.begin_winter(edit self) {
+  require @season == :autumn
+  claim identical(@roots, old @roots)
+
+  @year += 1
+  @has_thawed = [false; grove_count]
+  @season = :winter
+}

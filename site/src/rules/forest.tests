@@ -1,0 +1,72 @@
+pub const warm: SoilDegrees = [20; grove_count]
+
+// Lives from one winter to the next.
+pub fn live_a_year(edit forest: Forest, soil: SoilDegrees = warm) -> Feast {
+  forest.begin_spring()
+  feast = forest.begin_summer(soil)
+  _ = forest.begin_autumn()
+  forest.begin_winter()
+  feast
+}
+
+// Each year in which any cicadas came up, with how many did and how many were eaten.
+fn emergences_until(edit forest: Forest, last_year: Int) -> List<(Int, Int, Int)> {
+  var found = List<(Int, Int, Int)>()
+  for year in forest.year..=last_year {
+    feast = live_a_year(edit forest)
+    came_up = feast.eaten.size + feast.survivors.size
+    if came_up > 0 { found.push((year, came_up, feast.eaten.size)) }
+  }
+
+  found
+}
+
+test "a forest that's left alone keeps its rhythm and its hundred thousand" {
+  var forest = Forest()
+  expect forest.population() == 100_000
+  expect emergences_until(edit forest, 2037) == [
+    (2004, 60_000, 6000), (2011, 40_000, 6000), (2021, 60_000, 6000), (2024, 40_000, 6750),
+    (2037, 40_000, 6000),
+  ]
+  expect forest.population() == 100_000
+}
+
+test "a brood that follows a feast meets more birds" {
+  var forest = Forest()
+  expect emergences_until(edit forest, 2038).last() == (2038, 60_000, 8250)
+}
+
+test "a thaw over three groves splits off a brood that lasts" {
+  var forest = Forest()
+  for grove in 0..3 { expect forest.thaw(grove) }
+  early = emergences_until(edit forest, 2060).filter(summer => summer.0 % 17 == 2003 % 17)
+  expect early.map(summer => summer.0) == [2003, 2020, 2037, 2054]
+  expect early[3].1 >= 30_000
+}
+
+test "a thaw over one grove splits off a brood that the birds finish" {
+  var forest = Forest()
+  expect forest.thaw(1)
+  early = emergences_until(edit forest, 2140).filter(summer => summer.0 % 17 == 2003 % 17)
+  expect early[0] == (2003, 10_000, 6000)
+  expect early.all(summer => summer.0 < 2100)
+  expect forest.population() == 100_000
+}
+
+test "a grove thaws once in a winter, and in no other season" {
+  var forest = Forest()
+  expect forest.thaw(4) and not forest.thaw(4)
+  _ = live_a_year(edit forest)
+  expect forest.thaw(4)
+  forest.begin_spring()
+  expect not forest.thaw(5)
+  expect forest.roots.map(root => root.pulses) == [14, 14, 14, 14, 16, 14, 14, 14, 14, 14]
+}
+
+test "cold soil keeps one grove down for another year" {
+  var forest = Forest(), soil = warm
+  soil[0] = 17
+  _ = emergences_until(edit forest, 2003)
+  expect live_a_year(edit forest, soil).survivors.all(adult => adult.grove != 0)
+  expect emergences_until(edit forest, 2005) == [(2005, 10_000, 8250)]
+}
