@@ -1,7 +1,7 @@
 // The eggs that wait in a grove's twigs from summer until autumn.
 import ./root { Adult, Grove, Kind, grove_count }
 
-const eggs_per_survivor = 2
+const eggs_per_survivor = 3
 
 // Out of each this many survivors, one flies to the grove on the left and one to the right.
 const one_wanderer_in = 8

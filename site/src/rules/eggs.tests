@@ -3,11 +3,11 @@ fn survivors_from(grove: Grove) -> List<Adult> {
 }
 
 test "most survivors lay at home, and the rest next door" {
-  expect lay(survivors_from(4)).map(eggs => eggs.thirteen) == [0, 0, 0, 20, 120, 20, 0, 0, 0, 0]
+  expect lay(survivors_from(4)).map(eggs => eggs.thirteen) == [0, 0, 0, 30, 180, 30, 0, 0, 0, 0]
 }
 
 test "nobody flies out of the forest" {
-  expect lay(survivors_from(9)).map(eggs => eggs.thirteen) == [0, 0, 0, 0, 0, 0, 0, 0, 20, 140]
+  expect lay(survivors_from(9)).map(eggs => eggs.thirteen) == [0, 0, 0, 0, 0, 0, 0, 0, 30, 210]
 }
 
 test "two kinds share a crowded root fairly" {

@@ -47,9 +47,11 @@ test "a thaw over three groves splits off a brood that lasts" {
 test "a thaw over one grove splits off a brood that the birds finish" {
   var forest = Forest()
   expect forest.thaw(1)
-  early = emergences_until(edit forest, 2140).filter(summer => summer.0 % 17 == 2003 % 17)
+  early = emergences_until(edit forest, 2190).filter(summer => summer.0 % 17 == 2003 % 17)
   expect early[0] == (2003, 10_000, 6000)
-  expect early.all(summer => summer.0 < 2100)
+
+  // In 2037 it happens to come up with the 40,000 of Brood XIX, which spares it for a generation.
+  expect early.map(summer => summer.1) == [10_000, 9000, 46_750, 6750, 1686, 420, 78, 18]
   expect forest.population() == 100_000
 }
 
