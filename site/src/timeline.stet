@@ -1,0 +1,186 @@
+// Turns seconds into seasons. It decides when things happen to the forest, and how fast time runs.
+import ./rules/almanac { Emergence }
+import ./rules/broods { Cohort }
+import ./rules/flock { Feast }
+import ./rules/forest { Forest }
+import ./rules/root { Grove }
+import ./rules/weather { Weather }
+
+pub table Pace | label: Str  | years_per_second: F64 {
+  paused       | "Pause"     | 0.0
+  seasons      | "Seasons"   | 0.125
+  years        | "Years"     | 0.4
+  centuries    | "Centuries" | 12.0
+}
+
+// These are fractions of a year.
+pub const midwinter = 0.04
+pub const spring_begins = 0.2
+pub const summer_begins = 0.36
+pub const autumn_begins = 0.76
+
+// These are in years a second.
+const hurrying = 1.6
+const lingering_on_thaw = 0.07
+const lingering_on_spring = 0.08
+const lingering_on_swarm = 0.036
+
+// Time doesn't slow down for a brood that's smaller than this.
+const smallest_show = 1000
+
+// The viewer arrives just before Brood X comes up, when the trunks already have some stripes.
+const opening_year = 2072
+const opening_phase = 0.28
+const almanac_years = 500
+
+// `appetite` is the most that the birds could have eaten.
+pub type Event =
+  | thawed(groves: List<Grove>, is_wild: Bool)
+  | sap_rose
+  | emerged(feast: Feast, appetite: Size)
+  | hatched
+
+// `phase` is the fraction of the year that has gone by. `marked` has the groves that were brushed
+// and are waiting for midwinter.
+pub type Timeline {
+  pub readonly forest: Forest,
+  pub readonly cohorts: List<Cohort> = [],
+  pub readonly almanac: List<Emergence> = [],
+  pub readonly weather: Weather = weather.calm,
+  pub readonly phase: F64 = 0.0,
+  pub readonly marked: List<Grove> = [],
+  pub is_brushing: Bool = false,
+  pub is_wild: Bool = false,
+  pub is_skipping: Bool = false,
+  has_show: Bool = false,
+  seed: Int,
+}
+
+pub fn Timeline.new(seed: Int) -> Timeline {
+  var timeline = Timeline { forest: Forest(), seed }
+  while timeline.forest.year < opening_year or timeline.phase < spring_begins {
+    _ = timeline.pass_next_moment()
+  }
+
+  timeline.phase = opening_phase
+  timeline
+}
+
+// The year and its fraction, as one number.
+pub fn Timeline.now(self) -> F64 { F64(@forest.year) + @phase }
+
+pub fn Timeline.mark(edit self, grove: Grove) {
+  if not @marked.has(grove) { @marked.push(grove) }
+}
+
+// Lets some seconds pass, and returns what happened in them.
+pub fn Timeline.advance(edit self, seconds: F64, pace: Pace) -> List<Event> {
+  var events = List<Event>(), seconds_left = seconds
+  loop {
+    if @is_midwinter() { events.append(@thaw_what_is_waiting()) }
+    speed = @years_per_second(pace)
+    years_to_go = @next_moment() - @phase
+    if speed * seconds_left <= years_to_go {
+      @phase += speed * seconds_left
+      return events
+    }
+
+    seconds_left -= years_to_go / speed
+    if @pass_next_moment() is some(event) { events.push(event) }
+  }
+}
+
+// The brush hurries the year on to midwinter and holds it there, so that one stroke is one thaw.
+fn Timeline.years_per_second(self, pace: Pace) -> F64 {
+  if @is_brushing or not @marked.is_empty() {
+    return if @is_midwinter() { 0.0 } else { hurrying }
+  }
+
+  if @is_skipping or pace == :centuries { return Pace.centuries.years_per_second }
+
+  slowest = match @forest.season {
+    :winter if @forest.has_thawed.has(true) => lingering_on_thaw
+    :spring if @has_show => lingering_on_spring
+    :summer if @has_show => lingering_on_swarm
+    else => pace.years_per_second
+  }
+
+  min(pace.years_per_second, slowest)
+}
+
+fn Timeline.is_midwinter(self) -> Bool { @forest.season == :winter and @phase >= midwinter }
+
+fn Timeline.next_moment(self) -> F64 {
+  match @forest.season {
+    :winter => if @phase < midwinter { midwinter } else { spring_begins }
+    :spring => summer_begins
+    :summer => autumn_begins
+    :autumn => 1.0
+  }
+}
+
+fn Timeline.pass_next_moment(edit self) -> Event? {
+  was_midwinter = @is_midwinter()
+  @phase = @next_moment()
+  match @forest.season {
+    :winter if not was_midwinter => none
+    :winter => @begin_spring()
+    :spring => @begin_summer()
+    :summer => @begin_autumn()
+    :autumn => {
+      @begin_winter()
+      none
+    }
+  }
+}
+
+fn Timeline.thaw_what_is_waiting(edit self) -> List<Event> {
+  wild = @thaw(replace(edit @weather.thawed, []), true)
+  brushed = @thaw(replace(edit @marked, []), false)
+  [wild, brushed].filter_map(event => event)
+}
+
+fn Timeline.thaw(edit self, groves: [Grove], is_wild: Bool) -> Event? {
+  var thawed = List<Grove>()
+  for grove in groves {
+    if @forest.thaw(grove) { thawed.push(grove) }
+  }
+
+  if thawed.is_empty() { return none }
+  @cohorts = broods.census(@forest)
+  Event.thawed(thawed, is_wild)
+}
+
+fn Timeline.begin_spring(edit self) -> Event {
+  @forest.begin_spring()
+  @cohorts = broods.census(@forest)
+  due = @cohorts.filter(cohort => cohort.brood.summer == @forest.year).sum(cohort => cohort.size)
+  @has_show = due >= smallest_show
+  if due > 0 { @is_skipping = false }
+  :sap_rose
+}
+
+fn Timeline.begin_summer(edit self) -> Event? {
+  (year, appetite) = (@forest.year, @forest.flock.appetite())
+  feast = @forest.begin_summer(@weather.soil())
+  if @cohorts.any(cohort => cohort.brood.summer == year) { @cohorts = broods.census(@forest) }
+
+  emergences = almanac.emergences(year, feast)
+  @has_show = emergences.sum(emergence => emergence.size()) >= smallest_show
+  if emergences.is_empty() { return none }
+  @almanac.retain(emergence => emergence.brood.summer > year - almanac_years)
+  @almanac.append(emergences)
+  Event.emerged(feast, appetite)
+}
+
+fn Timeline.begin_autumn(edit self) -> Event? {
+  if @forest.begin_autumn() == 0 { return none }
+  @cohorts = broods.census(@forest)
+  Event.hatched
+}
+
+fn Timeline.begin_winter(edit self) {
+  @forest.begin_winter()
+  @phase = 0.0
+  @weather = if @is_wild { weather.wild(@seed, @forest.year) } else { weather.calm }
+}

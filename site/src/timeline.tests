@@ -1,0 +1,79 @@
+pub fn run_for(edit timeline: Timeline, seconds: Int, pace: Pace) -> List<Event> {
+  var events = List<Event>()
+  for _ in 0..seconds * 20 { events.append(timeline.advance(0.05, pace)) }
+  events
+}
+
+fn pulses(timeline: Timeline) -> List<Int> { timeline.forest.roots.map(root => Int(root.pulses)) }
+
+test "the viewer arrives to a hundred thousand nymphs, and Brood X comes up at once" {
+  var timeline = Timeline.new(1)
+  expect timeline.cohorts.sum(cohort => cohort.size) == 100_000
+  _ = run_for(edit timeline, 2, :years)
+  latest = timeline.almanac.last() else panic("nothing came up")
+  expect (latest.brood.name(), latest.brood.summer) == ("Brood X", 2072)
+  expect latest.skins == [10_000, 10_000, 10_000, 9000, 7000, 6000, 5000, 3000, 0, 0]
+  expect latest.eaten == 6000
+}
+
+test "a root has one pulse a year, however the seconds are cut up" (gaps: [u8; 3]) {
+  var timeline = Timeline.new(1), springs = 0
+  before = pulses(timeline)
+  for hundredths in gaps {
+    springs += timeline.advance(F64(hundredths) / 100.0, :centuries)
+      .count(event => event is :sap_rose)
+  }
+
+  expect (timeline.now() - 2072.28 - F64(gaps.sum(hundredths => Int(hundredths))) * 0.12).abs()
+    < 1e-9
+  expect springs
+    == timeline.forest.year - (if timeline.forest.season == :winter { 2073 } else { 2072 })
+  expect pulses(timeline) == before.map(count => count + springs)
+}
+
+test "a century takes under ten seconds, and a pause stops time" {
+  var timeline = Timeline.new(1)
+  expect run_for(edit timeline, 5, :paused).is_empty() and timeline.now() == 2072.28
+  _ = run_for(edit timeline, 10, :centuries)
+  expect timeline.forest.year == 2192
+}
+
+test "time lingers while a brood is up" {
+  var timeline = Timeline.new(1)
+  _ = run_for(edit timeline, 10, :years)
+  expect (timeline.forest.year, timeline.forest.season) == (2072, :summer)
+}
+
+test "a long stroke is one thaw in one winter, at any pace" (pace: Pace) {
+  var timeline = Timeline.new(1)
+  before = pulses(timeline)[0]
+  timeline.is_brushing = true
+  for grove in [2, 3, 2, 4] {
+    timeline.mark(grove)
+    _ = run_for(edit timeline, 1, pace)
+  }
+
+  expect (timeline.forest.year, timeline.phase) == (2073, midwinter)
+  expect pulses(timeline).map(count => count - before) == [0, 0, 1, 1, 1, 0, 0, 0, 0, 0]
+}
+
+test "a tap in summer thaws its grove in the next winter" {
+  var timeline = Timeline.new(1)
+  timeline.mark(7)
+  events = run_for(edit timeline, 1, :paused)
+  expect events.last() == Event.thawed([7], false)
+}
+
+test "skipping stops in the spring of the next brood" {
+  var timeline = Timeline.new(1)
+  timeline.is_skipping = true
+  _ = run_for(edit timeline, 1, :years)
+  expect (timeline.forest.year, timeline.forest.season) == (2076, :spring)
+}
+
+test "only wild weather thaws groves by itself" (is_wild: Bool) {
+  var timeline = Timeline.new(1)
+  timeline.is_wild = is_wild
+  events = run_for(edit timeline, 20, :centuries)
+  expect events.any(event => event is :thawed(_, true)) == is_wild
+}
