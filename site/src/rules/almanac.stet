@@ -10,10 +10,11 @@ pub fn Emergence.size(self) -> Int { @skins.sum() }
 
 // A summer has two emergences if both kinds came up in it.
 pub fn emergences(summer: Int, feast: Feast) -> List<Emergence> {
+  adults = feast.eaten + feast.survivors
   var found = List<Emergence>()
   for kind in Kind.all {
     var skins: [Size; grove_count] = [0; grove_count]
-    for adult in feast.eaten + feast.survivors {
+    for adult in adults {
       if adult.kind == kind { skins[adult.grove] += 1 }
     }
 
