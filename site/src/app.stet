@@ -2,7 +2,7 @@
 import browser
 import gpu
 import graphics
-import ./painter
+import ./painter { Painter }
 import ./viewport { Viewport }
 import ./world { World }
 
@@ -29,6 +29,7 @@ task play {
   run while @has_gpu == true and @screen is some(canvas)
 
   var world = World.new(1)
+  painter = Painter()
   var last_frame = await Window.next_frame()
   loop {
     now = await Window.next_frame()

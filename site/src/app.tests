@@ -1,5 +1,5 @@
 import test_tabs { open_tab, wait }
-import ./looking { brightness, color_at, look_after, open_forest }
+import ./looking { brightness, color_at, colors_around, is_green, is_red, look_after, open_forest }
 
 with test_tabs
 
@@ -10,6 +10,7 @@ test "a browser with no GPU is told so" {
 }
 
 test "a blue sky is over dark soil, and grass gives way to snow" {
+  set_time_limit(3m)
   tab = open_forest()
   look_after(tab, 300ms)
   (sky, grass, soil) =
@@ -20,4 +21,20 @@ test "a blue sky is over dark soil, and grass gives way to snow" {
 
   look_after(tab, 12_600ms)
   expect brightness(color_at(tab, 0.0, 0.3)) > 180
+}
+
+test "the maple is green in summer, red in autumn and bare in winter" {
+  set_time_limit(3m)
+  tab = open_forest()
+  look_after(tab, 1500ms)
+  expect colors_around(tab, -48.0, -42.0, 8.0).count(is_green) >= 15
+  expect brightness(color_at(tab, -48.75, -25.0)) < 70 < brightness(color_at(tab, -44.0, -25.0))
+
+  look_after(tab, 10_900ms)
+  expect colors_around(tab, -48.0, -42.0, 8.0).count(is_red) >= 15
+
+  look_after(tab, 500ms)
+  winter = colors_around(tab, -48.0, -42.0, 8.0)
+  expect not winter.any(color => is_green(color) or is_red(color))
+  expect winter.count(color => brightness(color) < 50) >= 3
 }

@@ -27,3 +27,14 @@ pub fn color_at(tab: BrowserTab, x: F64, y: F64) -> TestColor {
 }
 
 pub fn brightness(color: TestColor) -> Int { (color.r + color.g + color.b) / 3 }
+
+// The colors at 25 places in a square of this size, for things that are too small to aim at.
+pub fn colors_around(tab: BrowserTab, x: F64, y: F64, size: F64) -> List<TestColor> {
+  List.filled_by(
+    25,
+    k => color_at(tab, x + F64(k % 5 - 2) * size / 4.0, y + F64(k / 5 - 2) * size / 4.0),
+  )
+}
+
+pub fn is_green(color: TestColor) -> Bool { color.g > color.r + 10 and color.g > color.b + 10 }
+pub fn is_red(color: TestColor) -> Bool { color.r > color.g + 50 and color.r > color.b + 50 }
