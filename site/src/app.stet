@@ -29,7 +29,7 @@ task play {
   run while @has_gpu == true and @screen is some(canvas)
 
   var world = World.new(1)
-  painter = Painter()
+  var painter = Painter()
   var last_frame = await Window.next_frame()
   loop {
     now = await Window.next_frame()

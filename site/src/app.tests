@@ -1,5 +1,8 @@
 import test_tabs { open_tab, wait }
-import ./looking { brightness, color_at, colors_around, is_green, is_red, look_after, open_forest }
+import ./looking {
+  brightness, color_at, colors_around, is_green, is_mint, is_orange, is_red, look_after,
+  open_forest,
+}
 
 with test_tabs
 
@@ -37,4 +40,23 @@ test "the maple is green in summer, red in autumn and bare in winter" {
   winter = colors_around(tab, -48.0, -42.0, 8.0)
   expect not winter.any(color => is_green(color) or is_red(color))
   expect winter.count(color => brightness(color) < 50) >= 3
+}
+
+test "sap runs down the roots, and each brood's nymphs wait on their own side" {
+  set_time_limit(3m)
+  tab = open_forest()
+  look_after(tab, 300ms)
+  lit = colors_around(tab, -68.0, 12.0, 6.0).sum(brightness)
+  look_after(tab, 500ms)
+  expect lit > colors_around(tab, -68.0, 12.0, 6.0).sum(brightness) * 5 / 4
+
+  (left, right) = (colors_around(tab, -68.0, 22.0, 14.0), colors_around(tab, 78.0, 22.0, 14.0))
+  expect left.count(is_orange) >= 8 and not left.any(is_mint)
+  expect right.count(is_mint) >= 8 and not right.any(is_orange)
+
+  // Brood X has gone up, and its roots are bare until its eggs hatch.
+  look_after(tab, 6s)
+  expect not colors_around(tab, -68.0, 22.0, 14.0).any(is_orange)
+  look_after(tab, 7s)
+  expect colors_around(tab, -68.0, 22.0, 14.0).count(is_orange) >= 3
 }

@@ -38,3 +38,7 @@ pub fn colors_around(tab: BrowserTab, x: F64, y: F64, size: F64) -> List<TestCol
 
 pub fn is_green(color: TestColor) -> Bool { color.g > color.r + 10 and color.g > color.b + 10 }
 pub fn is_red(color: TestColor) -> Bool { color.r > color.g + 50 and color.r > color.b + 50 }
+
+// These are the colors of Brood X and Brood XIX, however brightly they're lit.
+pub fn is_orange(color: TestColor) -> Bool { color.r > color.g + 45 and color.g > color.b + 15 }
+pub fn is_mint(color: TestColor) -> Bool { color.g > color.r + 20 and color.b > color.r + 15 }

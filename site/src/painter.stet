@@ -5,7 +5,10 @@ import gpu
 import graphics { Frame, RenderPass }
 import shading { Camera2d, Quad, black, vec2 }
 import ./scene/air { Air }
+import ./scene/crowd
 import ./scene/land
+import ./scene/nymphs { Burrow }
+import ./scene/roots { Rootlet }
 import ./scene/sky
 import ./scene/soil
 import ./scene/trees { Bough, Leaf, Row, Trunk }
@@ -13,16 +16,30 @@ import ./world { World }
 
 data Trees { trunks: gpu.Buffer<Trunk>, boughs: gpu.Buffer<Bough>, leaves: gpu.Buffer<Leaf> }
 
-pub type Painter { distant_trees: Trees, great_trees: Trees }
+// `edition` is the world's, as of when the burrows were last filled.
+pub type Painter {
+  distant_trees: Trees,
+  great_trees: Trees,
+  rootlets: gpu.Buffer<Rootlet>,
+  burrows: gpu.Buffer<Burrow>,
+  edition: Int? = none,
+}
 
 pub fn Painter.new() -> Painter {
   Painter {
     distant_trees: Trees.of(trees.distant_trees()),
     great_trees: Trees.of(trees.great_trees()),
+    rootlets: gpu.Buffer.of(roots.all()),
+    burrows: nymphs.dig_burrows(),
   }
 }
 
-pub fn Painter.draw(self, world: World, canvas: HTMLCanvasElement, camera: Camera2d) {
+pub fn Painter.draw(edit self, world: World, canvas: HTMLCanvasElement, camera: Camera2d) {
+  if @edition != world.edition {
+    nymphs.move_in(edit @burrows, world.timeline.forest)
+    @edition = world.edition
+  }
+
   frame = Frame.new(canvas)
   air = world.air(camera.size.y / F32(frame.height))
   frame.render_to_screen(black, (edit pass) => {
@@ -33,9 +50,25 @@ pub fn Painter.draw(self, world: World, canvas: HTMLCanvasElement, camera: Camer
     })
 
     @distant_trees.draw(edit pass, air)
+    @draw_underground(edit pass, air)
     @great_trees.draw(edit pass, air)
     draw_ground_cover(edit pass, air)
   })
+}
+
+fn Painter.draw_underground(self, edit pass: RenderPass, air: Air) {
+  crowd.draw(
+    edit pass,
+    @burrows,
+    burrow => burrow.sprite(air),
+    (at, nymph) => nymph.nymph_at(at, air.pixel),
+  )
+  crowd.draw(
+    edit pass,
+    @rootlets,
+    rootlet => (rootlet.limb.quad(air.pixel), rootlet),
+    (at, rootlet) => rootlet.color_at(at, air),
+  )
 }
 
 fn Trees.of(row: Row) -> Trees {
@@ -47,24 +80,19 @@ fn Trees.of(row: Row) -> Trees {
 }
 
 fn Trees.draw(self, edit pass: RenderPass, air: Air) {
-  pass.draw_quads(
+  crowd.draw(
+    edit pass,
     @boughs,
-    :alpha,
-    bough => bough.limb.quad(air.pixel),
-    (pixel, bough) => bough.color_at(pixel.position_2d(), air),
+    bough => (bough.limb.quad(air.pixel), bough),
+    (at, bough) => bough.color_at(at, air),
   )
-  pass.draw_quads(
+  crowd.draw(
+    edit pass,
     @trunks,
-    :alpha,
-    trunk => trunk.quad(),
-    (pixel, trunk) => trunk.color_at(pixel.position_2d(), air),
+    trunk => (trunk.quad(), trunk),
+    (at, trunk) => trunk.color_at(at, air),
   )
-  pass.draw_quads(
-    @leaves,
-    :alpha,
-    leaf => leaf.quad(air),
-    (pixel, leaf) => leaf.color_at(pixel.uv, air),
-  )
+  crowd.draw(edit pass, @leaves, leaf => leaf.sprite(air), (at, leaf) => leaf.color_at(at, air))
 }
 
 fn draw_ground_cover(edit pass: RenderPass, air: Air) {

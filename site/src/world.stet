@@ -1,25 +1,62 @@
 // The forest as it's seen. It moves the timeline on, and keeps the animations in step with it.
-import ./scene/air { Air, Season }
-import ./timeline { Pace, Timeline }
+import ./rules/root { grove_count }
+import ./scene/air { Air, GroveAir, Season }
+import ./timeline { Event, Pace, Timeline }
 
 // The seasons blur together between these speeds, which are in years a second.
 const sharp_speed = 2.0
 const blurred_speed = 5.0
 
-pub type World { pub timeline: Timeline, time: F64 = 0.0, blur: F64 = 0.0 }
+// A pulse starts in the crown, and has faded from the deepest rootlet by `sap_end`.
+const sap_start: F32 = -28
+const sap_end: F32 = 62
+const sap_speed: F32 = 58
+
+// `edition` goes up whenever the nymphs need to be drawn differently.
+pub type World {
+  pub timeline: Timeline,
+  pub readonly edition: Int = 0,
+  groves: [GroveAir; grove_count] = [GroveAir { sap_reach: 0 }; grove_count],
+  time: F64 = 0.0,
+  blur: F64 = 0.0,
+}
 
 pub fn World.new(seed: Int) -> World { World { timeline: Timeline.new(seed) } }
 
 pub fn World.step(edit self, seconds: F64, pace: Pace) {
   before = @timeline.now()
-  _ = @timeline.advance(seconds, pace)
+  for event in @timeline.advance(seconds, pace) { @show(event) }
   @time += seconds
+  for edit grove in @groves { grove.sap_reach += sap_speed * F32(seconds) }
 
   speed = (@timeline.now() - before) / max(seconds, 0.001)
   wanted_blur = ((speed - sharp_speed) / (blurred_speed - sharp_speed)).clamp(0.0, 1.0)
   @blur = (@blur + (wanted_blur - @blur).clamp(-seconds * 2.0, seconds * 8.0))
 }
 
+fn World.show(edit self, event: Event) {
+  @edition += 1
+  match event {
+    :thawed(groves, _) => {
+      for grove in groves {
+        @groves[grove] = GroveAir { sap_reach: sap_start, is_sap_false: true }
+      }
+    }
+    :sap_rose => {
+      // When springs come faster than a pulse can run, one pulse on the screen stands for several.
+      for edit grove in @groves {
+        if grove.sap_reach > sap_end { grove = GroveAir { sap_reach: sap_start } }
+      }
+    }
+    :emerged(_, _) | :hatched => {}
+  }
+}
+
 pub fn World.air(self, pixel: F32) -> Air {
-  Air { time: F32(@time), pixel, season: Season.at(F32(@timeline.phase)).blurred(F32(@blur)) }
+  Air {
+    time: F32(@time),
+    pixel,
+    season: Season.at(F32(@timeline.phase)).blurred(F32(@blur)),
+    groves: @groves,
+  }
 }

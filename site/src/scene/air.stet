@@ -1,6 +1,9 @@
 // The season, and the light that it gives. Every shader is handed the same Air, which is what makes
 // the parts look like one place.
-import shading { Rgb, rgb, saturate, smoothstep, srgb }
+import shading { Rgb, exp, rgb, saturate, smoothstep, srgb }
+import ../rules/root { grove_count }
+
+pub const sap_color = rgb(1.5, 1.3, 0.55)
 
 // The first five run from 0.0 to 1.0. `turning` is how far the leaves have changed color, and
 // `warmth` is the soil's.
@@ -51,8 +54,18 @@ fn through_year(colors: [Rgb; 4], phase: F32) -> Rgb {
 // long late summer.
 pub fn Season.blurred(self, blur: F32) -> Season { self + (Season.at(0.7) - self) * blur }
 
+// What's going on in one grove. `sap_reach` is how far its latest pulse has run below the ground,
+// and is negative while that's still in the trunk.
+pub data GroveAir { sap_reach: F32 = 1000, is_sap_false: Bool = false }
+
+// How brightly the sap shines this far down the root. A pulse has a sharp front and a long tail.
+pub fn GroveAir.sap_at(self, reach: F32) -> F32 {
+  behind = @sap_reach - reach
+  smoothstep(-1.5, 0.5, behind) * exp(-max(behind, 0) * 0.2)
+}
+
 // `time` is in seconds, and `pixel` is the size of one of the screen's.
-pub data Air { time: F32, pixel: F32, season: Season }
+pub data Air { time: F32, pixel: F32, season: Season, groves: [GroveAir; grove_count] }
 
 // How much of a pixel a shape covers, given how far outside its edge the pixel is.
 pub fn Air.coverage(self, distance: F32) -> F32 { saturate(0.5 - distance / @pixel) }

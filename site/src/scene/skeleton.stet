@@ -73,7 +73,7 @@ fn add_shoot(edit joints: List<Joint>, goal: Vec2, step: F32, seed: Int) {
 // A plant favors short paths back to its base, and dislikes sharp turns.
 fn Joint.effort_to_reach(self, goal: Vec2) -> F32 {
   gap = goal - @at
-  gap.length() * 1.35 - gap.dot(@heading) * 0.35 + @reach * 0.42
+  gap.length() * 1.35 - gap.dot(@heading) * 0.35 + @reach * 0.58
 }
 
 // As in a real tree, a limb is thicker the more that it feeds.

@@ -1,11 +1,11 @@
 // The trees. Each grove has one great tree in the cutaway, and smaller ones in the haze behind it.
 import math { tau }
 import shading {
-  Quad, Rgb, Rgba, Vec2, abs, direction, exp, mix, noise, random, rgb, saturate, sin, smoothstep,
-  sqrt, srgb, vec2,
+  Quad, Rgb, Rgba, Vec2, abs, direction, exp, noise, random, rgb, saturate, sin, smoothstep, sqrt,
+  srgb, vec2,
 }
 import ../rules/root { Grove, grove_count }
-import ./air { Air }
+import ./air { Air, Season, sap_color }
 import ./land
 import ./skeleton { Habit, Limb }
 
@@ -148,8 +148,10 @@ pub fn Trunk.color_at(self, at: Vec2, air: Air) -> Rgba {
   furrows = noise(vec2(offset.x / radius * 7 + @foot.x, at.y * 0.35))
   lit_side = smoothstep(0.2, -1, offset.x / radius)
   color = bark * (0.55 + furrows * 0.6) * (1 + lit_side * lit_side * 1.8)
-  air.shade(color, @haze)
-    .with_alpha(air.coverage(max(offset.length() - radius, at.y - @foot.y - 0.8)))
+  sap = if @haze == 0 { air.groves[land.nearest_grove(@foot.x)].sap_at(at.y) } else { 0 }
+  (air.shade(color, @haze) + sap_color * (sap * smoothstep(0.5, 0.1, furrows) * 0.5)).with_alpha(
+    air.coverage(max(offset.length() - radius, at.y - @foot.y - 0.8))
+  )
 }
 
 pub fn Bough.color_at(self, at: Vec2, air: Air) -> Rgba {
@@ -164,26 +166,35 @@ pub fn Bough.color_at(self, at: Vec2, air: Air) -> Rgba {
 
 // ## Leaves
 
+// A leaf as it is just now. `blade` is the rectangle that it fills.
+pub data LeafShape { blade: Quad, color: Rgb }
+
 // Leaves bud one by one in spring, and in autumn they flutter down one by one.
-pub fn Leaf.quad(self, air: Air) -> Quad {
+pub fn Leaf.sprite(self, air: Air) -> (Quad, LeafShape)? {
   season = air.season
+  is_falling = season.turning > 0.95
   grown = saturate((max(season.leaves, season.blossom * 0.4) * 1.3 - @luck) / 0.3)
-  fallen = saturate((@luck + 0.5 - season.leaves * 1.5) * 2) * smoothstep(0.9, 1, season.turning)
-  size = @size * mix(grown, smoothstep(1, 0.9, fallen), smoothstep(0.9, 1, season.turning))
+  fallen = if is_falling { saturate((@luck + 0.5 - season.leaves * 1.5) * 2) } else { 0 }
+  size = @size * (if is_falling { smoothstep(1, 0.9, fallen) } else { grown })
+  if size < 0.01 { return none }
 
   breeze = sin(air.time * 1.3 + @at.x * 0.11 + @luck * 2)
   flutter = sin(fallen * 9 + @luck * 70) * fallen * 2.5
   at = vec2(@at.x + breeze * 0.16 + flutter + fallen * 3, @at.y * (1 - fallen * fallen))
-  Quad.rectangle(at, vec2(1.7, 1) * size, @luck * 300 + breeze * 0.2 + flutter)
+  blade = Quad.rectangle(at, vec2(1.7, 1) * size, @luck * 300 + breeze * 0.2 + flutter)
+  (blade, LeafShape { blade, color: air.shade(@color_in(season), @haze) })
 }
 
-pub fn Leaf.color_at(self, uv: Vec2, air: Air) -> Rgba {
-  season = air.season
-  (along, across) = (uv.x * 2 - 1, uv.y * 2 - 1)
-  outside = (abs(across) - (1 - along * along) * 0.85) * @size * 0.4
+// The blossom comes on the sunny side.
+fn Leaf.color_in(self, season: Season) -> Rgb {
   green = @summer.mix(@autumn, saturate(season.turning * 2 - @luck))
   color = green.mix(petals, smoothstep(0, 0.25, season.blossom * 0.62 + @sunlight - 1.05))
-  shadow = rgb(0.07, 0.12, 0.26).mix(rgb(1.05, 0.92, 0.7), @sunlight * @sunlight)
-  air.shade(color * shadow * (1 + smoothstep(-0.1, 0.1, across) * 0.15), @haze)
-    .with_alpha(air.coverage(outside))
+  color * rgb(0.07, 0.12, 0.26).mix(rgb(1.05, 0.92, 0.7), @sunlight * @sunlight)
+}
+
+pub fn LeafShape.color_at(self, at: Vec2, air: Air) -> Rgba {
+  along = (at - @blade.center).dot(@blade.across) / @blade.across.length_squared()
+  across = (at - @blade.center).dot(@blade.down) / @blade.down.length_squared()
+  outside = (abs(across) - (1 - along * along) * 0.85) * @blade.down.length()
+  (@color * (1 + smoothstep(-0.1, 0.1, across) * 0.15)).with_alpha(air.coverage(outside))
 }
