@@ -1,4 +1,5 @@
-import test_tabs { open_tab, wait }
+import test_tabs { BrowserTab, TestColor, open_tab, wait }
+import ./scene/calendar
 import ./looking {
   brightness, color_at, colors_around, is_green, is_mint, is_orange, is_red, look_after,
   open_forest,
@@ -59,4 +60,26 @@ test "sap runs down the roots, and each brood's nymphs wait on their own side" {
   expect not colors_around(tab, -68.0, 22.0, 14.0).any(is_orange)
   look_after(tab, 7s)
   expect colors_around(tab, -68.0, 22.0, 14.0).count(is_orange) >= 3
+}
+
+// The colors along one year's height on a trunk.
+fn stripe(tab: BrowserTab, grove: Int, year: Int) -> List<TestColor> {
+  List.filled_by(5, k => {
+    at = calendar.place_on_stripe(grove, -2 - F32(year - 2000) * 0.232, F32(k - 2) * 0.3)
+    color_at(tab, F64(at.x), F64(at.y))
+  })
+}
+
+test "skins stripe each trunk at the years that its broods came up" {
+  set_time_limit(3m)
+  tab = open_forest()
+  look_after(tab, 500ms)
+  expect stripe(tab, 0, 2055).count(is_orange) >= 4
+  expect stripe(tab, 9, 2063).count(is_mint) >= 4
+  expect (stripe(tab, 0, 2063) + stripe(tab, 9, 2055) + stripe(tab, 0, 2072)).all(
+    color => brightness(color) < 70
+  )
+
+  look_after(tab, 12s)
+  expect stripe(tab, 0, 2072).count(is_orange) >= 4
 }

@@ -5,6 +5,7 @@ import gpu
 import graphics { Frame, RenderPass }
 import shading { Camera2d, Quad, black, vec2 }
 import ./scene/air { Air }
+import ./scene/calendar { Skin }
 import ./scene/crowd
 import ./scene/land
 import ./scene/nymphs { Burrow }
@@ -16,12 +17,13 @@ import ./world { World }
 
 data Trees { trunks: gpu.Buffer<Trunk>, boughs: gpu.Buffer<Bough>, leaves: gpu.Buffer<Leaf> }
 
-// `edition` is the world's, as of when the burrows were last filled.
+// `edition` is the world's, as of when the nymphs and the skins were last copied from it.
 pub type Painter {
   distant_trees: Trees,
   great_trees: Trees,
   rootlets: gpu.Buffer<Rootlet>,
   burrows: gpu.Buffer<Burrow>,
+  skins: gpu.Buffer<Skin>,
   edition: Int? = none,
 }
 
@@ -31,12 +33,14 @@ pub fn Painter.new() -> Painter {
     great_trees: Trees.of(trees.great_trees()),
     rootlets: gpu.Buffer.of(roots.all()),
     burrows: nymphs.dig_burrows(),
+    skins: gpu.Buffer.of(List<Skin>()),
   }
 }
 
 pub fn Painter.draw(edit self, world: World, canvas: HTMLCanvasElement, camera: Camera2d) {
   if @edition != world.edition {
     nymphs.move_in(edit @burrows, world.timeline.forest)
+    @skins = gpu.Buffer.of(calendar.skins(world.timeline.almanac, world.timeline.forest.year))
     @edition = world.edition
   }
 
@@ -52,6 +56,12 @@ pub fn Painter.draw(edit self, world: World, canvas: HTMLCanvasElement, camera: 
     @distant_trees.draw(edit pass, air)
     @draw_underground(edit pass, air)
     @great_trees.draw(edit pass, air)
+    crowd.draw(
+      edit pass,
+      @skins,
+      skin => skin.sprite(air),
+      (at, skin) => skin.nymph_at(at, air.pixel),
+    )
     draw_ground_cover(edit pass, air)
   })
 }

@@ -55,6 +55,7 @@ fn World.show(edit self, event: Event) {
 pub fn World.air(self, pixel: F32) -> Air {
   Air {
     time: F32(@time),
+    now: F32(@timeline.now()),
     pixel,
     season: Season.at(F32(@timeline.phase)).blurred(F32(@blur)),
     groves: @groves,

@@ -64,8 +64,9 @@ pub fn GroveAir.sap_at(self, reach: F32) -> F32 {
   smoothstep(-1.5, 0.5, behind) * exp(-max(behind, 0) * 0.2)
 }
 
-// `time` is in seconds, and `pixel` is the size of one of the screen's.
-pub data Air { time: F32, pixel: F32, season: Season, groves: [GroveAir; grove_count] }
+// `time` is the viewer's, in seconds, and `now` is the forest's, in years. `pixel` is the size of
+// one of the screen's.
+pub data Air { time: F32, now: F32, pixel: F32, season: Season, groves: [GroveAir; grove_count] }
 
 // How much of a pixel a shape covers, given how far outside its edge the pixel is.
 pub fn Air.coverage(self, distance: F32) -> F32 { saturate(0.5 - distance / @pixel) }
