@@ -83,3 +83,16 @@ test "skins stripe each trunk at the years that its broods came up" {
   look_after(tab, 12s)
   expect stripe(tab, 0, 2072).count(is_orange) >= 4
 }
+
+test "a brood climbs its own trunks, and then swarms over them" {
+  set_time_limit(3m)
+  tab = open_forest()
+  look_after(tab, 4800ms)
+  expect stripe(tab, 1, 2046).count(is_orange) >= 4
+  expect not stripe(tab, 9, 2046).any(is_orange)
+
+  look_after(tab, 3s)
+  expect not stripe(tab, 1, 2046).any(is_orange)
+  expect colors_around(tab, -60.0, -40.0, 16.0).count(is_orange) >= 6
+  expect not colors_around(tab, 88.0, -40.0, 10.0).any(is_orange)
+}

@@ -12,6 +12,7 @@ import ./scene/nymphs { Burrow }
 import ./scene/roots { Rootlet }
 import ./scene/sky
 import ./scene/soil
+import ./scene/swarm { Flyer, Show, Swarm }
 import ./scene/trees { Bough, Leaf, Row, Trunk }
 import ./world { World }
 
@@ -24,6 +25,7 @@ pub type Painter {
   rootlets: gpu.Buffer<Rootlet>,
   burrows: gpu.Buffer<Burrow>,
   skins: gpu.Buffer<Skin>,
+  flyers_by_year: Map<Int, gpu.Buffer<Flyer>> = Map(),
   edition: Int? = none,
 }
 
@@ -38,12 +40,7 @@ pub fn Painter.new() -> Painter {
 }
 
 pub fn Painter.draw(edit self, world: World, canvas: HTMLCanvasElement, camera: Camera2d) {
-  if @edition != world.edition {
-    nymphs.move_in(edit @burrows, world.timeline.forest)
-    @skins = gpu.Buffer.of(calendar.skins(world.timeline.almanac, world.timeline.forest.year))
-    @edition = world.edition
-  }
-
+  @catch_up(world)
   frame = Frame.new(canvas)
   air = world.air(camera.size.y / F32(frame.height))
   frame.render_to_screen(black, (edit pass) => {
@@ -60,10 +57,38 @@ pub fn Painter.draw(edit self, world: World, canvas: HTMLCanvasElement, camera: 
       edit pass,
       @skins,
       skin => skin.sprite(air),
-      (at, skin) => skin.nymph_at(at, air.pixel),
+      (at, skin) => skin.color_at(at, air.pixel),
     )
     draw_ground_cover(edit pass, air)
+    for swarm in world.swarms { @draw_swarm(edit pass, swarm, air) }
   })
+}
+
+// Copies to the GPU whatever has changed since the last frame.
+fn Painter.catch_up(edit self, world: World) {
+  @flyers_by_year.retain((year, _) => world.swarms.any(swarm => swarm.year == year))
+  for swarm in world.swarms {
+    if not @flyers_by_year.has(swarm.year) {
+      @flyers_by_year[swarm.year] = gpu.Buffer.of(swarm.flyers)
+    }
+  }
+
+  if @edition == world.edition { return }
+  forest = world.timeline.forest
+  nymphs.move_in(edit @burrows, forest)
+  @skins = gpu.Buffer.of(calendar.skins(world.timeline.almanac, forest.year))
+  @edition = world.edition
+}
+
+fn Painter.draw_swarm(self, edit pass: RenderPass, swarm: Swarm, air: Air) {
+  flyers = @flyers_by_year.get(swarm.year) else panic("a swarm wasn't copied to the GPU")
+  show = Show { progress: swarm.progress, stripe_y: calendar.year_y(swarm.year) }
+  crowd.draw(
+    edit pass,
+    flyers,
+    flyer => flyer.sprite(@burrows.items()[flyer.burrow], show, air),
+    (at, adult) => adult.color_at(at, air.pixel),
+  )
 }
 
 fn Painter.draw_underground(self, edit pass: RenderPass, air: Air) {
@@ -71,7 +96,7 @@ fn Painter.draw_underground(self, edit pass: RenderPass, air: Air) {
     edit pass,
     @burrows,
     burrow => burrow.sprite(air),
-    (at, nymph) => nymph.nymph_at(at, air.pixel),
+    (at, nymph) => nymph.color_at(at, air.pixel),
   )
   crowd.draw(
     edit pass,

@@ -37,7 +37,7 @@ const almanac_years = 500
 pub type Event =
   | thawed(groves: List<Grove>, is_wild: Bool)
   | sap_rose
-  | emerged(feast: Feast, appetite: Size)
+  | emerged(year: Int, feast: Feast, appetite: Size)
   | hatched
 
 // `phase` is the fraction of the year that has gone by. `marked` has the groves that were brushed
@@ -170,7 +170,7 @@ fn Timeline.begin_summer(edit self) -> Event? {
   if emergences.is_empty() { return none }
   @almanac.retain(emergence => emergence.brood.summer > year - almanac_years)
   @almanac.append(emergences)
-  Event.emerged(feast, appetite)
+  Event.emerged(year, feast, appetite)
 }
 
 fn Timeline.begin_autumn(edit self) -> Event? {

@@ -6,7 +6,7 @@ import ./land
 import ./skeleton { Habit, Limb }
 import ./trees
 
-const wood = srgb(0xb89670)
+const wood = srgb(0x9c7a58)
 
 pub data Rootlet { limb: Limb, grove: Grove }
 
@@ -31,7 +31,9 @@ pub fn all() -> List<Rootlet> {
 
 pub fn Rootlet.color_at(self, at: Vec2, air: Air) -> Rgba {
   outside = @limb.distance_to(at)
-  roundness = 0.45 + smoothstep(0, -@limb.from_radius, outside) * 0.55
+  off_center =
+    (at - @limb.from).cross((@limb.to - @limb.from).normalize_or_zero()) / @limb.from_radius
+  roundness = 1 - min(off_center * off_center, 1) * 0.55
   grain = 0.7 + noise(at * vec2(5, 1.2)) * 0.4
 
   // A root is as dark as its trunk where the two meet.
