@@ -1,5 +1,6 @@
 import test_tabs { BrowserTab, TestColor, open_tab, wait }
 import ./scene/calendar
+import ./scene/land
 import ./looking {
   brightness, color_at, colors_around, is_green, is_mint, is_orange, is_red, look_after,
   open_forest,
@@ -95,4 +96,21 @@ test "a brood climbs its own trunks, and then swarms over them" {
   expect not stripe(tab, 1, 2046).any(is_orange)
   expect colors_around(tab, -60.0, -40.0, 16.0).count(is_orange) >= 6
   expect not colors_around(tab, 88.0, -40.0, 10.0).any(is_orange)
+}
+
+// How many places along the ground have a bird's pale breast.
+fn breasts_in_grass(tab: BrowserTab) -> Int {
+  List.filled_by(100, k => F32(k) * 1.3 - 90).count(x => {
+    color = color_at(tab, F64(x), F64(land.ground_y(x) - 0.7))
+    color.r > 230 and color.b > 170
+  })
+}
+
+test "the birds end a great summer sitting stuffed in the grass" {
+  set_time_limit(3m)
+  tab = open_forest()
+  look_after(tab, 2s)
+  expect breasts_in_grass(tab) == 0
+  look_after(tab, 9500ms)
+  expect breasts_in_grass(tab) >= 10
 }

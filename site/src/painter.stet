@@ -61,6 +61,12 @@ pub fn Painter.draw(edit self, world: World, canvas: HTMLCanvasElement, camera: 
     )
     draw_ground_cover(edit pass, air)
     for swarm in world.swarms { @draw_swarm(edit pass, swarm, air) }
+    crowd.draw(
+      edit pass,
+      gpu.Buffer.of(world.birds),
+      bird => bird.sprite(),
+      (at, bird) => bird.color_at(at, air),
+    )
   })
 }
 

@@ -1,6 +1,7 @@
 // The forest as it's seen. It moves the timeline on, and keeps the animations in step with it.
 import ./rules/root { grove_count }
 import ./scene/air { Air, GroveAir, Season }
+import ./scene/birds { Bird }
 import ./scene/swarm { Swarm }
 import ./timeline { Event, Pace, Timeline, autumn_begins, summer_begins }
 
@@ -20,6 +21,7 @@ const shortest_show_seconds = 1.5
 pub type World {
   pub timeline: Timeline,
   pub readonly edition: Int = 0,
+  pub readonly birds: List<Bird> = birds.hatch(),
   pub readonly swarms: List<Swarm> = [],
   groves: [GroveAir; grove_count] = [GroveAir { sap_reach: 0 }; grove_count],
   time: F64 = 0.0,
@@ -34,6 +36,7 @@ pub fn World.step(edit self, seconds: F64, pace: Pace) {
   @time += seconds
   for edit grove in @groves { grove.sap_reach += sap_speed * F32(seconds) }
   @play_swarms(seconds)
+  birds.step(edit @birds, @timeline.forest.flock.birds, @swarms, F32(@time), F32(seconds))
 
   speed = (@timeline.now() - before) / max(seconds, 0.001)
   wanted_blur = ((speed - sharp_speed) / (blurred_speed - sharp_speed)).clamp(0.0, 1.0)

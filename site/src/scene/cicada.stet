@@ -3,6 +3,7 @@
 import shading {
   Quad, Rgb, Rgba, Vec2, abs, direction, mix, rgb, saturate, sin, smoothstep, vec2, white,
 }
+import ./shapes { oval, stroke }
 
 const eye_red = rgb(0.9, 0.02, 0.01)
 
@@ -67,12 +68,4 @@ fn gloss(point: Vec2) -> F32 { smoothstep(0.2, 0, (point - vec2(0.32, 0)).length
 
 fn with_eyes(color: Rgb, point: Vec2, blur: F32) -> Rgb {
   color.mix(eye_red, saturate(0.5 - ((point - vec2(0.73, 0.22)).length() - 0.1) / blur))
-}
-
-// These two give how far a point is outside a shape, or nearly so.
-fn oval(point: Vec2, size: Vec2) -> F32 { ((point / size).length() - 1) * min(size.x, size.y) }
-
-fn stroke(point: Vec2, from: Vec2, to: Vec2) -> F32 {
-  along = saturate((point - from).dot(to - from) / (to - from).length_squared())
-  (point - from.mix(to, along)).length()
 }

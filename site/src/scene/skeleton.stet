@@ -1,7 +1,8 @@
 // Grows the branching shape of a crown or of a root. Each shoot picks a spot inside an oval, and
 // winds toward it from whichever part of the plant is handiest.
 import math { tau }
-import shading { Quad, Vec2, direction, mix, random, saturate, sqrt }
+import shading { Quad, Vec2, direction, random, sqrt }
+import ./shapes
 
 // `size` is half of the oval's width and height, and `step` is the length of one limb.
 pub data Habit {
@@ -101,6 +102,5 @@ pub fn Limb.quad(self, margin: F32) -> Quad { Quad.stroke(@from, @to, @from_radi
 
 // How far a place is outside the limb. It's negative inside.
 pub fn Limb.distance_to(self, at: Vec2) -> F32 {
-  along = saturate((at - @from).dot(@to - @from) / (@to - @from).length_squared())
-  (at - @from.mix(@to, along)).length() - mix(@from_radius, @to_radius, along)
+  shapes.taper(at, @from, @to, @from_radius, @to_radius)
 }

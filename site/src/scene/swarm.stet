@@ -43,6 +43,11 @@ pub fn Swarm.new(year: Int, feast: Feast, appetite: Size) -> Swarm {
   Swarm { year, flyers, eaten: feast.eaten.size, appetite }
 }
 
+// Where a bird should look for its next mouthful. `choice` runs from 0.0 to 1.0.
+pub fn Swarm.prey(self, choice: F32, time: F32) -> Vec2 {
+  @flyers[(choice * F32(@flyers.size)).to_int_clamped(0, @flyers.size - 1)].place_in_chorus(time)
+}
+
 fn Flyer.of(adult: Adult, year: Int, is_eaten: Bool) -> Flyer {
   Flyer {
     burrow: u32(adult.grove * burrows_per_root + adult.burrow),
