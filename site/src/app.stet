@@ -2,8 +2,11 @@
 import browser
 import gpu
 import graphics
+import ./controls
 import ./painter { Painter }
-import ./viewport { Viewport }
+import ./panels/dock { Dock }
+import ./panels/masthead { Masthead }
+import ./readings
 import ./world { World }
 
 // A hidden tab gets no frames, so the gap between two is limited to this.
@@ -28,26 +31,38 @@ task find_gpu {
 task play {
   run while @has_gpu == true and @screen is some(canvas)
 
-  var world = World.new(1)
+  var world = World.new(Random.below(1_000_000))
   var painter = Painter()
   var last_frame = await Window.next_frame()
   loop {
     now = await Window.next_frame()
-    world.step(min((now - last_frame) / 1000.0, longest_frame_seconds), :years)
+    controls.steer(edit world)
+    world.step(min((now - last_frame) / 1000.0, longest_frame_seconds), controls.pace)
+    readings.take_from(world)
     last_frame = now
     graphics.resize_to_display(canvas)
-    viewport = Viewport { width: F64(canvas.client_width), height: F64(canvas.client_height) }
-    painter.draw(world, canvas, viewport.camera())
+    controls.resize(F64(canvas.client_width), F64(canvas.client_height))
+    painter.draw(world, canvas, controls.viewport.camera())
   }
 }
 
 view Page() {
-  <main>
+  <main class="dark">
     <canvas
       role="img"
       aria-label="A forest in cutaway, with a hundred thousand young cicadas among its roots."
       on.mount={@screen = element}
+      on.pointerdown={controls.press(event)}
+      on.pointermove={controls.move(event)}
+      on.pointerup={controls.lift(event)}
+      on.pointercancel={controls.cancel(event)}
+      on.pointerleave={controls.leave()}
     ></canvas>
-    if @has_gpu == false { <p>"This page needs WebGPU."</p> }
+    if @has_gpu == false {
+      <p class="alert">"This page needs WebGPU."</p>
+    } else if readings.date is some(date) {
+      <Masthead date={date}/>
+      <Dock/>
+    }
   </main>
 }

@@ -1,9 +1,9 @@
-import test_tabs { BrowserTab, TestColor, open_tab, wait }
+import test_tabs { BrowserTab, TestColor, css, open_tab, wait }
 import ./scene/calendar
 import ./scene/land
 import ./looking {
-  brightness, color_at, colors_around, is_green, is_mint, is_orange, is_red, look_after,
-  open_forest,
+  brightness, color_at, colors_around, is_blue, is_green, is_mint, is_orange, is_red, look_after,
+  open_forest, point_at,
 }
 
 with test_tabs
@@ -47,9 +47,9 @@ test "the maple is green in summer, red in autumn and bare in winter" {
 test "sap runs down the roots, and each brood's nymphs wait on their own side" {
   set_time_limit(3m)
   tab = open_forest()
-  look_after(tab, 300ms)
-  lit = colors_around(tab, -68.0, 12.0, 6.0).sum(brightness)
   look_after(tab, 500ms)
+  lit = colors_around(tab, -68.0, 12.0, 6.0).sum(brightness)
+  look_after(tab, 400ms)
   expect lit > colors_around(tab, -68.0, 12.0, 6.0).sum(brightness) * 5 / 4
 
   (left, right) = (colors_around(tab, -68.0, 22.0, 14.0), colors_around(tab, 78.0, 22.0, 14.0))
@@ -113,4 +113,59 @@ test "the birds end a great summer sitting stuffed in the grass" {
   expect breasts_in_grass(tab) == 0
   look_after(tab, 9500ms)
   expect breasts_in_grass(tab) >= 10
+}
+
+test "a stroke thaws the groves that it crosses, and only their cicadas change brood" {
+  set_time_limit(3m)
+  tab = open_forest()
+  wait(200ms)
+  point_at(tab, -68.0, -20.0)
+  tab.pointer_down()
+  point_at(tab, -30.0, -20.0)
+  look_after(tab, 4s)
+
+  // The maple, which the pointer only crossed, is in sunshine and in flower. The oak is in snow.
+  expect color_at(tab, -44.0, -24.0).r > 220 and color_at(tab, -93.0, -24.0).r < 170
+  expect colors_around(tab, -49.0, -44.0, 8.0).count(color => color.r > color.b > color.g > 130)
+    >= 5
+  expect brightness(color_at(tab, -42.0, -0.3)) < 120 < brightness(color_at(tab, -95.0, 0.0))
+
+  (thawed, frozen) = (colors_around(tab, -49.0, 22.0, 12.0), colors_around(tab, -94.0, 20.0, 6.0))
+  expect thawed.count(is_blue) >= 3 and not thawed.any(is_orange)
+  expect frozen.count(is_orange) >= 3 and not frozen.any(is_blue)
+}
+
+fn year_shown(tab: BrowserTab) -> Int {
+  tab.texts(css(".date strong"))[0].to_int() else panic("the year isn't a number")
+}
+
+test "the page tells the date, the head count and the news" {
+  set_time_limit(3m)
+  tab = open_forest()
+  wait(500ms)
+  expect (year_shown(tab), tab.texts(css(".season"))[0]) == (2072, "spring")
+  expect tab.is_visible("100,000 underground")
+
+  wait(2s)
+  expect tab.is_visible("40,000 underground") and tab.is_visible("summer")
+  expect tab.is_visible("2072: Brood X comes up, 60,000 strong. The birds are full after 6,000.")
+}
+
+test "the buttons pause, skip to the next brood, and speed through the years" {
+  set_time_limit(3m)
+  tab = open_forest()
+  wait(200ms)
+  tab.click("Wild weather")
+  tab.click("Pause")
+  wait(3s)
+  expect tab.is_visible("spring") and not tab.is_checked("Wild weather")
+
+  tab.click("Next brood")
+  wait(4s)
+  expect tab.is_visible("2076: Brood XIX comes up, 40,000 strong. The birds are full after 6,000.")
+  expect year_shown(tab) == 2076
+
+  tab.click("Centuries")
+  wait(3s)
+  expect year_shown(tab) == 2112 and tab.count(css(".season")) == 0
 }

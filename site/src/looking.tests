@@ -26,6 +26,10 @@ pub fn color_at(tab: BrowserTab, x: F64, y: F64) -> TestColor {
   tab.color_at(css("canvas"), (x + 103.0) * 4.0, (y + 64.0) * 4.0)
 }
 
+pub fn point_at(tab: BrowserTab, x: F64, y: F64) {
+  tab.point_at(css("canvas"), (x + 103.0) * 4.0, (y + 64.0) * 4.0)
+}
+
 pub fn brightness(color: TestColor) -> Int { (color.r + color.g + color.b) / 3 }
 
 // The colors at 25 places in a square of this size, for things that are too small to aim at.
@@ -39,6 +43,7 @@ pub fn colors_around(tab: BrowserTab, x: F64, y: F64, size: F64) -> List<TestCol
 pub fn is_green(color: TestColor) -> Bool { color.g > color.r + 10 and color.g > color.b + 10 }
 pub fn is_red(color: TestColor) -> Bool { color.r > color.g + 50 and color.r > color.b + 50 }
 
-// These are the colors of Brood X and Brood XIX, however brightly they're lit.
+// These are the colors of Broods IX, X and XIX, however brightly they're lit.
+pub fn is_blue(color: TestColor) -> Bool { color.b > color.g + 30 and color.g > color.r + 10 }
 pub fn is_orange(color: TestColor) -> Bool { color.r > color.g + 45 and color.g > color.b + 15 }
 pub fn is_mint(color: TestColor) -> Bool { color.g > color.r + 20 and color.b > color.r + 15 }

@@ -11,6 +11,7 @@ import ./scene/land
 import ./scene/nymphs { Burrow }
 import ./scene/roots { Rootlet }
 import ./scene/sky
+import ./scene/snow { Flake }
 import ./scene/soil
 import ./scene/swarm { Flyer, Show, Swarm }
 import ./scene/trees { Bough, Leaf, Row, Trunk }
@@ -24,6 +25,7 @@ pub type Painter {
   great_trees: Trees,
   rootlets: gpu.Buffer<Rootlet>,
   burrows: gpu.Buffer<Burrow>,
+  flakes: gpu.Buffer<Flake>,
   skins: gpu.Buffer<Skin>,
   flyers_by_year: Map<Int, gpu.Buffer<Flyer>> = Map(),
   edition: Int? = none,
@@ -35,6 +37,7 @@ pub fn Painter.new() -> Painter {
     great_trees: Trees.of(trees.great_trees()),
     rootlets: gpu.Buffer.of(roots.all()),
     burrows: nymphs.dig_burrows(),
+    flakes: gpu.Buffer.of(snow.flakes()),
     skins: gpu.Buffer.of(List<Skin>()),
   }
 }
@@ -58,6 +61,12 @@ pub fn Painter.draw(edit self, world: World, canvas: HTMLCanvasElement, camera: 
       @skins,
       skin => skin.sprite(air),
       (at, skin) => skin.color_at(at, air.pixel),
+    )
+    crowd.draw(
+      edit pass,
+      @flakes,
+      flake => flake.sprite(air),
+      (at, flake) => flake.color_at(at, air),
     )
     draw_ground_cover(edit pass, air)
     for swarm in world.swarms { @draw_swarm(edit pass, swarm, air) }

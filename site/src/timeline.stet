@@ -33,10 +33,15 @@ const opening_year = 2072
 const opening_phase = 0.28
 const almanac_years = 500
 
-// `appetite` is the most that the birds could have eaten.
+// A stroke thaws its groves one by one, and this adds up all that have thawed in the same winter.
+pub data FalseSpring { year: Int, groves: Size, cicadas: Int, is_wild: Bool }
+
+// `held_back` is for cicadas that were due, but whose soil stayed cold. `appetite` is the most that
+// the birds could have eaten.
 pub type Event =
-  | thawed(groves: List<Grove>, is_wild: Bool)
+  | thawed(groves: List<Grove>, so_far: FalseSpring)
   | sap_rose
+  | held_back(cicadas: Int)
   | emerged(year: Int, feast: Feast, appetite: Size)
   | hatched
 
@@ -86,7 +91,7 @@ pub fn Timeline.advance(edit self, seconds: F64, pace: Pace) -> List<Event> {
     }
 
     seconds_left -= years_to_go / speed
-    if @pass_next_moment() is some(event) { events.push(event) }
+    events.append(@pass_next_moment())
   }
 }
 
@@ -119,64 +124,75 @@ fn Timeline.next_moment(self) -> F64 {
   }
 }
 
-fn Timeline.pass_next_moment(edit self) -> Event? {
+fn Timeline.pass_next_moment(edit self) -> List<Event> {
   was_midwinter = @is_midwinter()
   @phase = @next_moment()
   match @forest.season {
-    :winter if not was_midwinter => none
-    :winter => @begin_spring()
+    :winter => if was_midwinter { @begin_spring() } else { [] }
     :spring => @begin_summer()
     :summer => @begin_autumn()
     :autumn => {
       @begin_winter()
-      none
+      []
     }
   }
 }
 
 fn Timeline.thaw_what_is_waiting(edit self) -> List<Event> {
-  wild = @thaw(replace(edit @weather.thawed, []), true)
-  brushed = @thaw(replace(edit @marked, []), false)
-  [wild, brushed].filter_map(event => event)
+  wild = @thaw(replace(edit @weather.thawed, []), is_wild: true)
+  wild + @thaw(replace(edit @marked, []), is_wild: false)
 }
 
-fn Timeline.thaw(edit self, groves: [Grove], is_wild: Bool) -> Event? {
+fn Timeline.thaw(edit self, groves: [Grove], is_wild: Bool) -> List<Event> {
   var thawed = List<Grove>()
   for grove in groves {
     if @forest.thaw(grove) { thawed.push(grove) }
   }
 
-  if thawed.is_empty() { return none }
+  if thawed.is_empty() { return [] }
   @cohorts = broods.census(@forest)
-  Event.thawed(thawed, is_wild)
+  so_far = FalseSpring {
+    year: @forest.year,
+    groves: @forest.has_thawed.count(has_thawed => has_thawed),
+    cicadas: @cohorts.filter(cohort => @forest.has_thawed[cohort.grove]).sum(cohort => cohort.size),
+    is_wild,
+  }
+
+  [:thawed(thawed, so_far)]
 }
 
-fn Timeline.begin_spring(edit self) -> Event {
+fn Timeline.cicadas_due(self) -> Int {
+  @cohorts.filter(cohort => cohort.brood.summer == @forest.year).sum(cohort => cohort.size)
+}
+
+fn Timeline.begin_spring(edit self) -> List<Event> {
   @forest.begin_spring()
   @cohorts = broods.census(@forest)
-  due = @cohorts.filter(cohort => cohort.brood.summer == @forest.year).sum(cohort => cohort.size)
-  @has_show = due >= smallest_show
-  if due > 0 { @is_skipping = false }
-  :sap_rose
+  @has_show = @cicadas_due() >= smallest_show
+  if @cicadas_due() > 0 { @is_skipping = false }
+  [:sap_rose]
 }
 
-fn Timeline.begin_summer(edit self) -> Event? {
-  (year, appetite) = (@forest.year, @forest.flock.appetite())
+fn Timeline.begin_summer(edit self) -> List<Event> {
+  (year, due, appetite) = (@forest.year, @cicadas_due(), @forest.flock.appetite())
   feast = @forest.begin_summer(@weather.soil())
-  if @cohorts.any(cohort => cohort.brood.summer == year) { @cohorts = broods.census(@forest) }
+  if due == 0 { return [] }
 
-  emergences = almanac.emergences(year, feast)
-  @has_show = emergences.sum(emergence => emergence.size()) >= smallest_show
-  if emergences.is_empty() { return none }
+  @cohorts = broods.census(@forest)
   @almanac.retain(emergence => emergence.brood.summer > year - almanac_years)
-  @almanac.append(emergences)
-  Event.emerged(year, feast, appetite)
+  @almanac.append(almanac.emergences(year, feast))
+
+  came_up = feast.eaten.size + feast.survivors.size
+  var events = List<Event>()
+  if came_up > 0 { events.push(:emerged(year, feast, appetite)) }
+  if came_up < due { events.push(:held_back(due - came_up)) }
+  events
 }
 
-fn Timeline.begin_autumn(edit self) -> Event? {
-  if @forest.begin_autumn() == 0 { return none }
+fn Timeline.begin_autumn(edit self) -> List<Event> {
+  if @forest.begin_autumn() == 0 { return [] }
   @cohorts = broods.census(@forest)
-  Event.hatched
+  [:hatched]
 }
 
 fn Timeline.begin_winter(edit self) {

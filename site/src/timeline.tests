@@ -61,7 +61,8 @@ test "a tap in summer thaws its grove in the next winter" {
   var timeline = Timeline.new(1)
   timeline.mark(7)
   events = run_for(edit timeline, 1, :paused)
-  expect events.last() == Event.thawed([7], false)
+  expect events.last()
+    == Event.thawed([7], FalseSpring { year: 2073, groves: 1, cicadas: 10_000, is_wild: false })
 }
 
 test "skipping stops in the spring of the next brood" {
@@ -75,5 +76,5 @@ test "only wild weather thaws groves by itself" (is_wild: Bool) {
   var timeline = Timeline.new(1)
   timeline.is_wild = is_wild
   events = run_for(edit timeline, 20, :centuries)
-  expect events.any(event => event is :thawed(_, true)) == is_wild
+  expect events.any(event => event is :thawed(_, _)) == is_wild
 }

@@ -1,7 +1,9 @@
 // The forest as it's seen. It moves the timeline on, and keeps the animations in step with it.
-import ./rules/root { grove_count }
-import ./scene/air { Air, GroveAir, Season }
+import ./news
+import ./rules/root { Grove, grove_count }
+import ./scene/air { Air, Season }
 import ./scene/birds { Bird }
+import ./scene/groves { GroveAir }
 import ./scene/swarm { Swarm }
 import ./timeline { Event, Pace, Timeline, autumn_begins, summer_begins }
 
@@ -9,32 +11,32 @@ import ./timeline { Event, Pace, Timeline, autumn_begins, summer_begins }
 const sharp_speed = 2.0
 const blurred_speed = 5.0
 
-// A pulse starts in the crown, and has faded from the deepest rootlet by `sap_end`.
-const sap_start: F32 = -28
-const sap_end: F32 = 62
-const sap_speed: F32 = 58
-
 // However fast the years go by, a swarm takes at least this long.
 const shortest_show_seconds = 1.5
 
-// `edition` goes up whenever the nymphs need to be drawn differently.
+// `edition` goes up whenever the nymphs need to be drawn differently, and `aimed_at` is the grove
+// that the pointer is over.
 pub type World {
   pub timeline: Timeline,
+  pub aimed_at: Grove? = none,
+  pub readonly news: Text = news.opening,
   pub readonly edition: Int = 0,
   pub readonly birds: List<Bird> = birds.hatch(),
   pub readonly swarms: List<Swarm> = [],
-  groves: [GroveAir; grove_count] = [GroveAir { sap_reach: 0 }; grove_count],
+  groves: [GroveAir; grove_count] = [GroveAir {}; grove_count],
   time: F64 = 0.0,
-  blur: F64 = 0.0,
+  pub readonly blur: F64 = 0.0,
 }
 
 pub fn World.new(seed: Int) -> World { World { timeline: Timeline.new(seed) } }
 
 pub fn World.step(edit self, seconds: F64, pace: Pace) {
   before = @timeline.now()
-  for event in @timeline.advance(seconds, pace) { @show(event) }
+  events = @timeline.advance(seconds, pace)
+  for event in events { @show(event) }
+  if news.of(events, @timeline) is some(latest) { @news = latest }
   @time += seconds
-  for edit grove in @groves { grove.sap_reach += sap_speed * F32(seconds) }
+  @step_groves(F32(seconds))
   @play_swarms(seconds)
   birds.step(edit @birds, @timeline.forest.flock.birds, @swarms, F32(@time), F32(seconds))
 
@@ -46,19 +48,26 @@ pub fn World.step(edit self, seconds: F64, pace: Pace) {
 fn World.show(edit self, event: Event) {
   @edition += 1
   match event {
-    :thawed(groves, _) => {
-      for grove in groves {
-        @groves[grove] = GroveAir { sap_reach: sap_start, is_sap_false: true }
-      }
+    :thawed(thawed, _) => {
+      for grove in thawed { @groves[grove].begin_thaw() }
     }
     :sap_rose => {
-      // When springs come faster than a pulse can run, one pulse on the screen stands for several.
-      for edit grove in @groves {
-        if grove.sap_reach > sap_end { grove = GroveAir { sap_reach: sap_start } }
-      }
+      for edit grove in @groves { grove.begin_spring() }
     }
     :emerged(year, feast, appetite) => @swarms.push(Swarm.new(year, feast, appetite))
-    :hatched => {}
+    :held_back(_) | :hatched => {}
+  }
+}
+
+fn World.step_groves(edit self, seconds: F32) {
+  is_growing_season = @timeline.forest.season is :spring | :summer and @blur < 0.5
+  for number, edit grove in @groves {
+    grove.step(
+      seconds,
+      is_thaw_held: @timeline.is_brushing and @timeline.forest.has_thawed[number],
+      is_chilled: is_growing_season and @timeline.weather.chilled.has(number),
+      is_aimed_at: @aimed_at == number or @timeline.marked.has(number),
+    )
   }
 }
 

@@ -1,12 +1,14 @@
 // The season, and the light that it gives. Every shader is handed the same Air, which is what makes
 // the parts look like one place.
-import shading { Rgb, exp, rgb, saturate, smoothstep, srgb }
-import ../rules/root { grove_count }
+import shading { Rgb, floor, mix, rgb, saturate, smoothstep, srgb }
+import ../rules/root { Grove, grove_count }
+import ./groves { GroveAir }
+import ./land
 
 pub const sap_color = rgb(1.5, 1.3, 0.55)
 
 // The first five run from 0.0 to 1.0. `turning` is how far the leaves have changed color, and
-// `warmth` is the soil's.
+// `warmth` is the soil's, which goes below 0.0 in a cold summer.
 pub data Season {
   snow: F32,
   leaves: F32,
@@ -54,19 +56,38 @@ fn through_year(colors: [Rgb; 4], phase: F32) -> Rgb {
 // long late summer.
 pub fn Season.blurred(self, blur: F32) -> Season { self + (Season.at(0.7) - self) * blur }
 
-// What's going on in one grove. `sap_reach` is how far its latest pulse has run below the ground,
-// and is negative while that's still in the trunk.
-pub data GroveAir { sap_reach: F32 = 1000, is_sap_false: Bool = false }
-
-// How brightly the sap shines this far down the root. A pulse has a sharp front and a long tail.
-pub fn GroveAir.sap_at(self, reach: F32) -> F32 {
-  behind = @sap_reach - reach
-  smoothstep(-1.5, 0.5, behind) * exp(-max(behind, 0) * 0.2)
-}
-
 // `time` is the viewer's, in seconds, and `now` is the forest's, in years. `pixel` is the size of
 // one of the screen's.
 pub data Air { time: F32, now: F32, pixel: F32, season: Season, groves: [GroveAir; grove_count] }
+
+// The groves' own weather at one place.
+pub data Local { thaw: F32, chill: F32, aim: F32 }
+pub Local is vector
+
+// It fades from each grove to the next, and to nothing beyond the ends of the forest.
+pub fn Air.local(self, x: F32) -> Local {
+  position = land.grove_position(x)
+  left = floor(position).to_int_clamped(-2, grove_count)
+  (from, to) = (@local_to(left), @local_to(left + 1))
+  from + (to - from) * smoothstep(0.3, 0.7, position - floor(position))
+}
+
+fn Air.local_to(self, number: Int) -> Local {
+  grove = Grove.of(number) else return Local { thaw: 0, chill: 0, aim: 0 }
+  Local { thaw: @groves[grove].thaw, chill: @groves[grove].chill, aim: @groves[grove].aim }
+}
+
+// A thaw fools the trees into flower, but is too brief to warm the soil.
+pub fn Air.season_at(self, x: F32) -> Season {
+  Local { thaw, chill, .. } = @local(x)
+  Season {
+    ..@season,
+    snow: @season.snow * (1 - thaw),
+    leaves: max(@season.leaves, thaw * 0.6),
+    blossom: max(@season.blossom, thaw * 1.3),
+    warmth: mix(@season.warmth, -0.6, chill),
+  }
+}
 
 // How much of a pixel a shape covers, given how far outside its edge the pixel is.
 pub fn Air.coverage(self, distance: F32) -> F32 { saturate(0.5 - distance / @pixel) }

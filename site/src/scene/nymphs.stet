@@ -87,7 +87,7 @@ pub fn Burrow.sprite(self, air: Air) -> (Quad, Figure)? {
   figure = Figure {
     at: @at,
     heading: @heading.rotate(direction(wriggle)),
-    size: full_size * mix(0.55, 1, F32(tenant.percent_grown) / 100),
+    size: full_size * mix(0.7, 1, F32(tenant.percent_grown) / 100),
     color: color * @brightness() + sap_color * (sap * 0.3),
   }
 

@@ -18,7 +18,17 @@ pub fn color_at(at: Vec2, air: Air) -> Rgb {
     color = color.mix(ridge_color(nearness, below_ridge, air), air.coverage(outside))
   }
 
+  with_local_weather(color, at, air)
+}
+
+// A thaw is a shaft of sunlight, and a cold summer is a gray curtain.
+fn with_local_weather(color: Rgb, at: Vec2, air: Air) -> Rgb {
+  local = air.local(at.x + noise(vec2(at.y * 0.06, air.time * 0.3)) * 3 - 1.5)
+  rays = 0.6 + noise(vec2((at.x + at.y * 0.25) * 0.35, air.time * 0.6)) * 0.5
+  sunlight = local.thaw * 0.7 + local.aim * (1 - local.thaw) * 0.12
   color
+    .mix(rgb(0.05, 0.07, 0.11), local.chill * rays * 0.75)
+    .mix(rgb(1.25, 0.72, 0.22), sunlight * rays * smoothstep(-72, -18, at.y))
 }
 
 // Blue would fade to gold through gray, so each channel takes its own path.

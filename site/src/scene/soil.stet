@@ -19,7 +19,9 @@ pub fn color_at(at: Vec2, air: Air) -> Rgb {
   grit = 0.8 + noise(at * 2.6) * 0.22 + noise(at * 9) * 0.18
 
   // The seasons only reach the top of the soil.
-  weather = (frost * air.season.snow + heat * air.season.warmth) * exp(-abs(depth) * 0.22)
+  season = air.season_at(at.x)
+  weather = (frost * max(season.snow, -season.warmth * 2) + heat * max(season.warmth, 0))
+    * exp(-abs(depth) * 0.22)
   (earth * bands + weather) * (grit + stone(at, air) * smoothstep(4, 40, depth))
 }
 
@@ -36,7 +38,7 @@ fn stone(at: Vec2, air: Air) -> F32 {
 // The strip of grass and snow along the ground, which is drawn in front of the trunks.
 pub fn cover_at(at: Vec2, air: Air) -> Rgba {
   depth = at.y - land.ground_y(at.x)
-  snow = air.season.snow
+  snow = air.season_at(at.x).snow
   along = at.x * 3.2 + depth * (noise(vec2(at.x * 0.8 - air.time * 0.5, 0)) - 0.5) * 2
   blade = (1 - abs(fract(along) * 2 - 1)) * noise(vec2(floor(along), 0)) * (1.3 - snow)
   hem = 0.45 + noise(vec2(at.x * 1.4, 7)) * 0.35

@@ -2,7 +2,7 @@
 import math { tau }
 import shading {
   Quad, Rgb, Rgba, Vec2, abs, direction, exp, noise, random, rgb, saturate, sin, smoothstep, sqrt,
-  srgb, vec2,
+  srgb, vec2, white,
 }
 import ../rules/root { Grove, grove_count }
 import ./air { Air, Season, sap_color }
@@ -26,6 +26,7 @@ pub const trunk_height: F32 = 28
 pub const trunk_radius: F32 = 2.5
 const bark = srgb(0x2e2226)
 const petals = srgb(0xffc9dc)
+const sunshine = rgb(1.3, 0.9, 0.1)
 const leaves_per_twig = 6
 
 // `haze` runs from 0.0 in the cutaway to 1.0 in the far distance.
@@ -160,7 +161,7 @@ pub fn Bough.color_at(self, at: Vec2, air: Air) -> Rgba {
   // Snow lies along the top of a bough, where a step upward leads out of it.
   is_level = abs((@limb.to - @limb.from).normalize_or_zero().x)
   snow = air.coverage(-@limb.distance_to(at - vec2(0, 0.2))) * smoothstep(0.3, 0.7, is_level)
-  color = bark.mix(rgb(0.9, 0.9, 0.9), snow * air.season.snow)
+  color = bark.mix(rgb(0.9, 0.9, 0.9), snow * air.season_at(at.x).snow)
   air.shade(color, @haze).with_alpha(air.coverage(outside))
 }
 
@@ -171,7 +172,7 @@ pub data LeafShape { blade: Quad, color: Rgb }
 
 // Leaves bud one by one in spring, and in autumn they flutter down one by one.
 pub fn Leaf.sprite(self, air: Air) -> (Quad, LeafShape)? {
-  season = air.season
+  season = air.season_at(@at.x)
   is_falling = season.turning > 0.95
   grown = saturate((max(season.leaves, season.blossom * 0.4) * 1.3 - @luck) / 0.3)
   fallen = if is_falling { saturate((@luck + 0.5 - season.leaves * 1.5) * 2) } else { 0 }
@@ -182,7 +183,8 @@ pub fn Leaf.sprite(self, air: Air) -> (Quad, LeafShape)? {
   flutter = sin(fallen * 9 + @luck * 70) * fallen * 2.5
   at = vec2(@at.x + breeze * 0.16 + flutter + fallen * 3, @at.y * (1 - fallen * fallen))
   blade = Quad.rectangle(at, vec2(1.7, 1) * size, @luck * 300 + breeze * 0.2 + flutter)
-  (blade, LeafShape { blade, color: air.shade(@color_in(season), @haze) })
+  color = @color_in(season) * (white + sunshine * air.local(@at.x).thaw)
+  (blade, LeafShape { blade, color: air.shade(color, @haze) })
 }
 
 // The blossom comes on the sunny side.

@@ -1,0 +1,26 @@
+// What the panels show, copied from the world whenever it changes.
+import ./rules/broods { Cohort }
+import ./rules/forest { Season }
+import ./world { World }
+
+pub data Date { year: Int, season: Season }
+
+pub var date: Date? = none
+pub var news = ""
+pub var cohorts: List<Cohort> = []
+pub var appetite = 0
+
+// The seasons go by too fast to read at the highest speed.
+pub var is_rushing = false
+
+pub live population = @cohorts.sum(cohort => cohort.size)
+
+pub fn take_from(world: World) {
+  forest = world.timeline.forest
+  today = Date { year: forest.year, season: forest.season }
+  if @date != today { @date = today }
+  if @news != world.news { @news = world.news }
+  if @cohorts != world.timeline.cohorts { @cohorts = world.timeline.cohorts }
+  @appetite = forest.flock.appetite()
+  @is_rushing = world.blur > 0.5
+}
