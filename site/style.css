@@ -41,3 +41,22 @@ main > .alert { position: fixed; margin: 1rem; }
 .story { align-self: center; text-align: center; text-wrap: balance; }
 .news { font: 1.1rem/1.3 var(--font-heading); }
 .dock .hint { margin-top: 0.3rem; color: #d9b98a; }
+.dock .counts { display: flex; flex-wrap: wrap; justify-content: center; gap: 0 1rem; margin-top: 0.3rem; }
+.swatch { display: inline-block; width: 0.7em; height: 0.7em; margin-right: 0.4em; border-radius: 2px; }
+
+.forecast { position: relative; width: 26rem; height: 4.2rem; margin: 0 0 1.2rem; font-size: 0.8rem; }
+.forecast ol {
+  display: grid;
+  grid-template: 100% / repeat(18, 1fr);
+  align-items: end;
+  height: 100%;
+  margin: 0;
+  padding: 0;
+  border-bottom: 1px solid #fbf1e055;
+}
+.forecast li { position: relative; display: flex; flex-direction: column; grid-row: 1; min-height: 2px; margin: 0 2px; pointer-events: auto; }
+.forecast .swatch { width: auto; height: 0; margin: 0; border-radius: 1px; }
+.numerals { position: absolute; bottom: 100%; left: 50%; display: grid; translate: -50%; font: 0.7rem/1.2 var(--font-heading); text-align: center; }
+.appetite { position: absolute; inset: auto 0 0; border-top: 1px dashed #fbf1e0aa; }
+.forecast figcaption { display: flex; justify-content: space-between; margin: 0.2rem 0 0; color: #cdbfa8; font-size: inherit; }
+.forecast .key::before { content: ""; display: inline-block; width: 1.3rem; margin: 0 0.4rem 0.25em 0; border-top: 1px dashed; }

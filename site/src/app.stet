@@ -2,6 +2,7 @@
 import browser
 import gpu
 import graphics
+import widgets/tooltips
 import ./controls
 import ./painter { Painter }
 import ./panels/dock { Dock }
@@ -62,7 +63,8 @@ view Page() {
       <p class="alert">"This page needs WebGPU."</p>
     } else if readings.date is some(date) {
       <Masthead date={date}/>
-      <Dock/>
+      <Dock year={date.year}/>
     }
+    <tooltips.Tooltips/>
   </main>
 }

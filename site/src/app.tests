@@ -169,3 +169,34 @@ test "the buttons pause, skip to the next brood, and speed through the years" {
   wait(3s)
   expect year_shown(tab) == 2112 and tab.count(css(".season")) == 0
 }
+
+test "the forecast and a grove's counts follow a thaw" {
+  set_time_limit(3m)
+  tab = open_forest()
+  wait(200ms)
+  tab.click("Wild weather")
+  tab.click("Pause")
+  expect tab.texts(css(".numerals")) == ["X", "XIX"]
+  expect tab.is_visible("The birds can eat 6,000")
+  expect tab.is_visible("Drag across some trees to give them a false spring.")
+
+  point_at(tab, -10.0, -20.0)
+  tab.pointer_down()
+  tab.pointer_up()
+  wait(1s)
+  expect tab.is_visible(
+    "2073: Your thaw wakes 1 grove, and 10,000 cicadas count a year that never was."
+  )
+  expect tab.texts(css(".counts > *")) == ["Elm", "7,000 at 1 of 17", "3,000 at 10 of 13"]
+  expect tab.is_visible("The birds can eat 8,250")
+  expect List.filled_by(
+    4,
+    at => tab.attribute(css(".forecast li:nth-child({at + 1})"), "data-tip") else "",
+  )
+    == [
+      "Brood XVIII: 3,000 in 2075",
+      "Brood XIX: 37,000 in 2076",
+      "Brood IX: 7,000 in 2088",
+      "Brood X: 53,000 in 2089",
+    ]
+}

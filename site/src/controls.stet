@@ -11,6 +11,7 @@ pub var pace = Pace.years
 pub var is_wild = true
 pub var viewport = Viewport {}
 pub var aimed_at: Grove? = none
+pub var has_brushed = false
 var pointers = gestures.Pointers.new()
 
 // `stroke_end` is the last grove that the brush touched, for as long as it's down.
@@ -46,7 +47,11 @@ pub fn skip_to_next_brood() {
 }
 
 pub fn set_wild(is_on: Bool) { @is_wild = is_on }
-pub fn thaw(grove: Grove) { @orders.push(:thaw(grove)) }
+
+pub fn thaw(grove: Grove) {
+  @orders.push(:thaw(grove))
+  @has_brushed = true
+}
 
 pub fn resize(width: F64, height: F64) {
   if (width, height) != (@viewport.width, @viewport.height) {

@@ -1,18 +1,29 @@
-// The strip along the bottom: the controls for time, and the news.
+// The strip along the bottom: the controls for time, the news and the forecast.
 import icons { Icon }
 import ../controls
 import ../readings
+import ../rules/root { Grove }
+import ../scene/trees { Species }
 import ../timeline { Pace }
+import ./forecast { Forecast }
+import ./swatch { Swatch }
 
-pub view Dock() {
+const most_cohorts_shown = 3
+
+pub view Dock(year: Int) {
   <footer class="dock">
     <TimeControls/>
     <div class="story">
       <p class="news" aria-live={if readings.is_rushing { "off" } else { "polite" }}>
         {readings.news}
       </p>
-      <p class="hint">"Drag across some trees to give them a false spring."</p>
+      if controls.aimed_at is some(grove) and controls.has_brushed {
+        <GroveCounts grove={grove}/>
+      } else {
+        <p class="hint">"Drag across some trees to give them a false spring."</p>
+      }
     </div>
+    <Forecast year={year}/>
   </footer>
 }
 
@@ -44,4 +55,22 @@ view TimeControls() {
       </label>
     </div>
   </div>
+}
+
+// How far the largest few cohorts under one tree have counted.
+view GroveCounts(grove: Grove) {
+  cohorts =
+    readings.cohorts.filter(cohort => cohort.grove == grove).sorted_by(cohort => -cohort.size)
+
+  <p class="counts">
+    <strong>{Species.all[grove].label}</strong>
+    if cohorts.is_empty() { <span>"Nobody is counting here."</span> }
+    for at, cohort in cohorts[..min(cohorts.size, most_cohorts_shown)] key at {
+      <span>
+        <Swatch brood={cohort.brood}/>
+        "{cohort.size.with_commas()} at {cohort.count} of {cohort.brood.kind.pulses}"
+      </span>
+    }
+    if cohorts.size > most_cohorts_shown { <span>"and others"</span> }
+  </p>
 }

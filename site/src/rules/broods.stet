@@ -20,9 +20,8 @@ pub fn Brood.number(self) -> Int {
 
 const roman_digits: List<Text> = ["", "I", "II", "III", "IV", "V", "VI", "VII", "VIII", "IX"]
 
-pub fn Brood.name(self) -> Text {
-  "Brood " + "X".repeat(@number() / 10) + roman_digits[@number() % 10]
-}
+pub fn Brood.numeral(self) -> Text { "X".repeat(@number() / 10) + roman_digits[@number() % 10] }
+pub fn Brood.name(self) -> Text { "Brood {@numeral()}" }
 
 // The summer that a nymph is due in, if every year to come has one pulse and warm soil.
 pub fn summer_due(year: Int, season: Season, pulses_left: Int) -> Int {
