@@ -38,11 +38,17 @@ pub fn World.step(edit self, seconds: F64, pace: Pace) {
   @time += seconds
   @step_groves(F32(seconds))
   @play_swarms(seconds)
+  years = @timeline.now() - before
+  for edit bird in @birds { bird.digest(F32(years)) }
   birds.step(edit @birds, @timeline.forest.flock.birds, @swarms, F32(@time), F32(seconds))
+  @blur_seasons(years, seconds)
+}
 
-  speed = (@timeline.now() - before) / max(seconds, 0.001)
-  wanted_blur = ((speed - sharp_speed) / (blurred_speed - sharp_speed)).clamp(0.0, 1.0)
-  @blur = (@blur + (wanted_blur - @blur).clamp(-seconds * 2.0, seconds * 8.0))
+// The blur comes quickly, before the seasons can strobe, and clears more gently.
+fn World.blur_seasons(edit self, years: F64, seconds: F64) {
+  speed = years / max(seconds, 0.001)
+  wanted = ((speed - sharp_speed) / (blurred_speed - sharp_speed)).clamp(0.0, 1.0)
+  @blur += (wanted - @blur).clamp(-seconds * 2.0, seconds * 8.0)
 }
 
 fn World.show(edit self, event: Event) {

@@ -17,7 +17,7 @@ const away_y: F32 = -90
 
 // A bird that has filled its belly stays down until it's back to this.
 const airworthy_belly: F32 = 0.7
-const digestion_per_second: F32 = 0.05
+const digestion_per_year: F32 = 0.45
 
 // `belly` runs from 0.0 to 1.0, and `flap` is the angle that the wings have reached in their cycle.
 pub data Bird {
@@ -45,9 +45,6 @@ pub fn step(edit birds: [Bird], flock_size: Int, swarms: [Swarm], time: F32, sec
 
   hunted = swarms.find_where(swarm => hunt_begins - 0.06 < swarm.progress < hunt_ends)
   for number, edit bird in birds {
-    bird.belly = max(bird.belly - digestion_per_second * seconds, 0)
-    if bird.belly < airworthy_belly { bird.is_stuffed = false }
-
     if number >= present {
       bird.fly_to(place_away(number), 25, seconds)
     } else if bird.is_stuffed {
@@ -60,6 +57,11 @@ pub fn step(edit birds: [Bird], flock_size: Int, swarms: [Swarm], time: F32, sec
       bird.fly_to(place_in_flock(number, time), 24, seconds)
     }
   }
+}
+
+pub fn Bird.digest(edit self, years: F32) {
+  @belly = max(@belly - digestion_per_year * years, 0)
+  if @belly < airworthy_belly { @is_stuffed = false }
 }
 
 // Every bird gets the same share of what the rules say was eaten, though some get it sooner.

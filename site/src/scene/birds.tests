@@ -28,3 +28,11 @@ test "a huge brood leaves every bird of the flock stuffed in the grass, and no o
 test "a small brood leaves the birds hungry and flying" {
   expect birds_after(2000)[..40].all(bird => 0 < bird.belly < 0.3 and bird.at.y < -6)
 }
+
+test "a stuffed bird can fly again within a year" {
+  var bird = birds_after(30_000)[0]
+  bird.digest(0.3)
+  expect bird.is_stuffed
+  bird.digest(0.7)
+  expect not bird.is_stuffed
+}

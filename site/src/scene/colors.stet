@@ -1,36 +1,16 @@
 // Each brood has its own color, on the roots, on the trunks and on the page.
-import math { tau }
-import shading { Rgb, black, direction, rgb, white }
+import shading { Rgb, srgb }
 import ../rules/broods { brood_count }
 
-// A thaw makes a neighbor of the brood that it splits, so neighbors are far apart round the color
-// wheel. The seventeen-year broods are vivid, and the thirteen-year ones are pale.
-fn choose(number: Int) -> Rgb {
-  if number <= 17 {
-    oklch(0.72, 0.18, 0.14 + F32(number - 10) * 7 / 17)
-  } else {
-    oklch(0.86, 0.11, 0.49 - F32(number - 19) * 5 / 13)
-  }
-}
-
-// A color by its lightness, chroma and hue, in the Oklab space. The hue is in turns.
-fn oklch(lightness: F32, chroma: F32, hue: F32) -> Rgb {
-  tint = direction(hue * tau) * chroma
-  long = (lightness + 0.3963 * tint.x + 0.2158 * tint.y).powi(3)
-  medium = (lightness - 0.1056 * tint.x - 0.0639 * tint.y).powi(3)
-  short = (lightness - 0.0895 * tint.x - 1.2915 * tint.y).powi(3)
-  color = rgb(4.0767, -1.2684, -0.0042) * long
-    + rgb(-3.3077, 2.6098, -0.7034) * medium
-    + rgb(0.231, -0.3413, 1.7076) * short
-  color.max(black).min(white)
-}
-
-fn choose_all() -> [Rgb; brood_count] {
-  var colors = [black; brood_count]
-  for at in 0..brood_count { colors[at] = choose(at + 1) }
-  colors
-}
-
-const by_number = choose_all()
+// A thaw makes a neighbor of the brood that it splits, so neighbors are far apart in hue. Broods I
+// to XVII are vivid, and the thirteen-year broods after them are pale. None is the color of a root.
+const by_number: [Rgb; brood_count] = [
+  srgb(0x2fe0d0), srgb(0xff5470), srgb(0x48d868), srgb(0xa070ff), srgb(0xffd81e), srgb(0x18c8ff),
+  srgb(0xff50d0), srgb(0x8cf03c), srgb(0x5c94ff), srgb(0xfa7c1c), srgb(0xc060ff), srgb(0x30e890),
+  srgb(0xff4838), srgb(0x38b8f0), srgb(0xffc028), srgb(0x8878ff), srgb(0xff6aa8),
+  srgb(0xe8b0ff), srgb(0x78e8cc), srgb(0xffa8a0), srgb(0xa0c4ff), srgb(0xf8f880), srgb(0xc8a8ff),
+  srgb(0xa0f8a8), srgb(0xffb0e0), srgb(0x88e8f8), srgb(0xffb488), srgb(0xb0b4ff), srgb(0xff9cb8),
+  srgb(0xc4fc98),
+]
 
 pub fn of_brood(number: Int) -> Rgb { by_number[number - 1] }
