@@ -15,7 +15,7 @@ main > .alert { position: fixed; margin: 1rem; }
   top: 0;
   display: grid;
   grid-template-columns: 1fr auto 1fr;
-  align-items: center;
+  align-items: start;
   gap: 0 1rem;
   padding: 0.6rem 1.4rem 1.4rem;
   background: linear-gradient(#0a0f2299, transparent);
@@ -25,7 +25,9 @@ main > .alert { position: fixed; margin: 1rem; }
 .date { position: relative; font-family: var(--font-heading); }
 .date strong { font-size: 2rem; font-weight: 400; line-height: 1.1; font-variant-numeric: lining-nums tabular-nums; }
 .season { position: absolute; left: 100%; bottom: 0.15rem; margin-left: 0.5rem; font-size: 1.1rem; font-style: italic; }
-.population { justify-self: end; font-variant-numeric: tabular-nums; }
+.masthead .population { margin: 0; font-size: 0.9rem; font-variant-numeric: tabular-nums; color: #fbf1e0cc; }
+.tools { display: flex; justify-self: end; gap: 0.3rem; text-shadow: none; }
+.tools > div { position: static; }
 
 .dock {
   bottom: 0;
@@ -60,3 +62,14 @@ main > .alert { position: fixed; margin: 1rem; }
 .appetite { position: absolute; inset: auto 0 0; border-top: 1px dashed #fbf1e0aa; }
 .forecast figcaption { display: flex; justify-content: space-between; margin: 0.2rem 0 0; color: #cdbfa8; font-size: inherit; }
 .forecast .key::before { content: ""; display: inline-block; width: 1.3rem; margin: 0 0.4rem 0.25em 0; border-top: 1px dashed; }
+
+.ruler span {
+  position: fixed;
+  translate: -100% -50%;
+  padding: 0 0.35em;
+  border-radius: 3px 8px 8px 3px;
+  font: 0.75rem/1.3 var(--font-heading);
+  color: #fbf1e0;
+  background: #1c1420aa;
+  pointer-events: none;
+}

@@ -7,6 +7,7 @@ import ./controls
 import ./painter { Painter }
 import ./panels/dock { Dock }
 import ./panels/masthead { Masthead }
+import ./panels/ruler { Ruler }
 import ./readings
 import ./world { World }
 
@@ -57,11 +58,13 @@ view Page() {
       on.pointermove={controls.move(event)}
       on.pointerup={controls.lift(event)}
       on.pointercancel={controls.cancel(event)}
+      on.wheel={controls.turn_wheel(event)}
       on.pointerleave={controls.leave()}
     ></canvas>
     if @has_gpu == false {
       <p class="alert">"This page needs WebGPU."</p>
     } else if readings.date is some(date) {
+      <Ruler year={date.year}/>
       <Masthead date={date}/>
       <Dock year={date.year}/>
     }

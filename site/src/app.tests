@@ -200,3 +200,38 @@ test "the forecast and a grove's counts follow a thaw" {
       "Brood X: 53,000 in 2089",
     ]
 }
+
+test "the ruler's years stand level with their stripes" {
+  set_time_limit(3m)
+  tab = open_forest()
+  wait(200ms)
+  expect tab.texts(css(".ruler span")) == ["2075", "2050", "2025", "2000"]
+  mark = tab.bounding_box(css(".ruler span", text: "2050"))
+  expect (mark.y + mark.height / 2.0 - (64.0 - 13.6) * 4.0).abs() < 1.0
+}
+
+test "a pinch zooms in until the nymphs' red eyes show, and neither it nor a pan thaws anything" {
+  set_time_limit(3m)
+  tab = open_forest()
+  canvas = css("canvas")
+  wait(200ms)
+  tab.click("Pause")
+  tab.finger_down(canvas, 750.0, 340.0)
+  tab.finger_down(canvas, 758.0, 340.0, 2)
+  tab.finger_move(canvas, 500.0, 340.0)
+  tab.finger_up()
+  tab.finger_up(2)
+  tab.finger_down(canvas, 400.0, 250.0)
+  tab.finger_move(canvas, 420.0, 270.0)
+  tab.finger_up()
+  look_after(tab, 2s)
+  expect tab.is_visible("spring") and not tab.is_disabled("Show all")
+  closeup = List.filled_by(400, k => tab.color_at(canvas, F64(k % 20) * 41.0, F64(k / 20) * 24.0))
+  expect closeup.any(is_red) and closeup.count(is_mint) > 20
+
+  tab.click("Show all")
+  tab.finger_down(canvas, 140.0, 150.0)
+  tab.finger_up()
+  wait(1s)
+  expect tab.has_text(css(".news"), "Your thaw wakes 1 grove")
+}

@@ -13,6 +13,8 @@ pub var viewport = Viewport {}
 pub var aimed_at: Grove? = none
 pub var has_brushed = false
 var pointers = gestures.Pointers.new()
+var is_panning = false
+var pressed_grove: Grove = 0
 
 // `stroke_end` is the last grove that the brush touched, for as long as it's down.
 var stroke_end: Grove? = none
@@ -53,11 +55,19 @@ pub fn thaw(grove: Grove) {
   @has_brushed = true
 }
 
+// The zoom is kept, unless the window has turned on its side.
 pub fn resize(width: F64, height: F64) {
-  if (width, height) != (@viewport.width, @viewport.height) {
-    @viewport = Viewport { width, height }
+  if (width, height) == (@viewport.width, @viewport.height) { return }
+  has_turned = (width < height) != (@viewport.width < @viewport.height)
+  @viewport = if has_turned {
+    Viewport.new(width, height)
+  } else {
+    Viewport { width, height, zoom: @viewport.zoom }
   }
 }
+
+pub fn zoom_by(scale: F64) { @viewport.zoom_by(scale) }
+pub fn move_view(motion: gestures.Motion) { @viewport.follow(motion) }
 
 // ## The pointer
 
@@ -72,19 +82,28 @@ fn brush(grove: Grove) {
   @stroke_end = grove
 }
 
+// A drag brushes, unless it begins in the soil of a picture that's zoomed in, when it pans. A
+// finger waits to brush until it moves or lifts, since it may be the first of a pinch.
 pub fn press(event: PointerEvent) {
   if event.button != 0 { return }
   @pointers.press(event)
-  brush(grove_under(event))
+  is_in_soil = @viewport.place_at(event.x, event.y).y > 0
+  @is_panning = @pointers.count() > 1 or (@viewport.is_zoomed() and is_in_soil)
+  if @is_panning { @stroke_end = none } else if not event.touch { brush(grove_under(event)) }
+  @pressed_grove = grove_under(event)
 }
 
 pub fn move(event: PointerEvent) {
   @aimed_at = grove_under(event)
-  if @pointers.move(event) is not none { brush(grove_under(event)) }
+  motion = @pointers.move(event) else return
+  if @is_panning { return move_view(motion) }
+  if @stroke_end is none { brush(@pressed_grove) }
+  brush(grove_under(event))
 }
 
 pub fn lift(event: PointerEvent) {
-  @pointers.lift(event)
+  was_tap = @pointers.lift(event)
+  if was_tap and not @is_panning and @stroke_end is none { thaw(grove_under(event)) }
   @stroke_end = none
 }
 
@@ -94,3 +113,8 @@ pub fn cancel(event: PointerEvent) {
 }
 
 pub fn leave() { @aimed_at = none }
+
+pub fn turn_wheel(event: PointerEvent) {
+  event.prevent_default()
+  move_view(gestures.wheel(event, always_zooms: true))
+}

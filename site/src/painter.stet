@@ -117,7 +117,13 @@ fn Painter.draw_underground(self, edit pass: RenderPass, air: Air) {
     edit pass,
     @rootlets,
     rootlet => (rootlet.limb.quad(air.pixel), rootlet),
-    (at, rootlet) => rootlet.color_at(at, air),
+    (at, rootlet) => rootlet.rim_at(at, air),
+  )
+  crowd.draw(
+    edit pass,
+    @rootlets,
+    rootlet => (rootlet.limb.quad(air.pixel), rootlet),
+    (at, rootlet) => rootlet.core_at(at, air),
   )
 }
 

@@ -1,10 +1,35 @@
 // Which part of the world the window shows.
 import shading { Camera2d, Vec2, vec2 }
+import extra/gestures { Motion }
 import extra/zoomable/zoom { Extent, Zoom }
 import ./scene/land { picture }
 
+const most_zoom = 40.0
+
 // The width and height are the window's, in CSS pixels.
 pub data Viewport { width: F64 = 1.0, height: F64 = 1.0, zoom: Zoom = Zoom.new() }
+
+// A tall window starts zoomed in, so that the forest isn't a thin strip across it.
+pub fn Viewport.new(width: F64, height: F64) -> Viewport {
+  whole = Viewport { width, height }
+  if width >= height { return whole }
+  Viewport {
+    ..whole,
+    zoom: Zoom.new(height * 0.8 / (F64(picture.size.y) * whole.fit()), 0.45, 0.5),
+  }
+}
+
+pub fn Viewport.follow(edit self, motion: Motion) {
+  @zoom.follow(motion, @across(), @down(), most_zoom)
+}
+
+// Zooms in or out about the middle of the window.
+pub fn Viewport.zoom_by(edit self, scale: F64) {
+  @follow(Motion { x: @width / 2.0, y: @height / 2.0, scale })
+}
+
+pub fn Viewport.can_zoom_in(self) -> Bool { @zoom.scale < most_zoom }
+pub fn Viewport.is_zoomed(self) -> Bool { @zoom.scale > 1.0 }
 
 // How many pixels one of the world's units covers when the whole picture is in view.
 fn Viewport.fit(self) -> F64 {
@@ -19,6 +44,15 @@ pub fn Viewport.place_at(self, x: F64, y: F64) -> Vec2 {
   across = zoom.point_at(x, @zoom.x, @zoom.scale, @across())
   down = zoom.point_at(y, @zoom.y, @zoom.scale, @down())
   picture.top_left + vec2(F32(across), F32(down)) * picture.size
+}
+
+// The pixel that a place in the world is drawn at.
+pub fn Viewport.pixel_of(self, at: Vec2) -> (F64, F64) {
+  point = ((at - picture.top_left) / picture.size).to_f64()
+  (
+    zoom.drawn_at(point.x, @zoom.x, @zoom.scale, @across()),
+    zoom.drawn_at(point.y, @zoom.y, @zoom.scale, @down()),
+  )
 }
 
 pub fn Viewport.camera(self) -> Camera2d {

@@ -1,13 +1,24 @@
-// The title, the date and the head count.
+// The title, the head count, the date and the tools.
+import extra/zoomable/buttons
+import ../controls
 import ../readings { Date }
 
 pub view Masthead(date: Date) {
   <header class="masthead">
-    <h1>"Seventeen Years to Say Hello"</h1>
+    <hgroup>
+      <h1>"Seventeen Years to Say Hello"</h1>
+      <p class="population">"{readings.population.with_commas()} underground"</p>
+    </hgroup>
     <p class="date">
       <strong>"{date.year}"</strong>
       if not readings.is_rushing { <span class="season">{date.season.name}</span> }
     </p>
-    <p class="population">"{readings.population.with_commas()} underground"</p>
+    <div class="tools">
+      <buttons.Buttons
+        can_zoom_in={controls.viewport.can_zoom_in()}
+        can_zoom_out={controls.viewport.is_zoomed()}
+        on.zoom={controls.zoom_by(value)}
+      />
+    </div>
   </header>
 }

@@ -1,5 +1,5 @@
 // The roots, and the sap that runs down them.
-import shading { Rgba, Vec2, noise, random, smoothstep, srgb, vec2 }
+import shading { Rgb, Rgba, Vec2, noise, random, smoothstep, srgb, vec2 }
 import ../rules/root { Grove, grove_count }
 import ./air { Air, sap_color }
 import ./land
@@ -29,15 +29,21 @@ pub fn all() -> List<Rootlet> {
   List.filled_by(grove_count, grove => of_grove(grove)).flat_map(root => root)
 }
 
-pub fn Rootlet.color_at(self, at: Vec2, air: Air) -> Rgba {
-  outside = @limb.distance_to(at)
-  off_center =
-    (at - @limb.from).cross((@limb.to - @limb.from).normalize_or_zero()) / @limb.from_radius
-  roundness = 1 - min(off_center * off_center, 1) * 0.55
-  grain = 0.7 + noise(at * vec2(5, 1.2)) * 0.4
+// Every root's dark rim is drawn first, and then every pale core, so that the joints don't show.
+pub fn Rootlet.rim_at(self, at: Vec2, air: Air) -> Rgba {
+  (@color_at(at, air) * 0.42).with_alpha(air.coverage(@limb.distance_to(at)))
+}
+
+pub fn Rootlet.core_at(self, at: Vec2, air: Air) -> Rgba {
+  inside = -@limb.distance_to(at) + air.pixel * 0.3
+  @color_at(at, air).with_alpha(smoothstep(0, @limb.from_radius * 0.6 + air.pixel * 0.5, inside))
+}
+
+fn Rootlet.color_at(self, at: Vec2, air: Air) -> Rgb {
+  grain = 0.55 + noise(at * vec2(4, 0.8)) * 0.3 + noise(at * vec2(19, 4)) * 0.22
 
   // A root is as dark as its trunk where the two meet.
-  color = wood * (roundness * grain * (0.06 + smoothstep(0, 16, @limb.reach) * 0.64))
-  sap = air.groves[@grove].sap_at(@limb.reach - (at - @limb.to).length())
-  (color + sap_color * (sap * roundness)).with_alpha(air.coverage(outside))
+  color = wood * (grain * (0.06 + smoothstep(0, 16, at.y) * 0.64))
+  reach = @limb.reach + (at - @limb.to).dot((@limb.to - @limb.from).normalize_or_zero())
+  color + sap_color * (air.groves[@grove].sap_at(reach) * grain)
 }

@@ -90,7 +90,7 @@ fn add_limbs(edit limbs: List<Limb>, joints: [Joint], parent: Size, tip_radius: 
       from: joints[parent].at,
       to: joint.at,
       from_radius,
-      to_radius: radius,
+      to_radius: if joint.load == 1 { radius * 0.3 } else { radius },
       reach: joint.reach,
     })
 
