@@ -73,3 +73,5 @@ main > .alert { position: fixed; margin: 1rem; }
   background: #1c1420aa;
   pointer-events: none;
 }
+
+dialog.almanac { width: 48rem; max-width: calc(100vw - 1.5rem); }

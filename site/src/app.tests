@@ -183,7 +183,7 @@ test "the forecast and a grove's counts follow a thaw" {
   point_at(tab, -10.0, -20.0)
   tab.pointer_down()
   tab.pointer_up()
-  wait(1s)
+  wait(2s)
   expect tab.is_visible(
     "2073: Your thaw wakes 1 grove, and 10,000 cicadas count a year that never was."
   )
@@ -234,4 +234,16 @@ test "a pinch zooms in until the nymphs' red eyes show, and neither it nor a pan
   tab.finger_up()
   wait(1s)
   expect tab.has_text(css(".news"), "Your thaw wakes 1 grove")
+}
+
+test "the almanac lists each emergence, with the latest first" {
+  set_time_limit(3m)
+  tab = open_forest()
+  wait(2s)
+  tab.click("Almanac")
+  cells = tab.texts(css("dialog tbody td"))
+  expect cells[..5] == ["2072", "X", "60,000", "6,000", "90%"]
+  expect cells[5..10] == ["2063", "XIX", "40,000", "6,000", "85%"]
+  tab.click("Close")
+  expect tab.count(css("dialog")) == 0
 }

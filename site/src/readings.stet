@@ -1,4 +1,5 @@
 // What the panels show, copied from the world whenever it changes.
+import ./rules/almanac { Emergence }
 import ./rules/broods { Cohort }
 import ./rules/forest { Season }
 import ./world { World }
@@ -8,6 +9,7 @@ pub data Date { year: Int, season: Season }
 pub var date: Date? = none
 pub var news = ""
 pub var cohorts: List<Cohort> = []
+pub var almanac: List<Emergence> = []
 pub var appetite = 0
 
 // The seasons go by too fast to read at the highest speed.
@@ -21,6 +23,7 @@ pub fn take_from(world: World) {
   if @date != today { @date = today }
   if @news != world.news { @news = world.news }
   if @cohorts != world.timeline.cohorts { @cohorts = world.timeline.cohorts }
-  @appetite = forest.flock.appetite()
+  if @almanac.last() != world.timeline.almanac.last() { @almanac = world.timeline.almanac }
+  @appetite = world.appetite()
   @is_rushing = world.blur > 0.5
 }

@@ -1,5 +1,6 @@
 // The forest as it's seen. It moves the timeline on, and keeps the animations in step with it.
 import ./news
+import ./rules/flock { cicadas_per_bird }
 import ./rules/root { Grove, grove_count }
 import ./scene/air { Air, Season }
 import ./scene/birds { Bird }
@@ -40,7 +41,7 @@ pub fn World.step(edit self, seconds: F64, pace: Pace) {
   @play_swarms(seconds)
   years = @timeline.now() - before
   for edit bird in @birds { bird.digest(F32(years)) }
-  birds.step(edit @birds, @timeline.forest.flock.birds, @swarms, F32(@time), F32(seconds))
+  birds.step(edit @birds, @appetite() / cicadas_per_bird, @swarms, F32(@time), F32(seconds))
   @blur_seasons(years, seconds)
 }
 
@@ -86,6 +87,11 @@ fn World.play_swarms(edit self, seconds: F64) {
   }
 
   @swarms.retain(swarm => swarm.progress < 1)
+}
+
+// The rules count a feast's chicks at once, but the viewer isn't shown them until it's over.
+pub fn World.appetite(self) -> Size {
+  if @swarms.first() is some(swarm) { swarm.appetite } else { @timeline.forest.flock.appetite() }
 }
 
 pub fn World.air(self, pixel: F32) -> Air {

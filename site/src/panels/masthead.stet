@@ -1,9 +1,13 @@
 // The title, the head count, the date and the tools.
+import icons { Icon }
 import extra/zoomable/buttons
 import ../controls
 import ../readings { Date }
+import ./almanac { Almanac }
 
 pub view Masthead(date: Date) {
+  var shows_almanac = false
+
   <header class="masthead">
     <hgroup>
       <h1>"Seventeen Years to Say Hello"</h1>
@@ -19,6 +23,12 @@ pub view Masthead(date: Date) {
         can_zoom_out={controls.viewport.is_zoomed()}
         on.zoom={controls.zoom_by(value)}
       />
+      <button class="small" on.click={@shows_almanac = true}>
+        <Icon name={icons.book_open}/><span>"Almanac"</span>
+      </button>
     </div>
   </header>
+  if @shows_almanac {
+    <Almanac emergences={readings.almanac} on.close={@shows_almanac = false}/>
+  }
 }

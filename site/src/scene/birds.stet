@@ -1,7 +1,7 @@
 // The birds. They wheel between the trunks until a brood comes up, and then eat. If there's more
 // than they can hold, they end up sitting in the grass, too fat to fly.
 import shading { Quad, Rgba, Vec2, direction, mix, random, sin, smoothstep, srgb, vec2 }
-import ../rules/flock { cicadas_per_bird, most_birds }
+import ../rules/flock { most_birds }
 import ./air { Air }
 import ./land
 import ./shapes { oval, taper }
@@ -36,16 +36,9 @@ pub fn hatch() -> List<Bird> {
 }
 
 pub fn step(edit birds: [Bird], flock_size: Int, swarms: [Swarm], time: F32, seconds: F32) {
-  // The chicks that a feast raises don't turn up until it's over.
-  present = if swarms.first() is some(swarm) {
-    swarm.appetite / cicadas_per_bird
-  } else {
-    flock_size
-  }
-
   hunted = swarms.find_where(swarm => hunt_begins - 0.06 < swarm.progress < hunt_ends)
   for number, edit bird in birds {
-    if number >= present {
+    if number >= flock_size {
       bird.fly_to(place_away(number), 25, seconds)
     } else if bird.is_stuffed {
       bird.fly_to(vec2(bird.at.x, land.ground_y(bird.at.x) - 1), 26, seconds)

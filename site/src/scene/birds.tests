@@ -13,7 +13,7 @@ fn birds_after(cicadas: Size) -> List<Bird> {
   var birds = hatch(), swarms = [Swarm.new(2072, Flock().hunt(adults), 6000)]
   for tick in 0..200 {
     swarms[0].progress = F32(tick) / 220
-    step(edit birds, 55, swarms, F32(tick) / 20, 0.05)
+    step(edit birds, 40, swarms, F32(tick) / 20, 0.05)
   }
 
   birds
