@@ -75,3 +75,4 @@ main > .alert { position: fixed; margin: 1rem; }
 }
 
 dialog.almanac { width: 48rem; max-width: calc(100vw - 1.5rem); }
+dialog.help { width: 38rem; max-width: calc(100vw - 1.5rem); }

@@ -4,6 +4,7 @@ import gpu
 import graphics
 import widgets/tooltips
 import ./controls
+import ./keys
 import ./painter { Painter }
 import ./panels/dock { Dock }
 import ./panels/masthead { Masthead }
@@ -32,6 +33,7 @@ task find_gpu {
 
 task play {
   run while @has_gpu == true and @screen is some(canvas)
+  restart on controls.plantings
 
   var world = World.new(Random.below(1_000_000))
   var painter = Painter()
@@ -49,7 +51,7 @@ task play {
 }
 
 view Page() {
-  <main class="dark">
+  <main class="dark" on.keydown={keys.press(event)}>
     <canvas
       role="img"
       aria-label="A forest in cutaway, with a hundred thousand young cicadas among its roots."

@@ -247,3 +247,18 @@ test "the almanac lists each emergence, with the latest first" {
   tab.click("Close")
   expect tab.count(css("dialog")) == 0
 }
+
+test "the keys aim, thaw and zoom, and a new forest undoes it all" {
+  set_time_limit(3m)
+  tab = open_forest()
+  wait(200ms)
+  for key in ["1", "[", "[", "t", "]", "t", "+"] { tab.press(key) }
+  wait(1s)
+  expect tab.has_text(css(".news"), "Your thaw wakes 2 groves") and not tab.is_disabled("Show all")
+  expect tab.texts(css(".counts strong")) == ["Elm"]
+
+  tab.click("How it works")
+  tab.click("Start a new forest")
+  wait(500ms)
+  expect year_shown(tab) == 2072 and tab.texts(css(".numerals")) == ["X", "XIX"]
+}

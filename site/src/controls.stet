@@ -12,6 +12,10 @@ pub var is_wild = true
 pub var viewport = Viewport {}
 pub var aimed_at: Grove? = none
 pub var has_brushed = false
+
+// The world starts over whenever this goes up.
+pub var plantings = 0
+
 var pointers = gestures.Pointers.new()
 var is_panning = false
 var pressed_grove: Grove = 0
@@ -53,6 +57,16 @@ pub fn set_wild(is_on: Bool) { @is_wild = is_on }
 pub fn thaw(grove: Grove) {
   @orders.push(:thaw(grove))
   @has_brushed = true
+}
+
+pub fn move_aim(step: Int) {
+  grove = @aimed_at else land.nearest_grove(@viewport.place_at(@viewport.width / 2.0, 0.0).x)
+  @aimed_at = Grove.of(grove + step) else grove
+}
+
+pub fn replant() {
+  @plantings += 1
+  @pace = :years
 }
 
 // The zoom is kept, unless the window has turned on its side.

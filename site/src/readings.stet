@@ -17,6 +17,9 @@ pub var is_rushing = false
 
 pub live population = @cohorts.sum(cohort => cohort.size)
 
+// In summer the ground may be empty only because everyone is up in the trees.
+pub live is_extinct = @population == 0 and @date?.season != :summer
+
 pub fn take_from(world: World) {
   forest = world.timeline.forest
   today = Date { year: forest.year, season: forest.season }

@@ -17,7 +17,12 @@ pub view Dock(year: Int) {
       <p class="news" aria-live={if readings.is_rushing { "off" } else { "polite" }}>
         {readings.news}
       </p>
-      if controls.aimed_at is some(grove) and controls.has_brushed {
+      if readings.is_extinct {
+        <p class="hint">
+          "The last brood is gone. "
+          <button class="link" on.click={controls.replant()}>"Start a new forest"</button>
+        </p>
+      } else if controls.aimed_at is some(grove) and controls.has_brushed {
         <GroveCounts grove={grove}/>
       } else {
         <p class="hint">"Drag across some trees to give them a false spring."</p>

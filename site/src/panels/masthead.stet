@@ -4,9 +4,11 @@ import extra/zoomable/buttons
 import ../controls
 import ../readings { Date }
 import ./almanac { Almanac }
+import ./help { Help }
 
 pub view Masthead(date: Date) {
   var shows_almanac = false
+  var shows_help = false
 
   <header class="masthead">
     <hgroup>
@@ -26,8 +28,12 @@ pub view Masthead(date: Date) {
       <button class="small" on.click={@shows_almanac = true}>
         <Icon name={icons.book_open}/><span>"Almanac"</span>
       </button>
+      <button class="small" on.click={@shows_help = true}>
+        <Icon name={icons.info}/><span>"How it works"</span>
+      </button>
     </div>
   </header>
+  if @shows_help { <Help on.close={@shows_help = false}/> }
   if @shows_almanac {
     <Almanac emergences={readings.almanac} on.close={@shows_almanac = false}/>
   }

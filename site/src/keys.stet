@@ -1,0 +1,36 @@
+// The keyboard.
+import extra/gestures
+import widgets/shortcuts { Command, Listener }
+import ./controls
+import ./timeline { Pace }
+
+pub type Action = aim(step: Int) | thaw | pace(Pace) | next_brood
+
+pub const commands: List<Command<Action>> = [
+  Command { id: :aim(-1), label: "Aim at the grove to the left", keys: "[" },
+  Command { id: :aim(1), label: "Aim at the grove to the right", keys: "]" },
+  Command { id: :thaw, label: "Thaw that grove", keys: "t" },
+  Command { id: :pace(:paused), label: "Pause", keys: "1" },
+  Command { id: :pace(:seasons), label: "Watch the seasons", keys: "2" },
+  Command { id: :pace(:years), label: "Watch the years", keys: "3" },
+  Command { id: :pace(:centuries), label: "Watch the centuries", keys: "4" },
+  Command { id: :next_brood, label: "Skip to the next brood", keys: "n" },
+]
+
+var listener = Listener()
+
+pub fn press(event: KeyEvent) {
+  if @listener.press(event, commands) is some(action) { return run(action) }
+  motion = gestures.key(event, controls.viewport.width, controls.viewport.height) else return
+  event.prevent_default()
+  controls.move_view(motion)
+}
+
+fn run(action: Action) {
+  match action {
+    :aim(step) => controls.move_aim(step)
+    :thaw => if controls.aimed_at is some(grove) { controls.thaw(grove) }
+    :pace(pace) => controls.set_pace(pace)
+    :next_brood => controls.skip_to_next_brood()
+  }
+}

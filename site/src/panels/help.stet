@@ -1,0 +1,37 @@
+// How the forest works, and what can be done to it.
+import widgets/dialog
+import widgets/shortcuts
+import ../controls
+import ../keys
+
+pub view Help(on.close) {
+  <dialog.Dialog aria-label="How it works" class="help" on.close={on.close()}>
+    <h2>"How it works"</h2>
+    <p>
+      "Every speck among the roots is one young cicada. It counts the pulses of sap in its own root, "
+      "and comes up when it has reached 17 (or 13) and the soil is warm. Those that will come up in "
+      "the same summer are a brood, and share a color."
+    </p>
+    <p>
+      "Drag across the trees, and they wake in midwinter. Their cicadas count one pulse too many, and "
+      "come up a year early. The birds will finish off one grove's worth, but three or four groves "
+      "can found a brood that lasts. Thaw the others later, and the broods join again."
+    </p>
+    <p>
+      "Each trunk is a calendar, a century tall, of the skins that were shed on it. Scroll or pinch "
+      "to look closely, and drag the soil to move about."
+    </p>
+    <shortcuts.Sheet commands={keys.commands}/>
+    <footer>
+      <button
+        on.click={
+          controls.replant()
+          on.close()
+        }
+      >
+        "Start a new forest"
+      </button>
+      <button class="primary" autofocus on.click={on.close()}>"Close"</button>
+    </footer>
+  </dialog.Dialog>
+}
