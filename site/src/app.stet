@@ -32,18 +32,29 @@ task find_gpu {
 }
 
 task play {
-  run while @has_gpu == true and @screen is some(canvas)
+  run while @screen is some(canvas)
   restart on controls.plantings
 
   var world = World.new(Random.below(1_000_000))
+  loop {
+    if @has_gpu == true { await animate(edit world, canvas) }
+    await sleep(20ms)
+  }
+}
+
+// Returns if the GPU is lost. The world then waits, just as it was, for another.
+fn animate(edit world: World, canvas: HTMLCanvasElement) {
   var painter = Painter()
   var last_frame = await Window.next_frame()
   loop {
     now = await Window.next_frame()
+    if @has_gpu != true { return }
+
     controls.steer(edit world)
     world.step(min((now - last_frame) / 1000.0, longest_frame_seconds), controls.pace)
     readings.take_from(world)
     last_frame = now
+
     graphics.resize_to_display(canvas)
     controls.resize(F64(canvas.client_width), F64(canvas.client_height))
     painter.draw(world, canvas, controls.viewport.camera())

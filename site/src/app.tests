@@ -262,3 +262,15 @@ test "the keys aim, thaw and zoom, and a new forest undoes it all" {
   wait(500ms)
   expect year_shown(tab) == 2072 and tab.texts(css(".numerals")) == ["X", "XIX"]
 }
+
+test "the forest outlives a GPU that's lost" {
+  set_time_limit(3m)
+  tab = open_forest()
+  wait(200ms)
+  for key in ["1", "[", "t"] { tab.press(key) }
+  wait(1s)
+  tab.lose_gpu(missing_for: 1s)
+  look_after(tab, 6s)
+  expect year_shown(tab) == 2073
+  expect colors_around(tab, -13.0, 30.0, 8.0).any(is_blue)
+}

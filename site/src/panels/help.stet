@@ -6,7 +6,7 @@ import ../keys
 
 pub view Help(on.close) {
   <dialog.Dialog aria-label="How it works" class="help" on.close={on.close()}>
-    <h2>"How it works"</h2>
+    <h2 tabindex="-1" autofocus>"How it works"</h2>
     <p>
       "Every speck among the roots is one young cicada. It counts the pulses of sap in its own root, "
       "and comes up when it has reached 17 (or 13) and the soil is warm. Those that will come up in "
@@ -31,7 +31,7 @@ pub view Help(on.close) {
       >
         "Start a new forest"
       </button>
-      <button class="primary" autofocus on.click={on.close()}>"Close"</button>
+      <button class="primary" on.click={on.close()}>"Close"</button>
     </footer>
   </dialog.Dialog>
 }
