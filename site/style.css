@@ -76,3 +76,32 @@ main > .alert { position: fixed; margin: 1rem; }
 
 dialog.almanac { width: 48rem; max-width: calc(100vw - 1.5rem); }
 dialog.help { width: 38rem; max-width: calc(100vw - 1.5rem); }
+
+/* In a narrow window the story gets a row of its own, and the tools lose their words. */
+@media (max-width: 1100px) {
+  .dock { grid-template-columns: auto minmax(0, 26rem); justify-content: space-between; }
+  .story { grid-row: 1; grid-column: 1 / -1; text-shadow: 0 0 6px #0b0910, 0 0 3px #0b0910; }
+  .forecast { width: auto; }
+  .tools > button span { position: absolute; clip-path: inset(50%); white-space: nowrap; width: 1px; overflow: hidden; }
+}
+
+@media (max-width: 640px) {
+  .masthead { grid-template-columns: 1fr auto; padding-inline: 0.9rem; }
+  .masthead h1 { font-size: 1.1rem; }
+  .date { grid-row: 2; justify-self: start; }
+  .tools > div { display: none; }
+  .dock { grid-template-columns: 100%; padding-inline: 0.9rem; background: linear-gradient(transparent, #0b0910dd 15%); }
+  .time { grid-row: 3; }
+  .time .segmented { display: flex; }
+  .time .segmented button { flex: 1; }
+  .news { font-size: 1rem; }
+  .forecast { height: 2.8rem; margin-top: 0.4rem; }
+}
+
+@media (max-height: 520px) and (min-width: 641px) {
+  .dock { grid-template-columns: auto 1fr 15rem; gap: 1rem; padding-block: 0.8rem 0.4rem; }
+  .story { grid-column: 2; font-size: 0.85rem; }
+  .news { font-size: 0.95rem; }
+  .time, .forecast { grid-row: 1; }
+  .forecast { height: 3rem; }
+}

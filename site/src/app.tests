@@ -274,3 +274,15 @@ test "the forest outlives a GPU that's lost" {
   expect year_shown(tab) == 2073
   expect colors_around(tab, -13.0, 30.0, 8.0).any(is_blue)
 }
+
+test "the panels fit on a phone, whichever way it's held" {
+  set_time_limit(3m)
+  (width, height) = each((390, 800), (800, 390))
+  tab = open_forest()
+  tab.resize(width, height)
+  wait(300ms)
+  for part in [".tools", ".date", ".time", ".story", ".forecast"] {
+    box = tab.bounding_box(css(part))
+    expect box.x >= 0.0 and box.x + box.width <= F64(width) and box.y + box.height <= F64(height)
+  }
+}
