@@ -51,6 +51,7 @@ pub fn Forest.thaw(edit self, grove: Grove) -> Bool {
   }
 
   claim if not result { identical(self, old self) }
+  claim @season == old @season and @year == old @year
 
   // No cicada hears of a thaw in another grove.
   claim every other in 0..grove_count {
@@ -66,6 +67,7 @@ pub fn Forest.thaw(edit self, grove: Grove) -> Bool {
 // The true spring sends one pulse down every root.
 pub fn Forest.begin_spring(edit self) {
   require @season == :winter
+  claim @season == :spring and @year == old @year
   claim every grove in 0..grove_count { root.has_pulsed_once((old @roots)[grove], @roots[grove]) }
 
   for grove in 0..grove_count { @roots[grove].pulse() }
@@ -75,6 +77,7 @@ pub fn Forest.begin_spring(edit self) {
 // The cicadas that are ready come up, the birds eat what they can, and the survivors lay.
 pub fn Forest.begin_summer(edit self, soil: SoilDegrees) -> Feast {
   require @season == :spring
+  claim @season == :summer and @year == old @year
   claim every grove in 0..grove_count {
     root.has_emptied((old @roots)[grove], @roots[grove], soil[grove])
   }
@@ -105,6 +108,7 @@ spec fn ready_count(roots: [Root], soil: SoilDegrees, groves: Int) -> Int {
 // The eggs hatch. Returns how many of the young find a place on a root.
 pub fn Forest.begin_autumn(edit self) -> Int {
   require @season == :summer
+  claim @season == :autumn and @year == old @year
   claim every grove in 0..grove_count {
     root.has_only_gained_hatchlings((old @roots)[grove], @roots[grove])
   }
@@ -122,6 +126,7 @@ pub fn Forest.begin_autumn(edit self) -> Int {
 // A new year begins, and the roots are still.
 pub fn Forest.begin_winter(edit self) {
   require @season == :autumn
+  claim @season == :winter and @year == old @year + 1
   claim identical(@roots, old @roots)
 
   @year += 1
