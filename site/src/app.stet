@@ -9,6 +9,7 @@ import ./painter { Painter }
 import ./panels/dock { Dock }
 import ./panels/masthead { Masthead }
 import ./panels/ruler { Ruler }
+import ./pointer
 import ./readings
 import ./world { World }
 
@@ -67,12 +68,12 @@ view Page() {
       role="img"
       aria-label="A forest in cutaway, with a hundred thousand young cicadas among its roots."
       on.mount={@screen = element}
-      on.pointerdown={controls.press(event)}
-      on.pointermove={controls.move(event)}
-      on.pointerup={controls.lift(event)}
-      on.pointercancel={controls.cancel(event)}
-      on.wheel={controls.turn_wheel(event)}
-      on.pointerleave={controls.leave()}
+      on.pointerdown={pointer.press(event)}
+      on.pointermove={pointer.move(event)}
+      on.pointerup={pointer.lift(event)}
+      on.pointercancel={pointer.cancel(event)}
+      on.wheel={pointer.turn_wheel(event)}
+      on.pointerleave={pointer.leave()}
     ></canvas>
     if @has_gpu == false {
       <p class="alert">"This page needs WebGPU."</p>

@@ -3,7 +3,7 @@ import ./scene/calendar
 import ./scene/land
 import ./looking {
   brightness, color_at, colors_around, is_blue, is_green, is_mint, is_orange, is_red, look_after,
-  open_forest, point_at,
+  open_forest, point_at, year_shown,
 }
 
 with test_tabs
@@ -77,7 +77,7 @@ test "skins stripe each trunk at the years that its broods came up" {
   look_after(tab, 500ms)
   expect stripe(tab, 0, 2055).count(is_orange) >= 4
   expect stripe(tab, 9, 2063).count(is_mint) >= 4
-  expect (stripe(tab, 0, 2063) + stripe(tab, 9, 2055) + stripe(tab, 0, 2072)).all(
+  expect (stripe(tab, 0, 2063) + stripe(tab, 8, 2055) + stripe(tab, 0, 2072)).all(
     color => brightness(color) < 70
   )
 
@@ -135,10 +135,6 @@ test "a stroke thaws the groves that it crosses, and only their cicadas change b
   expect frozen.count(is_orange) >= 3 and not frozen.any(is_blue)
 }
 
-fn year_shown(tab: BrowserTab) -> Int {
-  tab.texts(css(".date strong"))[0].to_int() else panic("the year isn't a number")
-}
-
 test "the page tells the date, the head count and the news" {
   set_time_limit(3m)
   tab = open_forest()
@@ -149,25 +145,6 @@ test "the page tells the date, the head count and the news" {
   wait(2s)
   expect tab.is_visible("40,000 underground") and tab.is_visible("summer")
   expect tab.is_visible("2072: Brood X comes up, 60,000 strong. The birds are full after 6,000.")
-}
-
-test "the buttons pause, skip to the next brood, and speed through the years" {
-  set_time_limit(3m)
-  tab = open_forest()
-  wait(200ms)
-  tab.click("Wild weather")
-  tab.click("Pause")
-  wait(3s)
-  expect tab.is_visible("spring") and not tab.is_checked("Wild weather")
-
-  tab.click("Next brood")
-  wait(4s)
-  expect tab.is_visible("2076: Brood XIX comes up, 40,000 strong. The birds are full after 6,000.")
-  expect year_shown(tab) == 2076
-
-  tab.click("Centuries")
-  wait(3s)
-  expect year_shown(tab) == 2112 and tab.count(css(".season")) == 0
 }
 
 test "the forecast and a grove's counts follow a thaw" {
@@ -210,32 +187,6 @@ test "the ruler's years stand level with their stripes" {
   expect (mark.y + mark.height / 2.0 - (64.0 - 13.6) * 4.0).abs() < 1.0
 }
 
-test "a pinch zooms in until the nymphs' red eyes show, and neither it nor a pan thaws anything" {
-  set_time_limit(3m)
-  tab = open_forest()
-  canvas = css("canvas")
-  wait(200ms)
-  tab.click("Pause")
-  tab.finger_down(canvas, 750.0, 340.0)
-  tab.finger_down(canvas, 758.0, 340.0, 2)
-  tab.finger_move(canvas, 500.0, 340.0)
-  tab.finger_up()
-  tab.finger_up(2)
-  tab.finger_down(canvas, 400.0, 250.0)
-  tab.finger_move(canvas, 420.0, 270.0)
-  tab.finger_up()
-  look_after(tab, 2s)
-  expect tab.is_visible("spring") and not tab.is_disabled("Show all")
-  closeup = List.filled_by(400, k => tab.color_at(canvas, F64(k % 20) * 41.0, F64(k / 20) * 24.0))
-  expect closeup.any(is_red) and closeup.count(is_mint) > 20
-
-  tab.click("Show all")
-  tab.finger_down(canvas, 140.0, 150.0)
-  tab.finger_up()
-  wait(1s)
-  expect tab.has_text(css(".news"), "Your thaw wakes 1 grove")
-}
-
 test "the almanac lists each emergence, with the latest first" {
   set_time_limit(3m)
   tab = open_forest()
@@ -246,21 +197,6 @@ test "the almanac lists each emergence, with the latest first" {
   expect cells[5..10] == ["2063", "XIX", "40,000", "6,000", "85%"]
   tab.click("Close")
   expect tab.count(css("dialog")) == 0
-}
-
-test "the keys aim, thaw and zoom, and a new forest undoes it all" {
-  set_time_limit(3m)
-  tab = open_forest()
-  wait(200ms)
-  for key in ["1", "[", "[", "t", "]", "t", "+"] { tab.press(key) }
-  wait(1s)
-  expect tab.has_text(css(".news"), "Your thaw wakes 2 groves") and not tab.is_disabled("Show all")
-  expect tab.texts(css(".counts strong")) == ["Elm"]
-
-  tab.click("How it works")
-  tab.click("Start a new forest")
-  wait(500ms)
-  expect year_shown(tab) == 2072 and tab.texts(css(".numerals")) == ["X", "XIX"]
 }
 
 test "the forest outlives a GPU that's lost" {

@@ -1,6 +1,7 @@
 // What the viewer is doing. Handlers note it here, and `steer` passes it to the world on each
 // frame.
 import extra/gestures
+import ./pointer
 import ./rules/root { Grove }
 import ./scene/land
 import ./timeline { Pace }
@@ -16,13 +17,6 @@ pub var has_brushed = false
 // The world starts over whenever this goes up.
 pub var plantings = 0
 
-var pointers = gestures.Pointers.new()
-var is_panning = false
-var pressed_grove: Grove = 0
-
-// `stroke_end` is the last grove that the brush touched, for as long as it's down.
-var stroke_end: Grove? = none
-
 // These wait for the next frame.
 type Order = thaw(Grove) | skip | stop_skipping
 var orders: List<Order> = []
@@ -37,7 +31,7 @@ pub fn steer(edit world: World) {
   }
 
   world.timeline.is_wild = @is_wild
-  world.timeline.is_brushing = @stroke_end is not none
+  world.timeline.is_brushing = pointer.is_brushing
   world.aimed_at = @aimed_at
 }
 
@@ -58,6 +52,8 @@ pub fn thaw(grove: Grove) {
   @orders.push(:thaw(grove))
   @has_brushed = true
 }
+
+pub fn aim_at(grove: Grove?) { @aimed_at = grove }
 
 pub fn move_aim(step: Int) {
   grove = @aimed_at else land.nearest_grove(@viewport.place_at(@viewport.width / 2.0, 0.0).x)
@@ -82,53 +78,3 @@ pub fn resize(width: F64, height: F64) {
 
 pub fn zoom_by(scale: F64) { @viewport.zoom_by(scale) }
 pub fn move_view(motion: gestures.Motion) { @viewport.follow(motion) }
-
-// ## The pointer
-
-fn grove_under(event: PointerEvent) -> Grove {
-  land.nearest_grove(@viewport.place_at(event.x, event.y).x)
-}
-
-// A quick stroke may jump several groves between two events, and thaws those too.
-fn brush(grove: Grove) {
-  from = @stroke_end else grove
-  for crossed in min(from, grove)..=max(from, grove) { thaw(crossed) }
-  @stroke_end = grove
-}
-
-// A drag brushes, unless it begins in the soil of a picture that's zoomed in, when it pans. A
-// finger waits to brush until it moves or lifts, since it may be the first of a pinch.
-pub fn press(event: PointerEvent) {
-  if event.button != 0 { return }
-  @pointers.press(event)
-  is_in_soil = @viewport.place_at(event.x, event.y).y > 0
-  @is_panning = @pointers.count() > 1 or (@viewport.is_zoomed() and is_in_soil)
-  if @is_panning { @stroke_end = none } else if not event.touch { brush(grove_under(event)) }
-  @pressed_grove = grove_under(event)
-}
-
-pub fn move(event: PointerEvent) {
-  @aimed_at = grove_under(event)
-  motion = @pointers.move(event) else return
-  if @is_panning { return move_view(motion) }
-  if @stroke_end is none { brush(@pressed_grove) }
-  brush(grove_under(event))
-}
-
-pub fn lift(event: PointerEvent) {
-  was_tap = @pointers.lift(event)
-  if was_tap and not @is_panning and @stroke_end is none { thaw(grove_under(event)) }
-  @stroke_end = none
-}
-
-pub fn cancel(event: PointerEvent) {
-  @pointers.cancel(event)
-  @stroke_end = none
-}
-
-pub fn leave() { @aimed_at = none }
-
-pub fn turn_wheel(event: PointerEvent) {
-  event.prevent_default()
-  move_view(gestures.wheel(event, always_zooms: true))
-}

@@ -47,3 +47,7 @@ pub fn is_red(color: TestColor) -> Bool { color.r > color.g + 50 and color.r > c
 pub fn is_blue(color: TestColor) -> Bool { color.b > color.g + 30 and color.g > color.r + 10 }
 pub fn is_orange(color: TestColor) -> Bool { color.r > color.g + 45 and color.g > color.b + 15 }
 pub fn is_mint(color: TestColor) -> Bool { color.g > color.r + 20 and color.b > color.r + 15 }
+
+pub fn year_shown(tab: BrowserTab) -> Int {
+  tab.texts(css(".date strong"))[0].to_int() else panic("the year isn't a number")
+}

@@ -4,22 +4,25 @@ import browser
 import gpu
 import graphics { Frame, RenderPass }
 import shading { Camera2d, Quad, black, vec2 }
+import ./rules/almanac { Emergence }
 import ./scene/air { Air }
+import ./scene/birds { Bird }
 import ./scene/calendar { Skin }
 import ./scene/crowd
 import ./scene/land
+import ./scene/leaves { Leaf }
 import ./scene/nymphs { Burrow }
 import ./scene/roots { Rootlet }
 import ./scene/sky
 import ./scene/snow { Flake }
 import ./scene/soil
 import ./scene/swarm { Flyer, Show, Swarm }
-import ./scene/trees { Bough, Leaf, Row, Trunk }
+import ./scene/trees { Bough, Row, Trunk }
 import ./world { World }
 
 data Trees { trunks: gpu.Buffer<Trunk>, boughs: gpu.Buffer<Bough>, leaves: gpu.Buffer<Leaf> }
 
-// `edition` is the world's, as of when the nymphs and the skins were last copied from it.
+// `edition` and `latest_emergence` are the world's as of the last frame.
 pub type Painter {
   distant_trees: Trees,
   great_trees: Trees,
@@ -29,6 +32,7 @@ pub type Painter {
   skins: gpu.Buffer<Skin>,
   flyers_by_year: Map<Int, gpu.Buffer<Flyer>> = Map(),
   edition: Int? = none,
+  latest_emergence: Emergence? = none,
 }
 
 pub fn Painter.new() -> Painter {
@@ -48,34 +52,15 @@ pub fn Painter.draw(edit self, world: World, canvas: HTMLCanvasElement, camera: 
   air = world.air(camera.size.y / F32(frame.height))
   frame.render_to_screen(black, (edit pass) => {
     pass.camera = camera
-    pass.fill(pixel => {
-      at = pixel.position_2d()
-      if at.y < land.ground_y(at.x) { sky.color_at(at, air) } else { soil.color_at(at, air) }
-    })
-
+    draw_backdrop(edit pass, air)
     @distant_trees.draw(edit pass, air)
     @draw_underground(edit pass, air)
     @great_trees.draw(edit pass, air)
-    crowd.draw(
-      edit pass,
-      @skins,
-      skin => skin.sprite(air),
-      (at, skin) => skin.color_at(at, air.pixel),
-    )
-    crowd.draw(
-      edit pass,
-      @flakes,
-      flake => flake.sprite(air),
-      (at, flake) => flake.color_at(at, air),
-    )
+    @draw_skins(edit pass, air)
+    @draw_flakes(edit pass, air)
     draw_ground_cover(edit pass, air)
     for swarm in world.swarms { @draw_swarm(edit pass, swarm, air) }
-    crowd.draw(
-      edit pass,
-      gpu.Buffer.of(world.birds),
-      bird => bird.sprite(),
-      (at, bird) => bird.color_at(at, air),
-    )
+    draw_birds(edit pass, world.birds, air)
   })
 }
 
@@ -88,11 +73,13 @@ fn Painter.catch_up(edit self, world: World) {
     }
   }
 
-  if @edition == world.edition { return }
-  forest = world.timeline.forest
-  nymphs.move_in(edit @burrows, forest)
-  @skins = gpu.Buffer.of(calendar.skins(world.timeline.almanac, forest.year))
-  @edition = world.edition
+  (forest, almanac) = (world.timeline.forest, world.timeline.almanac)
+  if @edition != world.edition { nymphs.move_in(edit @burrows, forest) }
+  if @latest_emergence != almanac.last() {
+    @skins = gpu.Buffer.of(calendar.skins(almanac, forest.year))
+  }
+
+  (@edition, @latest_emergence) = (world.edition, almanac.last())
 }
 
 fn Painter.draw_swarm(self, edit pass: RenderPass, swarm: Swarm, air: Air) {
@@ -127,6 +114,19 @@ fn Painter.draw_underground(self, edit pass: RenderPass, air: Air) {
   )
 }
 
+fn Painter.draw_skins(self, edit pass: RenderPass, air: Air) {
+  crowd.draw(
+    edit pass,
+    @skins,
+    skin => skin.sprite(air),
+    (at, skin) => skin.color_at(at, air.pixel),
+  )
+}
+
+fn Painter.draw_flakes(self, edit pass: RenderPass, air: Air) {
+  crowd.draw(edit pass, @flakes, flake => flake.sprite(air), (at, flake) => flake.color_at(at, air))
+}
+
 fn Trees.of(row: Row) -> Trees {
   Trees {
     trunks: gpu.Buffer.of(row.trunks),
@@ -149,6 +149,22 @@ fn Trees.draw(self, edit pass: RenderPass, air: Air) {
     (at, trunk) => trunk.color_at(at, air),
   )
   crowd.draw(edit pass, @leaves, leaf => leaf.sprite(air), (at, leaf) => leaf.color_at(at, air))
+}
+
+fn draw_backdrop(edit pass: RenderPass, air: Air) {
+  pass.fill(pixel => {
+    at = pixel.position_2d()
+    if at.y < land.ground_y(at.x) { sky.color_at(at, air) } else { soil.color_at(at, air) }
+  })
+}
+
+fn draw_birds(edit pass: RenderPass, birds: [Bird], air: Air) {
+  crowd.draw(
+    edit pass,
+    gpu.Buffer.of(birds),
+    bird => bird.sprite(),
+    (at, bird) => bird.color_at(at, air),
+  )
 }
 
 fn draw_ground_cover(edit pass: RenderPass, air: Air) {

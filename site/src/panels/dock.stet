@@ -3,7 +3,7 @@ import icons { Icon }
 import ../controls
 import ../readings
 import ../rules/root { Grove }
-import ../scene/trees { Species }
+import ../scene/leaves { Species }
 import ../timeline { Pace }
 import ./forecast { Forecast }
 import ./swatch { Swatch }

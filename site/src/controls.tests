@@ -1,0 +1,64 @@
+import test_tabs { css, wait }
+import ./looking { is_mint, is_red, look_after, open_forest, year_shown }
+
+with test_tabs
+
+test "the buttons pause, skip to the next brood, and speed through the years" {
+  set_time_limit(3m)
+  tab = open_forest()
+  wait(200ms)
+  tab.click("Wild weather")
+  tab.click("Pause")
+  wait(3s)
+  expect tab.is_visible("spring") and not tab.is_checked("Wild weather")
+
+  tab.click("Next brood")
+  wait(4s)
+  expect tab.is_visible("2076: Brood XIX comes up, 40,000 strong. The birds are full after 6,000.")
+  expect year_shown(tab) == 2076
+
+  tab.click("Centuries")
+  wait(3s)
+  expect year_shown(tab) == 2112 and tab.count(css(".season")) == 0
+}
+
+test "a pinch zooms in until the nymphs' red eyes show, and neither it nor a pan thaws anything" {
+  set_time_limit(3m)
+  tab = open_forest()
+  canvas = css("canvas")
+  wait(200ms)
+  tab.click("Pause")
+  tab.finger_down(canvas, 750.0, 340.0)
+  tab.finger_down(canvas, 758.0, 340.0, 2)
+  tab.finger_move(canvas, 500.0, 340.0)
+  tab.finger_up()
+  tab.finger_up(2)
+  tab.finger_down(canvas, 400.0, 250.0)
+  tab.finger_move(canvas, 420.0, 270.0)
+  tab.finger_up()
+  look_after(tab, 2s)
+  expect tab.is_visible("spring") and not tab.is_disabled("Show all")
+  closeup = List.filled_by(400, k => tab.color_at(canvas, F64(k % 20) * 41.0, F64(k / 20) * 24.0))
+  expect closeup.any(is_red) and closeup.count(is_mint) > 20
+
+  tab.click("Show all")
+  tab.finger_down(canvas, 140.0, 150.0)
+  tab.finger_up()
+  wait(1s)
+  expect tab.has_text(css(".news"), "Your thaw wakes 1 grove")
+}
+
+test "the keys aim, thaw and zoom, and a new forest undoes it all" {
+  set_time_limit(3m)
+  tab = open_forest()
+  wait(200ms)
+  for key in ["1", "[", "[", "t", "]", "t", "+"] { tab.press(key) }
+  wait(1s)
+  expect tab.has_text(css(".news"), "Your thaw wakes 2 groves") and not tab.is_disabled("Show all")
+  expect tab.texts(css(".counts strong")) == ["Elm"]
+
+  tab.click("How it works")
+  tab.click("Start a new forest")
+  wait(500ms)
+  expect year_shown(tab) == 2072 and tab.texts(css(".numerals")) == ["X", "XIX"]
+}
