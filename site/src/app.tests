@@ -1,6 +1,7 @@
 import test_tabs { BrowserTab, TestColor, css, open_tab, wait }
 import ./scene/calendar
 import ./scene/land
+import ./scene/trees
 import ./looking {
   brightness, color_at, colors_around, is_blue, is_green, is_mint, is_orange, is_red, look_after,
   open_forest, point_at, year_shown,
@@ -221,4 +222,27 @@ test "the panels fit on a phone, whichever way it's held" {
     box = tab.bounding_box(css(part))
     expect box.x >= 0.0 and box.x + box.width <= F64(width) and box.y + box.height <= F64(height)
   }
+}
+
+test "snow falls in winter, but not where there's a thaw" {
+  set_time_limit(3m)
+  tab = open_forest()
+  wait(200ms)
+  point_at(tab, -88.0, -20.0)
+  tab.pointer_down()
+  point_at(tab, -10.0, -20.0)
+  look_after(tab, 3s)
+  expect flakes_against_trunks(tab, 5) >= 2
+  expect flakes_against_trunks(tab, 0) == 0
+}
+
+// The bare bark at the top of five trunks is dark, so a bluish pixel there is a snowflake.
+fn flakes_against_trunks(tab: BrowserTab, first_grove: Int) -> Int {
+  colors = List.filled_by(500, k => {
+    trunk = trees.great_trunk(first_grove + k / 100)
+    at = trunk.center_at(-25.5 + F32(k % 25) * 0.25)
+    color_at(tab, F64(at.x) + F64(k / 25 % 4) * 0.5 - 0.75, F64(at.y))
+  })
+
+  colors.count(color => color.b > 90 and color.b > color.r)
 }

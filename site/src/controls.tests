@@ -1,5 +1,6 @@
 import test_tabs { css, wait }
-import ./looking { is_mint, is_red, look_after, open_forest, year_shown }
+import ./looking { color_at, is_mint, is_red, look_after, open_forest, point_at, year_shown }
+import ./scene/land
 
 with test_tabs
 
@@ -61,4 +62,44 @@ test "the keys aim, thaw and zoom, and a new forest undoes it all" {
   tab.click("Start a new forest")
   wait(500ms)
   expect year_shown(tab) == 2072 and tab.texts(css(".numerals")) == ["X", "XIX"]
+}
+
+// The forest recovers from almost anything. A search found these strokes, one for each winter.
+const ruinous_strokes = [(4, 8), (4, 5), (4, 5), (5, 8), (4, 5), (6, 7), (1, 6), (2, 9), (3, 9)]
+
+test "a forest that's shattered into small broods is eaten, and the page offers a new one" {
+  set_time_limit(5m)
+  tab = open_forest()
+  wait(200ms)
+  tab.click("Wild weather")
+  for (first, last) in ruinous_strokes {
+    point_at(tab, F64(land.grove_x(first)), -20.0)
+    tab.pointer_down()
+    point_at(tab, F64(land.grove_x(last)), -20.0)
+    tab.pointer_up()
+    wait(3200ms)
+  }
+
+  tab.click("Centuries")
+  wait(15s)
+  expect tab.is_visible("0 underground") and tab.is_disabled("Next brood")
+  tab.click("Start a new forest")
+  wait(500ms)
+  expect tab.is_visible("100,000 underground")
+}
+
+test "the wheel zooms, and pointing at a grove lights it" {
+  set_time_limit(3m)
+  tab = open_forest()
+  wait(200ms)
+  tab.click("Pause")
+  look_after(tab, 200ms)
+  unlit = color_at(tab, 33.0, -26.0)
+  point_at(tab, 30.0, -20.0)
+  look_after(tab, 500ms)
+  expect color_at(tab, 33.0, -26.0).r > unlit.r + 8
+
+  expect tab.is_disabled("Show all")
+  tab.scroll_by(css("canvas"), 0.0, -200.0)
+  expect not tab.is_disabled("Show all")
 }

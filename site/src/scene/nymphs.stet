@@ -6,6 +6,7 @@ import shading { Quad, Vec2, direction, mix, fract, random, sin }
 import ../rules/broods { Brood }
 import ../rules/forest { Forest, burrows_per_root }
 import ../rules/root { Grove, Nymph, grove_count }
+import ../timeline { autumn_begins }
 import ./air { Air, sap_color }
 import ./cicada { Figure }
 import ./colors
@@ -80,6 +81,7 @@ fn Tenant.unpack(packed: u32) -> Tenant {
 pub fn Burrow.sprite(self, air: Air) -> (Quad, Figure)? {
   if @tenant == 0 { return none }
   (tenant, grove) = (Tenant.unpack(@tenant), air.groves[@grove])
+  if tenant.percent_grown == 0 and @is_yet_to_be_reached(air) { return none }
   is_yet_to_hear = grove.is_sap_false and grove.sap_reach < @reach
   color = colors.of_brood(if is_yet_to_hear { tenant.former_brood } else { tenant.brood })
   sap = grove.sap_at(@reach)
@@ -92,6 +94,11 @@ pub fn Burrow.sprite(self, air: Air) -> (Quad, Figure)? {
   }
 
   (figure.quad(air.pixel), figure)
+}
+
+// Hatchlings dig down through the autumn, so the deep burrows are the last to fill.
+fn Burrow.is_yet_to_be_reached(self, air: Air) -> Bool {
+  0.5 < fract(air.now) < F32(autumn_begins) + @reach * 0.003
 }
 
 // Some nymphs lie farther back in the soil than others.
