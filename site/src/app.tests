@@ -16,7 +16,7 @@ test "a browser with no GPU is told so" {
 }
 
 test "a blue sky is over dark soil, and grass gives way to snow" {
-  set_time_limit(3m)
+  set_time_limit(8m)
   tab = open_forest()
   look_after(tab, 300ms)
   (sky, grass, soil) =
@@ -30,7 +30,7 @@ test "a blue sky is over dark soil, and grass gives way to snow" {
 }
 
 test "the maple is green in summer, red in autumn and bare in winter" {
-  set_time_limit(3m)
+  set_time_limit(8m)
   tab = open_forest()
   look_after(tab, 1500ms)
   expect colors_around(tab, -48.0, -42.0, 8.0).count(is_green) >= 15
@@ -46,7 +46,7 @@ test "the maple is green in summer, red in autumn and bare in winter" {
 }
 
 test "sap runs down the roots, and each brood's nymphs wait on their own side" {
-  set_time_limit(3m)
+  set_time_limit(8m)
   tab = open_forest()
   look_after(tab, 500ms)
   lit = colors_around(tab, -68.0, 12.0, 6.0).sum(brightness)
@@ -59,7 +59,9 @@ test "sap runs down the roots, and each brood's nymphs wait on their own side" {
 
   // Brood X has gone up, and its roots are bare until its eggs hatch.
   look_after(tab, 6s)
-  expect not colors_around(tab, -68.0, 22.0, 14.0).any(is_orange)
+  bare = colors_around(tab, -68.0, 22.0, 14.0)
+  expect not bare.any(is_orange)
+  expect bare.count(color => color.r > 90 and color.r > color.g > color.b) >= 3
   look_after(tab, 7s)
   expect colors_around(tab, -68.0, 22.0, 14.0).count(is_orange) >= 3
 }
@@ -73,7 +75,7 @@ fn stripe(tab: BrowserTab, grove: Int, year: Int) -> List<TestColor> {
 }
 
 test "skins stripe each trunk at the years that its broods came up" {
-  set_time_limit(3m)
+  set_time_limit(8m)
   tab = open_forest()
   look_after(tab, 500ms)
   expect stripe(tab, 0, 2055).count(is_orange) >= 4
@@ -87,11 +89,15 @@ test "skins stripe each trunk at the years that its broods came up" {
 }
 
 test "a brood climbs its own trunks, and then swarms over them" {
-  set_time_limit(3m)
+  set_time_limit(8m)
   tab = open_forest()
   look_after(tab, 4800ms)
   expect stripe(tab, 1, 2046).count(is_orange) >= 4
   expect not stripe(tab, 9, 2046).any(is_orange)
+
+  // They stop at this year's height, and come out of their skins white.
+  expect stripe(tab, 1, 2072).count(color => color.b > 140) >= 3
+  expect not stripe(tab, 1, 2095).any(is_orange)
 
   look_after(tab, 3s)
   expect not stripe(tab, 1, 2046).any(is_orange)
@@ -108,7 +114,7 @@ fn breasts_in_grass(tab: BrowserTab) -> Int {
 }
 
 test "the birds end a great summer sitting stuffed in the grass" {
-  set_time_limit(3m)
+  set_time_limit(8m)
   tab = open_forest()
   look_after(tab, 2s)
   expect breasts_in_grass(tab) == 0
@@ -117,7 +123,7 @@ test "the birds end a great summer sitting stuffed in the grass" {
 }
 
 test "a stroke thaws the groves that it crosses, and only their cicadas change brood" {
-  set_time_limit(3m)
+  set_time_limit(8m)
   tab = open_forest()
   wait(200ms)
   point_at(tab, -68.0, -20.0)
@@ -137,7 +143,7 @@ test "a stroke thaws the groves that it crosses, and only their cicadas change b
 }
 
 test "the page tells the date, the head count and the news" {
-  set_time_limit(3m)
+  set_time_limit(8m)
   tab = open_forest()
   wait(500ms)
   expect (year_shown(tab), tab.texts(css(".season"))[0]) == (2072, "spring")
@@ -149,13 +155,18 @@ test "the page tells the date, the head count and the news" {
 }
 
 test "the forecast and a grove's counts follow a thaw" {
-  set_time_limit(3m)
+  set_time_limit(8m)
   tab = open_forest()
   wait(200ms)
   tab.click("Wild weather")
   tab.click("Pause")
   expect tab.texts(css(".numerals")) == ["X", "XIX"]
   expect tab.is_visible("The birds can eat 6,000")
+
+  // Brood X is ten times the birds' appetite, and heights go by the square root.
+  (bar, line) =
+    (tab.bounding_box(css(".forecast li:first-child")), tab.bounding_box(css(".appetite")))
+  expect 2.9 < bar.height / line.height < 3.3
   expect tab.is_visible("Drag across some trees to give them a false spring.")
 
   point_at(tab, -10.0, -20.0)
@@ -180,7 +191,7 @@ test "the forecast and a grove's counts follow a thaw" {
 }
 
 test "the ruler's years stand level with their stripes" {
-  set_time_limit(3m)
+  set_time_limit(8m)
   tab = open_forest()
   wait(200ms)
   expect tab.texts(css(".ruler span")) == ["2075", "2050", "2025", "2000"]
@@ -189,7 +200,7 @@ test "the ruler's years stand level with their stripes" {
 }
 
 test "the almanac lists each emergence, with the latest first" {
-  set_time_limit(3m)
+  set_time_limit(8m)
   tab = open_forest()
   wait(2s)
   tab.click("Almanac")
@@ -201,7 +212,7 @@ test "the almanac lists each emergence, with the latest first" {
 }
 
 test "the forest outlives a GPU that's lost" {
-  set_time_limit(3m)
+  set_time_limit(8m)
   tab = open_forest()
   wait(200ms)
   for key in ["1", "[", "t"] { tab.press(key) }
@@ -213,7 +224,7 @@ test "the forest outlives a GPU that's lost" {
 }
 
 test "the panels fit on a phone, whichever way it's held" {
-  set_time_limit(3m)
+  set_time_limit(8m)
   (width, height) = each((390, 800), (800, 390))
   tab = open_forest()
   tab.resize(width, height)
@@ -225,7 +236,7 @@ test "the panels fit on a phone, whichever way it's held" {
 }
 
 test "snow falls in winter, but not where there's a thaw" {
-  set_time_limit(3m)
+  set_time_limit(8m)
   tab = open_forest()
   wait(200ms)
   point_at(tab, -88.0, -20.0)

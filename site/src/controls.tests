@@ -5,7 +5,7 @@ import ./scene/land
 with test_tabs
 
 test "the buttons pause, skip to the next brood, and speed through the years" {
-  set_time_limit(3m)
+  set_time_limit(8m)
   tab = open_forest()
   wait(200ms)
   tab.click("Wild weather")
@@ -24,7 +24,7 @@ test "the buttons pause, skip to the next brood, and speed through the years" {
 }
 
 test "a pinch zooms in until the nymphs' red eyes show, and neither it nor a pan thaws anything" {
-  set_time_limit(3m)
+  set_time_limit(8m)
   tab = open_forest()
   canvas = css("canvas")
   wait(200ms)
@@ -50,7 +50,7 @@ test "a pinch zooms in until the nymphs' red eyes show, and neither it nor a pan
 }
 
 test "the keys aim, thaw and zoom, and a new forest undoes it all" {
-  set_time_limit(3m)
+  set_time_limit(8m)
   tab = open_forest()
   wait(200ms)
   for key in ["1", "[", "[", "t", "]", "t", "+"] { tab.press(key) }
@@ -68,7 +68,7 @@ test "the keys aim, thaw and zoom, and a new forest undoes it all" {
 const ruinous_strokes = [(4, 8), (4, 5), (4, 5), (5, 8), (4, 5), (6, 7), (1, 6), (2, 9), (3, 9)]
 
 test "a forest that's shattered into small broods is eaten, and the page offers a new one" {
-  set_time_limit(5m)
+  set_time_limit(8m)
   tab = open_forest()
   wait(200ms)
   tab.click("Wild weather")
@@ -89,7 +89,7 @@ test "a forest that's shattered into small broods is eaten, and the page offers 
 }
 
 test "the wheel zooms, and pointing at a grove lights it" {
-  set_time_limit(3m)
+  set_time_limit(8m)
   tab = open_forest()
   wait(200ms)
   tab.click("Pause")

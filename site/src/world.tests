@@ -1,4 +1,8 @@
+import shading { vec2 }
+import ./scene/land
 import ./scene/nymphs
+import ./scene/snow { Flake }
+import ./scene/soil
 import ./scene/swarm { Show }
 
 fn run_for(edit world: World, tenths: Int, pace: Pace) {
@@ -60,8 +64,12 @@ test "a cold summer is shown over the groves that it chills" {
     world.step(0.1, :years)
   }
 
-  for number, grove in world.groves {
-    expect (grove.chill > 0.9) == world.timeline.weather.chilled.has(number)
+  air = world.air(0.1)
+  for grove in 0..grove_count {
+    (x, is_chilled) = (land.grove_x(grove), world.timeline.weather.chilled.has(grove))
+    topsoil = soil.color_at(land.foot(grove) + vec2(0, 1), air)
+    expect (topsoil.b > topsoil.r) == is_chilled
+    expect (Flake { x, start: 0.5, luck: 0.5 }.sprite(air) is not none) == is_chilled
   }
 }
 
