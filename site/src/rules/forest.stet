@@ -84,6 +84,8 @@ pub fn Forest.begin_summer(edit self, soil: SoilDegrees) -> Feast {
 
   claim every adult in result.eaten + result.survivors { adult.count >= adult.kind.pulses }
   claim result.eaten.size <= (old @flock).appetite()
+  claim result.eaten.size == (old @flock).appetite()
+    or result.eaten.size >= result.survivors.size * 7
 
   // No cicada is lost or made on the way up, so the birds can't get any that aren't counted.
   claim result.eaten.size + result.survivors.size == ready_count(old @roots, soil, grove_count)
