@@ -31,9 +31,12 @@ const smallest_show = 1000
 // The viewer arrives just before Brood X comes up, when the trunks already have some stripes.
 const opening_year = 2072
 const opening_phase = 0.28
+
+// The first split is left for the viewer to make.
+const first_wild_year = 2090
 const almanac_years = 500
 
-// A stroke thaws its groves one by one, and this adds up all that have thawed in the same winter.
+// A stroke thaws its groves one by one, and this adds up all that it has thawed so far.
 pub data FalseSpring { year: Int, groves: Size, cicadas: Int, is_wild: Bool }
 
 // `held_back` is for cicadas that were due, but whose soil stayed cold. `appetite` is the most that
@@ -46,7 +49,7 @@ pub type Event =
   | hatched
 
 // `phase` is the fraction of the year that has gone by. `marked` has the groves that were brushed
-// and are waiting for midwinter.
+// and are waiting for midwinter, and `brushed` those that the brush has thawed this winter.
 pub type Timeline {
   pub readonly forest: Forest,
   pub readonly cohorts: List<Cohort> = [],
@@ -57,6 +60,7 @@ pub type Timeline {
   pub is_brushing: Bool = false,
   pub is_wild: Bool = false,
   pub is_skipping: Bool = false,
+  brushed: List<Grove> = [],
   has_show: Bool = false,
   seed: Int,
 }
@@ -138,27 +142,21 @@ fn Timeline.pass_next_moment(edit self) -> List<Event> {
   }
 }
 
+// A freak thaw gives way to the brush, so that a stroke thaws just what it touches.
 fn Timeline.thaw_what_is_waiting(edit self) -> List<Event> {
-  wild = @thaw(replace(edit @weather.thawed, []), is_wild: true)
-  wild + @thaw(replace(edit @marked, []), is_wild: false)
-}
-
-fn Timeline.thaw(edit self, groves: [Grove], is_wild: Bool) -> List<Event> {
+  (marked, wild) = (replace(edit @marked, []), replace(edit @weather.thawed, []))
+  is_wild = marked.is_empty() and not @is_brushing
   var thawed = List<Grove>()
-  for grove in groves {
+  for grove in (if is_wild { wild } else { marked }) {
     if @forest.thaw(grove) { thawed.push(grove) }
   }
 
   if thawed.is_empty() { return [] }
   @cohorts = broods.census(@forest)
-  so_far = FalseSpring {
-    year: @forest.year,
-    groves: @forest.has_thawed.count(has_thawed => has_thawed),
-    cicadas: @cohorts.filter(cohort => @forest.has_thawed[cohort.grove]).sum(cohort => cohort.size),
-    is_wild,
-  }
-
-  [:thawed(thawed, so_far)]
+  if not is_wild { @brushed.extend(thawed) }
+  groves = if is_wild { thawed } else { @brushed }
+  cicadas = @cohorts.filter(cohort => groves.has(cohort.grove)).sum(cohort => cohort.size)
+  [:thawed(thawed, FalseSpring { year: @forest.year, groves: groves.size, cicadas, is_wild })]
 }
 
 fn Timeline.cicadas_due(self) -> Int {
@@ -198,5 +196,7 @@ fn Timeline.begin_autumn(edit self) -> List<Event> {
 fn Timeline.begin_winter(edit self) {
   @forest.begin_winter()
   @phase = 0.0
-  @weather = if @is_wild { weather.wild(@seed, @forest.year) } else { weather.calm }
+  @brushed.clear()
+  is_wild = @is_wild and @forest.year >= first_wild_year
+  @weather = if is_wild { weather.wild(@seed, @forest.year) } else { weather.calm }
 }

@@ -78,3 +78,24 @@ test "only wild weather thaws groves by itself" (is_wild: Bool) {
   events = run_for(edit timeline, 20, :centuries)
   expect events.any(event => event is :thawed(_, _)) == is_wild
 }
+
+// Runs until the start of a year that has a freak thaw on the way.
+fn before_freak_thaw() -> Timeline {
+  var timeline = Timeline.new(1)
+  timeline.is_wild = true
+  while timeline.weather.thawed.is_empty() { _ = timeline.pass_next_moment() }
+  timeline
+}
+
+test "a freak thaw gives way to a stroke, and isn't counted with one that follows it" (
+  is_brush_first: Bool,
+) {
+  var timeline = before_freak_thaw()
+  wild = copy timeline.weather.thawed
+  grove = if wild.has(0) { 9 } else { 0 }
+  if not is_brush_first { _ = timeline.advance(0.2, :years) }
+  timeline.mark(grove)
+  [:thawed(_, so_far)] = timeline.advance(0.2, :years) else panic("there wasn't just one thaw")
+  expect so_far.groves == 1 and not so_far.is_wild
+  expect timeline.forest.has_thawed[wild[0]] == not is_brush_first
+}
