@@ -11,6 +11,12 @@ pub type Season = winter | spring | summer | autumn
 // How warm each grove's soil gets in one summer, in degrees Celsius.
 pub type SoilDegrees = [Int; grove_count]
 
+// The roots' pulses are counted from this year's spring.
+const first_spring = 1988
+
+data Thaw { year: Int, grove: Grove }
+
+// `thaws` lists every thaw that there has been. It's only there for the claims, and isn't stored.
 pub type Forest {
   pub readonly roots: List<Root>,
   pub readonly flock: Flock = Flock(),
@@ -18,7 +24,27 @@ pub type Forest {
   pub readonly season: Season = :winter,
   pub readonly has_thawed: [Bool; grove_count] = [false; grove_count],
   eggs: [Eggs; grove_count] = [Eggs {}; grove_count],
+  thaws: ProofOnly<List<Thaw>> = proof_only([]),
 } where roots.size == grove_count
+  // A root has had one pulse for each spring and each thaw of its own grove, and no others.
+  claim every grove in 0..grove_count {
+    @roots[grove].pulses
+      == springs_so_far(@year, @season) + @thaws.count(thaw => thaw.grove == grove)
+  }
+  claim every method except [thaw] { @thaws == old @thaws }
+
+  // No grove has thawed twice in one winter.
+  claim every later in 0..@thaws.size {
+    every earlier in 0..later { @thaws[earlier] != @thaws[later] }
+  }
+  claim every thaw in @thaws { thaw.year <= @year }
+  claim every grove in 0..grove_count {
+    @has_thawed[grove] == @thaws.has(Thaw { year: @year, grove })
+  }
+
+spec fn springs_so_far(year: Int, season: Season) -> Int {
+  year - first_spring + (if season == :winter { 0 } else { 1 })
+}
 
 // Brood X lives to the left and Brood XIX to the right, and they overlap in the middle.
 const brood_x_sizes: [Size; grove_count] = [
@@ -31,7 +57,7 @@ pub fn Forest.new() -> Forest {
   roots = List.filled_by(grove_count, grove => {
     var root = Root.new(grove, burrows_per_root)
     _ = root.settle(List.filled(brood_x_sizes[grove], Kind.seventeen))
-    for _ in 1988..=1998 { root.pulse() }
+    for _ in first_spring..1999 { root.pulse() }
     _ = root.settle(List.filled(burrows_per_root, Kind.thirteen))
     root.pulse()
     root
@@ -50,16 +76,21 @@ pub fn Forest.thaw(edit self, grove: Grove) -> Bool {
     root.has_pulsed_once((old @roots)[grove], @roots[grove]) and @has_thawed[grove]
   }
 
+  claim if result { @thaws == old @thaws + [Thaw { year: @year, grove }] }
   claim if not result { identical(self, old self) }
   claim @season == old @season and @year == old @year
 
   // No cicada hears of a thaw in another grove.
   claim every other in 0..grove_count {
-    other == grove or identical(@roots[other], (old @roots)[other])
+    if other != grove {
+      identical(@roots[other], (old @roots)[other])
+        and @has_thawed[other] == (old @has_thawed)[other]
+    }
   }
 
   if @season != :winter or @has_thawed[grove] { return false }
   @has_thawed[grove] = true
+  @thaws = proof_only(@thaws + [Thaw { year: @year, grove }])
   @roots[grove].pulse()
   true
 }

@@ -32,6 +32,7 @@ pub type Root {
 
 pub fn Root.new(grove: Grove, burrow_count: Size) -> Root {
   claim result.burrows.size == burrow_count and result.population() == 0
+  claim result.grove == grove and result.pulses == 0
 
   Root { grove, burrows: List.filled(burrow_count, none) }
 }
