@@ -26,6 +26,10 @@ pub type Forest {
   eggs: [Eggs; grove_count] = [Eggs {}; grove_count],
   thaws: ProofOnly<List<Thaw>> = proof_only([]),
 } where roots.size == grove_count
+  claim every grove in 0..grove_count {
+    @roots[grove].grove == grove and @roots[grove].burrows.size == burrows_per_root
+  }
+
   // A root has had one pulse for each spring and each thaw of its own grove, and no others.
   claim every grove in 0..grove_count {
     @roots[grove].pulses
@@ -114,6 +118,14 @@ pub fn Forest.begin_summer(edit self, soil: SoilDegrees) -> Feast {
   }
 
   claim every adult in result.eaten + result.survivors { adult.count >= adult.kind.pulses }
+
+  // Each adult is the very nymph that was ready in its burrow, and no burrow gives two.
+  claim every adult in result.eaten + result.survivors {
+    root.came_from(adult, (old @roots)[adult.grove], soil[adult.grove])
+  }
+
+  claim root.has_no_twins(result.eaten + result.survivors)
+
   claim result.eaten.size <= (old @flock).appetite()
   claim result.eaten.size == (old @flock).appetite()
     or result.eaten.size >= result.survivors.size * 7
@@ -122,7 +134,18 @@ pub fn Forest.begin_summer(edit self, soil: SoilDegrees) -> Feast {
   claim result.eaten.size + result.survivors.size == ready_count(old @roots, soil, grove_count)
 
   var adults = List<Adult>()
-  for grove in 0..grove_count { adults.append(@roots[grove].emerge(soil[grove])) }
+  for grove in 0..grove_count {
+    invariant root.has_no_twins(adults) and every adult in adults { adult.grove < grove }
+    invariant every adult in adults { adult.count >= adult.kind.pulses }
+    invariant every adult in adults {
+      root.came_from(adult, (old @roots)[adult.grove], soil[adult.grove])
+    }
+
+    invariant adults.size == ready_count(old @roots, soil, grove)
+
+    adults.append(@roots[grove].emerge(soil[grove]))
+  }
+
   feast = @flock.hunt(adults)
   @flock.breed(feast.eaten.size)
   @eggs = eggs.lay(feast.survivors)

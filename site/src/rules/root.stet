@@ -30,6 +30,30 @@ pub type Root {
     if burrow is some(nymph) { nymph.count == @pulses - nymph.missed }
   }
 
+  // No method rewrites a nymph's past, so `missed` can't be used to hide a wrong count.
+  claim every method { keeps_faith(old self, self) }
+
+// Whether each nymph of `before` has counted just the pulses since then, or has left with its count
+// complete, and any newcomer has yet to count anything.
+spec fn keeps_faith(before: Root, after: Root) -> Bool {
+  after.grove == before.grove
+    and after.pulses >= before.pulses
+    and after.burrows.size == before.burrows.size
+    and every at, burrow in before.burrows {
+      match (burrow, after.burrows[at]) {
+        (some(was), some(now)) => now.kind == was.kind and now.missed == was.missed
+        (some(was), none) => is_complete(was.kind, was.count)
+        (none, some(now)) => now.count == 0
+        (none, none) => true
+      }
+    }
+}
+
+// The numbers are written out again, so that a slip in Kind's table would break a claim.
+pub spec fn is_complete(kind: Kind, count: Int) -> Bool {
+  count >= (if kind == :seventeen { 17 } else { 13 })
+}
+
 pub fn Root.new(grove: Grove, burrow_count: Size) -> Root {
   claim result.burrows.size == burrow_count and result.population() == 0
   claim result.grove == grove and result.pulses == 0
@@ -65,7 +89,7 @@ pub fn Root.pulse(edit self) {
 // Whether this burrow has a nymph whose count is complete, in soil that feels warm.
 pub spec fn is_ready(burrow: Nymph?, soil_degrees: Int) -> Bool {
   nymph = burrow else return false
-  soil_degrees >= 18 and nymph.count >= (if nymph.kind == :seventeen { 17 } else { 13 })
+  soil_degrees >= 18 and is_complete(nymph.kind, nymph.count)
 }
 
 // Whether the nymphs that were ready have left `before`, and all the others are as they were.
@@ -77,15 +101,34 @@ pub spec fn has_emptied(before: Root, after: Root, soil_degrees: Int) -> Bool {
     }
 }
 
+// Whether this adult is the nymph that was ready in its burrow of this root.
+pub spec fn came_from(adult: Adult, root: Root, soil_degrees: Int) -> Bool {
+  burrow = root.burrows.get(adult.burrow) else return false
+  nymph = burrow else return false
+  adult.grove == root.grove
+    and adult.kind == nymph.kind
+    and adult.count == nymph.count
+    and is_ready(burrow, soil_degrees)
+}
+
+// Whether no cicada is listed twice.
+pub spec fn has_no_twins(adults: [Adult]) -> Bool {
+  every adult: Adult { adults.count(other => other == adult) <= 1 }
+}
+
 // Returns the cicadas that come up when the soil is at this temperature.
 pub fn Root.emerge(edit self, soil_degrees: Int) -> List<Adult> {
   claim has_emptied(old self, self, soil_degrees)
   claim result.size == (old @burrows).count(burrow => is_ready(burrow, soil_degrees))
   claim every adult in result { adult.count >= adult.kind.pulses }
+  claim every adult in result { came_from(adult, old self, soil_degrees) }
+  claim has_no_twins(result)
 
   var adults = List<Adult>()
   if soil_degrees < warm_degrees { return adults }
   for at in 0..@burrows.size {
+    invariant has_no_twins(adults) and every adult in adults { adult.burrow < at }
+
     nymph = @burrows[at] else continue
     if nymph.count < nymph.kind.pulses { continue }
     adults.push(Adult { kind: nymph.kind, count: nymph.count, grove: @grove, burrow: at })
