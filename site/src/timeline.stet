@@ -164,6 +164,8 @@ fn Timeline.cicadas_due(self) -> Int {
 }
 
 fn Timeline.begin_spring(edit self) -> List<Event> {
+  proved require @forest.season == :winter
+
   @forest.begin_spring()
   @cohorts = broods.census(@forest)
   @has_show = @cicadas_due() >= smallest_show
@@ -172,6 +174,15 @@ fn Timeline.begin_spring(edit self) -> List<Event> {
 }
 
 fn Timeline.begin_summer(edit self) -> List<Event> {
+  proved require @forest.season == :spring
+
+  // The swarm that's shown and the news get the appetite of the birds that did the eating.
+  claim every event in result {
+    if event is :emerged(year, feast, appetite) {
+      year == @forest.year and feast.eaten.size <= appetite == (old @forest.flock.birds) * 150
+    }
+  }
+
   (year, due, appetite) = (@forest.year, @cicadas_due(), @forest.flock.appetite())
   feast = @forest.begin_summer(@weather.soil())
   if due == 0 { return [] }
@@ -188,12 +199,16 @@ fn Timeline.begin_summer(edit self) -> List<Event> {
 }
 
 fn Timeline.begin_autumn(edit self) -> List<Event> {
+  proved require @forest.season == :summer
+
   if @forest.begin_autumn() == 0 { return [] }
   @cohorts = broods.census(@forest)
   [:hatched]
 }
 
 fn Timeline.begin_winter(edit self) {
+  proved require @forest.season == :autumn
+
   @forest.begin_winter()
   @phase = 0.0
   @brushed.clear()

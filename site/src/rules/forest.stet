@@ -46,6 +46,26 @@ pub type Forest {
     @has_thawed[grove] == @thaws.has(Thaw { year: @year, grove })
   }
 
+  // A method stays in its season or moves to the next, so a year has one spring and one hunt.
+  claim every method {
+    0 <= seasons_so_far(@year, @season) - seasons_so_far(old @year, old @season) <= 1
+  }
+
+  // Only the coming of summer takes a nymph from its burrow, or changes the flock.
+  claim every method except [begin_summer] {
+    identical(@flock, old @flock)
+      and every grove in 0..grove_count { root.has_lost_nobody((old @roots)[grove], @roots[grove]) }
+  }
+
+spec fn seasons_so_far(year: Int, season: Season) -> Int {
+  year * 4 + match season {
+    :winter => 0
+    :spring => 1
+    :summer => 2
+    :autumn => 3
+  }
+}
+
 spec fn springs_so_far(year: Int, season: Season) -> Int {
   year - first_spring + (if season == :winter { 0 } else { 1 })
 }
@@ -101,7 +121,7 @@ pub fn Forest.thaw(edit self, grove: Grove) -> Bool {
 
 // The true spring sends one pulse down every root.
 pub fn Forest.begin_spring(edit self) {
-  require @season == :winter
+  proved require @season == :winter
   claim @season == :spring and @year == old @year
   claim every grove in 0..grove_count { root.has_pulsed_once((old @roots)[grove], @roots[grove]) }
 
@@ -111,7 +131,7 @@ pub fn Forest.begin_spring(edit self) {
 
 // The cicadas that are ready come up, the birds eat what they can, and the survivors lay.
 pub fn Forest.begin_summer(edit self, soil: SoilDegrees) -> Feast {
-  require @season == :spring
+  proved require @season == :spring
   claim @season == :summer and @year == old @year
   claim every grove in 0..grove_count {
     root.has_emptied((old @roots)[grove], @roots[grove], soil[grove])
@@ -127,6 +147,7 @@ pub fn Forest.begin_summer(edit self, soil: SoilDegrees) -> Feast {
   claim root.has_no_twins(result.eaten + result.survivors)
 
   claim result.eaten.size <= (old @flock).appetite()
+  claim result.eaten.size <= 9600  // That's all that the largest flock can hold.
   claim result.eaten.size == (old @flock).appetite()
     or result.eaten.size >= result.survivors.size * 7
 
@@ -163,7 +184,7 @@ spec fn ready_count(roots: [Root], soil: SoilDegrees, groves: Int) -> Int {
 
 // The eggs hatch. Returns how many of the young find a place on a root.
 pub fn Forest.begin_autumn(edit self) -> Int {
-  require @season == :summer
+  proved require @season == :summer
   claim @season == :autumn and @year == old @year
   claim every grove in 0..grove_count {
     root.has_only_gained_hatchlings((old @roots)[grove], @roots[grove])
@@ -181,9 +202,10 @@ pub fn Forest.begin_autumn(edit self) -> Int {
 
 // A new year begins, and the roots are still.
 pub fn Forest.begin_winter(edit self) {
-  require @season == :autumn
+  proved require @season == :autumn
   claim @season == :winter and @year == old @year + 1
   claim identical(@roots, old @roots)
+  claim not @has_thawed.has(true)
 
   @year += 1
   @has_thawed = [false; grove_count]

@@ -49,6 +49,15 @@ spec fn keeps_faith(before: Root, after: Root) -> Bool {
     }
 }
 
+// Whether every nymph of `before` is still in its burrow.
+pub spec fn has_lost_nobody(before: Root, after: Root) -> Bool {
+  after.burrows.size == before.burrows.size and every at, burrow in before.burrows {
+    if burrow is some(was) {
+      after.burrows[at]?.kind == was.kind and after.burrows[at]?.missed == was.missed
+    }
+  }
+}
+
 // The numbers are written out again, so that a slip in Kind's table would break a claim.
 pub spec fn is_complete(kind: Kind, count: Int) -> Bool {
   count >= (if kind == :seventeen { 17 } else { 13 })
