@@ -8,21 +8,27 @@ pub data Emergence { brood: Brood, skins: [Size; grove_count], eaten: Size }
 
 pub fn Emergence.size(self) -> Int { @skins.sum() }
 
-// A summer has two emergences if both kinds came up in it.
-pub fn emergences(summer: Int, feast: Feast) -> List<Emergence> {
-  adults = feast.eaten + feast.survivors
-  var found = List<Emergence>()
-  for kind in Kind.all {
-    var skins: [Size; grove_count] = [0; grove_count]
-    for adult in adults {
-      if adult.kind == kind { skins[adult.grove] += 1 }
-    }
-
-    eaten = feast.eaten.count(adult => adult.kind == kind)
-    if skins.sum() > 0 {
-      found.push(Emergence { brood: Brood { kind, summer }, skins, eaten })
-    }
+// Every skin is put down to the grove that it came up in, and every meal to its own brood.
+fn Emergence.of(brood: Brood, feast: Feast) -> Emergence {
+  claim result.brood == brood
+  claim result.eaten == feast.eaten.count(adult => adult.kind == brood.kind)
+  claim every grove in 0..grove_count {
+    result.skins[grove] == (feast.eaten + feast.survivors).count(
+      adult => adult.kind == brood.kind and adult.grove == grove
+    )
   }
 
-  found
+  var skins: [Size; grove_count] = [0; grove_count]
+  for adult in feast.eaten + feast.survivors {
+    if adult.kind == brood.kind { skins[adult.grove] += 1 }
+  }
+
+  Emergence { brood, skins, eaten: feast.eaten.count(adult => adult.kind == brood.kind) }
+}
+
+// A summer has two emergences if both kinds came up in it.
+pub fn emergences(summer: Int, feast: Feast) -> List<Emergence> {
+  Kind.all
+    .map(kind => Emergence.of(Brood { kind, summer }, feast))
+    .filter(entry => entry.size() > 0)
 }

@@ -10,6 +10,8 @@ pub data Eggs { seventeen: Size = 0, thirteen: Size = 0 }
 
 // The grove that an adult sings and lays in.
 pub fn nesting_grove(adult: Adult) -> Grove {
+  claim (result - adult.grove).abs() <= 1
+
   step = match adult.burrow % one_wanderer_in {
     0 => -1
     1 => 1
@@ -21,6 +23,10 @@ pub fn nesting_grove(adult: Adult) -> Grove {
 
 // Returns the eggs that each grove gets.
 pub fn lay(survivors: [Adult]) -> [Eggs; grove_count] {
+  // Each survivor leaves three eggs of its own kind.
+  claim result.sum(eggs => eggs.seventeen) == survivors.count(adult => adult.kind == :seventeen) * 3
+  claim result.sum(eggs => eggs.thirteen) == survivors.count(adult => adult.kind == :thirteen) * 3
+
   var laid = [Eggs {}; grove_count]
   for adult in survivors {
     edit eggs = laid[nesting_grove(adult)]
@@ -35,6 +41,12 @@ pub fn lay(survivors: [Adult]) -> [Eggs; grove_count] {
 
 // If there isn't room for them all, the two kinds share it in proportion to their eggs.
 pub fn Eggs.hatch(self, room: Size) -> List<Kind> {
+  claim result.size == min(@seventeen + @thirteen, room)
+
+  // Nothing hatches that wasn't laid.
+  claim result.count(kind => kind == :seventeen) <= @seventeen
+  claim result.count(kind => kind == :thirteen) <= @thirteen
+
   total = @seventeen + @thirteen
   if total == 0 { return [] }
   hatching = min(total, room)
