@@ -64,6 +64,7 @@ pub type Timeline {
   has_show: Bool = false,
   seed: Int,
 }
+  claim if @forest.year < 2090 { @weather.thawed.is_empty() and @weather.chilled.is_empty() }
 
 pub fn Timeline.new(seed: Int) -> Timeline {
   var timeline = Timeline { forest: Forest(), seed }
@@ -208,6 +209,11 @@ fn Timeline.begin_autumn(edit self) -> List<Event> {
 
 fn Timeline.begin_winter(edit self) {
   proved require @forest.season == :autumn
+  claim if @is_wild and @forest.year >= 2090 {
+    @weather == weather.wild(@seed, @forest.year)
+  } else {
+    @weather.thawed.is_empty() and @weather.chilled.is_empty()
+  }
 
   @forest.begin_winter()
   @phase = 0.0

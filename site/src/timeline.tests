@@ -1,3 +1,5 @@
+import ./rules/root { Kind }
+
 pub fn run_for(edit timeline: Timeline, seconds: Int, pace: Pace) -> List<Event> {
   var events = List<Event>()
   for _ in 0..seconds * 20 { events.append(timeline.advance(0.05, pace)) }
@@ -98,4 +100,38 @@ test "a freak thaw gives way to a stroke, and isn't counted with one that follow
   [:thawed(_, so_far)] = timeline.advance(0.2, :years) else panic("there wasn't just one thaw")
   expect so_far.groves == 1 and not so_far.is_wild
   expect timeline.forest.has_thawed[wild[0]] == not is_brush_first
+}
+
+// A seed that would give wild weather both in 2089 and in 2090.
+fn stormy_seed() -> Int {
+  var seed = 0
+  while weather.wild(seed, 2089) == weather.calm or weather.wild(seed, 2090) == weather.calm {
+    seed += 1
+  }
+
+  seed
+}
+
+test "wild weather begins in 2090, and not a year sooner" {
+  var timeline = Timeline.new(stormy_seed())
+  timeline.is_wild = true
+  while timeline.forest.year < 2090 {
+    expect timeline.weather == weather.calm
+    _ = timeline.pass_next_moment()
+  }
+
+  expect timeline.weather != weather.calm
+}
+
+test "the almanac has every emergence of the last five hundred years" {
+  var timeline = Timeline.new(1)
+  while timeline.forest.year < 2600 { _ = timeline.pass_next_moment() }
+
+  // The last to come up was Brood X in 2599, so the record goes back to 2100.
+  summers = List.filled_by(500, k => 2100 + k)
+  for (kind, first_summer) in [(Kind.seventeen, 2004), (Kind.thirteen, 2011)] {
+    entries = timeline.almanac.filter(entry => entry.brood.kind == kind)
+    expect entries.map(entry => entry.brood.summer)
+      == summers.filter(summer => (summer - first_summer) % kind.pulses == 0)
+  }
 }
