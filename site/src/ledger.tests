@@ -1,0 +1,256 @@
+// A plain model of the forest's year, written from README.md, that the timeline is compared with.
+// It keeps head counts in place of burrows. It takes the date from the timeline, along with which
+// of a swarm were eaten, and works out all the rest for itself.
+import ./rules/flock { Feast }
+import ./rules/forest { Season }
+import ./rules/root { Grove, Kind }
+import ./rules/weather { Weather }
+import ./timeline { Event, FalseSpring, Pace, Timeline }
+
+data Group { grove: Grove, kind: Kind, count: Int, size: Int }
+
+fn Group.pulses_left(self) -> Int {
+  (if @kind == :seventeen { 17 } else { 13 }) - @count
+}
+
+// An event, with a swarm boiled down to its numbers.
+type Report =
+  | thawed(List<Grove>, FalseSpring)
+  | sap_rose
+  | held_back(Int)
+  | emerged(year: Int, came_up: Int, eaten: Int, appetite: Int)
+  | hatched
+
+fn report(event: Event) -> Report {
+  match event {
+    :thawed(groves, so_far) => :thawed(groves, so_far)
+    :sap_rose => :sap_rose
+    :held_back(cicadas) => :held_back(cicadas)
+    :emerged(year, feast, appetite) =>
+      :emerged(year, feast.eaten.size + feast.survivors.size, feast.eaten.size, appetite)
+    :hatched => :hatched
+  }
+}
+
+type Ledger {
+  seed: Int,
+  groups: List<Group>,
+  year: Int = 2072,
+  season: Season = :spring,
+  is_midwinter: Bool = false,
+  birds: Int = 40,
+  weather: Weather = Weather {},
+  eggs: [[Int; 10]; 2] = [[0; 10]; 2],
+  waiting: List<Grove> = [],
+  thawed: List<Grove> = [],
+  brushed: List<Grove> = [],
+  reports: List<Report> = [],
+}
+
+// In the spring of 2072, Brood X has counted 17 and Brood XIX has counted 9.
+fn Ledger.new(seed: Int) -> Ledger {
+  var groups = List<Group>()
+  for grove, size in [10_000, 10_000, 10_000, 9000, 7000, 6000, 5000, 3000, 0, 0] {
+    groups.push(Group { grove, kind: :seventeen, count: 17, size })
+    groups.push(Group { grove, kind: :thirteen, count: 9, size: 10_000 - size })
+  }
+
+  Ledger { seed, groups: groups.filter(group => group.size > 0) }
+}
+
+fn Ledger.size_under(self, groves: [Grove]) -> Int {
+  @groups.filter(group => groves.has(group.grove)).sum(group => group.size)
+}
+
+fn Ledger.thaw(edit self, is_brushing: Bool) {
+  is_wild = @waiting.is_empty() and not is_brushing
+  groves =
+    (if is_wild { @weather.thawed } else { @waiting }).filter(grove => not @thawed.has(grove))
+  @waiting.clear()
+  @weather.thawed.clear()
+  if groves.is_empty() { return }
+  for edit group in @groups {
+    if groves.has(group.grove) { group.count += 1 }
+  }
+
+  @thawed.extend(groves)
+  if not is_wild { @brushed.extend(groves) }
+  told = if is_wild { groves } else { @brushed }
+  so_far = FalseSpring { year: @year, groves: told.size, cicadas: @size_under(told), is_wild }
+  @reports.push(:thawed(groves, so_far))
+}
+
+fn Ledger.emerge(edit self, feast: Feast) {
+  chilled = copy @weather.chilled
+  due = @groups.filter(group => group.pulses_left() <= 0)
+  came_up = due.filter(group => not chilled.has(group.grove)).sum(group => group.size)
+  kept_down = due.filter(group => chilled.has(group.grove)).sum(group => group.size)
+  eaten = min(@birds * 150, (came_up * 7).ceil_div(8))
+  if came_up > 0 { @reports.push(:emerged(@year, came_up, eaten, @birds * 150)) }
+  if kept_down > 0 { @reports.push(:held_back(kept_down)) }
+  @groups.retain(group => group.pulses_left() > 0 or chilled.has(group.grove))
+  @birds = (@birds + eaten / 300 - 5).clamp(40, 64)
+
+  var laid = [[0; 10]; 2]
+  for adult in feast.survivors {
+    step = [-1, 1, 0, 0, 0, 0, 0, 0][adult.burrow % 8]
+    laid[Int(adult.kind)][(adult.grove + step).clamp(0, 9)] += 3
+  }
+
+  @eggs = laid
+}
+
+fn Ledger.hatch(edit self) {
+  var has_hatched = false
+  for grove in 0..10 {
+    (seventeens, thirteens) = (@eggs[0][grove], @eggs[1][grove])
+    size = min(seventeens + thirteens, 10_000 - @size_under([grove]))
+    if size == 0 { continue }
+    share = size * seventeens / (seventeens + thirteens)
+    @groups.push(Group { grove, kind: :seventeen, count: 0, size: share })
+    @groups.push(Group { grove, kind: :thirteen, count: 0, size: size - share })
+    has_hatched = true
+  }
+
+  @groups.retain(group => group.size > 0)
+  if has_hatched { @reports.push(:hatched) }
+}
+
+// Catches up with a timeline that has passed no more than one season's start.
+fn Ledger.follow(edit self, timeline: Timeline, events: [Event]) {
+  if @is_midwinter { @thaw(timeline.is_brushing) }
+  if @season != timeline.forest.season {
+    @season = Season.all[(Int(@season) + 1) % 4]
+    match @season {
+      :winter => {
+        @year += 1
+        (@thawed, @brushed) = ([], [])
+        @weather = if timeline.is_wild and @year >= 2090 {
+          weather.wild(@seed, @year)
+        } else {
+          Weather {}
+        }
+      }
+      :spring => {
+        for edit group in @groups { group.count += 1 }
+        @reports.push(:sap_rose)
+      }
+      :summer => @emerge(
+        if events.first() is some(:emerged(_, feast, _)) {
+          feast
+        } else {
+          Feast { eaten: [], survivors: [] }
+        }
+      )
+      :autumn => @hatch()
+    }
+  }
+
+  @is_midwinter = @season == :winter and timeline.phase >= 0.04
+  if @is_midwinter { @thaw(timeline.is_brushing) }
+}
+
+// The next summer that a group could come up in.
+fn Ledger.summer_due(self, group: Group) -> Int {
+  after_this_spring = group.pulses_left() - (if @season == :winter { 1 } else { 0 })
+  @year + max(after_this_spring, if @season is :summer | :autumn { 1 } else { 0 })
+}
+
+// Runs one frame of both, and compares what's told and what the panels are given. A frame is
+// shorter than any season, even at the top speed.
+fn Ledger.run_frame(edit self, edit timeline: Timeline, pace: Pace) {
+  told_before = @reports.size
+  events = timeline.advance(0.011, pace) + timeline.advance(0.0, pace)
+  @follow(timeline, events)
+  expect events.map(report) == @reports[told_before..]
+  expect (timeline.forest.year, timeline.forest.season, timeline.forest.flock.birds)
+    == (@year, @season, @birds)
+  expect timeline.cohorts
+      .map(
+        cohort => (
+          Int(cohort.grove),
+          cohort.brood.kind.name,
+          Int(cohort.count),
+          Int(cohort.size),
+          cohort.brood.summer,
+        )
+      )
+      .sorted()
+    == @groups
+      .map(
+        group => (Int(group.grove), group.kind.name, group.count, group.size, @summer_due(group))
+      )
+      .sorted()
+}
+
+// Counts the burrows themselves, since the timeline's cohorts are only a copy.
+fn Ledger.check_burrows(self, timeline: Timeline) {
+  expect timeline.forest.population() == @groups.sum(group => group.size)
+  for group in @groups {
+    expect group.size == timeline.forest.roots[group.grove].burrows.count(
+      burrow => burrow?.kind == group.kind and burrow?.count == group.count
+    )
+  }
+}
+
+type Move = tap(Grove) | drag(Grove) | lift | skip | flip_weather | watch(pace: Pace, frames: u8)
+type Moves = List<Move> where it.size <= 16
+
+fn Ledger.play(edit self, edit timeline: Timeline, move: Move) {
+  match move {
+    :tap(grove) | :drag(grove) => {
+      timeline.is_brushing = move is :drag(_)
+      timeline.mark(grove)
+      if not @waiting.has(grove) { @waiting.push(grove) }
+    }
+    :lift => timeline.is_brushing = false
+    :skip => timeline.is_skipping = true
+    :flip_weather => timeline.is_wild = not timeline.is_wild
+    :watch(pace, frames) => {
+      for _ in 0..frames { @run_frame(edit timeline, pace) }
+    }
+  }
+}
+
+test "whatever the viewer does, the forest and its news agree with a plain ledger" (
+  seed: u8,
+  moves: Moves,
+) {
+  set_time_limit(8m)
+  var timeline = Timeline.new(seed), ledger = Ledger.new(seed)
+  for move in moves { ledger.play(edit timeline, move) }
+
+  // Two seconds are enough for any grove that's still waiting to be thawed.
+  ledger.play(edit timeline, :watch(:years, 180))
+  expect ledger.waiting.is_empty()
+  ledger.check_burrows(timeline)
+}
+
+test "six centuries of wild weather and a few strokes agree with the ledger" {
+  set_time_limit(8m)
+  var timeline = Timeline.new(1), ledger = Ledger.new(1)
+  ledger.play(edit timeline, :flip_weather)
+  for round in 0..20 {
+    moves: List<Move> = [
+      :watch(:centuries, 250),
+      :drag(round % 10),
+      :watch(:years, 70),
+      :drag(round * 3 % 10),
+      :lift,
+    ]
+    for move in moves { ledger.play(edit timeline, move) }
+    ledger.check_burrows(timeline)
+  }
+
+  // These are the cases whose figures are easiest to get wrong: a freak thaw, a thaw of groves that
+  // aren't full, and a cold summer that only keeps some of a brood down.
+  reports = ledger.reports
+  expect reports.any(told => told is :thawed(_, so_far) and so_far.is_wild)
+  expect reports.any(told => told is :thawed(_, so_far) and so_far.cicadas < so_far.groves * 10_000)
+  expect List
+    .filled_by(
+      reports.size - 1,
+      at => reports[at] is :emerged(_, _, _, _) and reports[at + 1] is :held_back(_),
+    )
+    .has(true)
+}
