@@ -1,7 +1,7 @@
 // What each brood did in the summer that it came up.
 import ./broods { Brood }
 import ./flock { Feast }
-import ./root { Kind, grove_count }
+import ./root { Adult, Kind, grove_count }
 
 // `skins` is how many came up in each grove, since each leaves its skin there.
 pub data Emergence { brood: Brood, skins: [Size; grove_count], eaten: Size }
@@ -19,11 +19,20 @@ fn Emergence.of(brood: Brood, feast: Feast) -> Emergence {
   }
 
   var skins: [Size; grove_count] = [0; grove_count]
-  for adult in feast.eaten + feast.survivors {
-    if adult.kind == brood.kind { skins[adult.grove] += 1 }
+  add_skins(edit skins, feast.eaten, brood.kind)
+  add_skins(edit skins, feast.survivors, brood.kind)
+  Emergence { brood, skins, eaten: feast.eaten.count(adult => adult.kind == brood.kind) }
+}
+
+fn add_skins(edit skins: [Size; grove_count], adults: [Adult], kind: Kind) {
+  claim every grove in 0..grove_count {
+    skins[grove]
+      == (old skins)[grove] + adults.count(adult => adult.kind == kind and adult.grove == grove)
   }
 
-  Emergence { brood, skins, eaten: feast.eaten.count(adult => adult.kind == brood.kind) }
+  for adult in adults {
+    if adult.kind == kind { skins[adult.grove] += 1 }
+  }
 }
 
 // A summer has two emergences if both kinds came up in it.

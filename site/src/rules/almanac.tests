@@ -1,4 +1,4 @@
-import ./root { Adult, Grove }
+import ./root { Grove }
 
 fn adults(kind: Kind, grove: Grove, size: Size) -> List<Adult> {
   List.filled_by(size, burrow => Adult { kind, count: kind.pulses, grove, burrow })
