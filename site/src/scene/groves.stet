@@ -5,16 +5,17 @@ import shading { exp, saturate, smoothstep }
 const sap_start: F32 = -28
 const sap_end: F32 = 62
 const sap_speed: F32 = 58
+const long_gone: F32 = 1000
 
 // After the brush is lifted, a thaw lasts this long before the frost comes back.
 const thaw_seconds: F32 = 0.9
 
-// `sap_reach` is how far the latest pulse has run below the ground, and is negative while that's
-// still in the trunk. `thaw`, `chill` and `aim` run from 0.0 to 1.0. Aim shows where a brush would
-// fall.
+// `spring_reach` is how far the latest spring's pulse has run below the ground, and is negative while
+// that's still in the trunk. `thaw_reach` is the same for a thaw's, so that neither hides the other.
+// `thaw`, `chill` and `aim` run from 0.0 to 1.0. Aim shows where a brush would fall.
 pub data GroveAir {
-  sap_reach: F32 = -10,
-  is_sap_false: Bool = false,
+  spring_reach: F32 = -10,
+  thaw_reach: F32 = long_gone,
   thaw: F32 = 0,
   thaw_seconds_left: F32 = 0,
   chill: F32 = 0,
@@ -23,11 +24,11 @@ pub data GroveAir {
 
 // When springs come faster than a pulse can run, one pulse on the screen stands for several.
 pub fn GroveAir.begin_spring(edit self) {
-  if @sap_reach > sap_end { (@sap_reach, @is_sap_false) = (sap_start, false) }
+  if @spring_reach > sap_end { @spring_reach = sap_start }
 }
 
 pub fn GroveAir.begin_thaw(edit self) {
-  (@sap_reach, @is_sap_false, @thaw_seconds_left) = (sap_start, true, thaw_seconds)
+  (@thaw_reach, @thaw_seconds_left) = (sap_start, thaw_seconds)
 }
 
 pub fn GroveAir.step(
@@ -37,7 +38,8 @@ pub fn GroveAir.step(
   is_chilled: Bool,
   is_aimed_at: Bool,
 ) {
-  @sap_reach += sap_speed * seconds
+  @spring_reach += sap_speed * seconds
+  @thaw_reach += sap_speed * seconds
   if not is_thaw_held { @thaw_seconds_left -= seconds }
   @thaw = fade(@thaw, @thaw_seconds_left > 0, seconds * 2.2)
   @chill = fade(@chill, is_chilled, seconds * 3)
@@ -48,8 +50,12 @@ fn fade(level: F32, is_on: Bool, step: F32) -> F32 {
   saturate(if is_on { level + step } else { level - step })
 }
 
-// How brightly the sap shines this far down the root. A pulse has a sharp front and a long tail.
+// How brightly the sap shines this far down the root.
 pub fn GroveAir.sap_at(self, reach: F32) -> F32 {
-  behind = @sap_reach - reach
+  max(glow(@spring_reach - reach), glow(@thaw_reach - reach))
+}
+
+// A pulse has a sharp front and a long tail.
+fn glow(behind: F32) -> F32 {
   smoothstep(-1.5, 0.5, behind) * exp(-max(behind, 0) * 0.2)
 }

@@ -82,7 +82,7 @@ pub fn Burrow.sprite(self, air: Air) -> (Quad, Figure)? {
   if @tenant == 0 { return none }
   (tenant, grove) = (Tenant.unpack(@tenant), air.groves[@grove])
   if tenant.percent_grown == 0 and @is_yet_to_be_reached(air) { return none }
-  is_yet_to_hear = grove.is_sap_false and grove.sap_reach < @reach
+  is_yet_to_hear = grove.thaw_reach < @reach
   color = colors.of_brood(if is_yet_to_hear { tenant.former_brood } else { tenant.brood })
   sap = grove.sap_at(@reach)
   wriggle = sin(air.time * 2 + @reach * 90) * 0.1 + sap * sin(@reach * 50) * 0.5
