@@ -1,4 +1,5 @@
 import shading { vec2 }
+import ./scene/calendar
 import ./scene/land
 import ./scene/nymphs
 import ./scene/snow { Flake }
@@ -83,4 +84,60 @@ test "a thaw lasts while the brush is held, and then the frost comes back" {
   world.timeline.is_brushing = false
   run_for(edit world, 16, :years)
   expect world.groves[2].thaw == 0 and world.timeline.forest.season == :winter
+}
+
+fn birds_drawn(world: World) -> Int { world.birds.count(bird => bird.sprite() is not none) }
+
+fn run_until(edit world: World, date: F64, pace: Pace) {
+  while world.timeline.now() < date { world.step(0.05, pace) }
+}
+
+test "as many birds are drawn as the flock has, while it swells and shrinks" {
+  var world = World.new(1), counts = List<(Int, Int)>()
+  for date in [2072.7, 2073.3, 2074.3, 2075.3, 2076.3, 2077.3] {
+    run_until(edit world, date, :seasons)
+    counts.push((birds_drawn(world), world.appetite()))
+  }
+
+  // Each of the two feasts raises twenty chicks, and five extra birds leave each summer.
+  expect counts == [(40, 6000), (55, 8250), (50, 7500), (45, 6750), (40, 6000), (55, 8250)]
+}
+
+test "the birds that sit stuffed are just enough to hold what was eaten" {
+  (year, flock_size) = each((2072, 40), (2141, 55))
+  var world = World.new(1)
+  run_until(edit world, F64(year - 3), :centuries)
+  run_until(edit world, F64(year) + 0.65, :years)
+  expect world.birds.count(bird => bird.is_stuffed) == flock_size
+  expect world.swarms[0].flyers.count(flyer => flyer.is_eaten) == flock_size * 150
+}
+
+test "each cicada of a swarm sets out from a burrow that has just been left" {
+  var world = World.new(1), burrows = nymphs.dig_burrows()
+  nymphs.move_in(edit burrows, world.timeline.forest)
+  before = copy burrows.items().map(burrow => burrow.tenant)
+  run_until(edit world, 2072.4, :years)
+  nymphs.move_in(edit burrows, world.timeline.forest)
+  left = List
+    .filled_by(100_000, at => at)
+    .filter(at => before[at] != 0 and burrows.items()[at].tenant == 0)
+  expect left.size == 60_000
+  expect world.swarms[0].flyers.map(flyer => Int(flyer.burrow)).sorted() == left
+}
+
+test "every nymph is drawn beside the root that it counts by" {
+  for at, burrow in nymphs.dig_burrows().items() {
+    expect burrow.grove == at / 10_000
+    expect (burrow.at.x - land.grove_x(burrow.grove)).abs() < land.grove_width * 0.75
+  }
+}
+
+test "the trunks show the broods of the last century, and none from before it" {
+  var world = World.new(1)
+  run_until(edit world, 2192.0, :centuries)
+  air = world.air(0.1)
+  shown = calendar.skins(world.timeline.almanac, 2192).filter(skin => skin.sprite(air) is not none)
+  years = Set.of(shown.map(skin => skin.shed.floor().to_int_clamped(0, 9999)))
+  expect List.filled_by(200, k => 2000 + k).filter(year => years.has(year))
+    == [2102, 2106, 2115, 2123, 2128, 2140, 2141, 2154, 2157, 2167, 2174, 2180, 2191]
 }
