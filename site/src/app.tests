@@ -1,6 +1,7 @@
 import test_tabs { BrowserTab, TestColor, css, open_tab, wait }
 import ./scene/calendar
 import ./scene/land
+import ./scene/roots
 import ./scene/trees
 import ./looking {
   brightness, color_at, colors_around, is_blue, is_green, is_mint, is_orange, is_red, look_after,
@@ -256,4 +257,29 @@ fn flakes_against_trunks(tab: BrowserTab, first_grove: Int) -> Int {
   })
 
   colors.count(color => color.b > 90 and color.b > color.r)
+}
+
+// The groves that have sap in the thick top of their root, which is too near the trunk for nymphs.
+fn lit_roots(tab: BrowserTab) -> List<Int> {
+  List.filled_by(10, grove => grove).filter(grove => {
+    top = roots.of_grove(grove).first_where(rootlet => rootlet.limb.reach > 2.5)
+      else panic("a root is too short")
+    brightness(color_at(tab, F64(top.limb.to.x), F64(top.limb.to.y))) > 80
+  })
+}
+
+test "a thaw lights up its own root alone, and the next spring lights up all ten" {
+  set_time_limit(8m)
+  tab = open_forest()
+  wait(200ms)
+  point_at(tab, 30.0, -20.0)
+  tab.pointer_down()
+  tab.pointer_up()
+  look_after(tab, 1s)
+  expect lit_roots(tab) == [6]
+
+  look_after(tab, 1500ms)
+  expect lit_roots(tab).is_empty()
+  look_after(tab, 800ms)
+  expect lit_roots(tab) == [0, 1, 2, 3, 4, 5, 6, 7, 8, 9]
 }

@@ -1,4 +1,4 @@
-import test_tabs { css, wait }
+import test_tabs { BrowserTab, css, wait }
 import ./looking { color_at, is_mint, is_red, look_after, open_forest, point_at, year_shown }
 import ./scene/land
 
@@ -102,4 +102,65 @@ test "the wheel zooms, and pointing at a grove lights it" {
   expect tab.is_disabled("Show all")
   tab.scroll_by(css("canvas"), 0.0, -200.0)
   expect not tab.is_disabled("Show all")
+}
+
+// Each piece of news that's shown over the next so many frames, which are a tenth of a second each.
+fn news_for(tab: BrowserTab, frames: Int) -> List<Text> {
+  var heard = List<Text>()
+  for _ in 0..frames {
+    wait(100ms)
+    latest = tab.texts(css(".news"))[0]
+    if heard.last() != latest { heard.push(latest) }
+  }
+
+  heard
+}
+
+fn is_freak_thaw(news: Str) -> Bool { news.contains("A freak thaw") }
+fn is_cold_summer(news: Str) -> Bool { news.contains("Cold soil") }
+
+test "wild weather comes by itself, and stops when it's switched off" {
+  set_time_limit(8m)
+  tab = open_forest()
+  wait(200ms)
+  expect tab.is_checked("Wild weather")
+  tab.click("Centuries")
+  wild = news_for(tab, 250)
+  expect wild.any(news => is_freak_thaw(news)) and wild.any(news => is_cold_summer(news))
+
+  // The old news stays up until the next brood, which is at most eighteen years away.
+  tab.click("Wild weather")
+  wait(2s)
+  calm = news_for(tab, 150)
+  expect calm.size >= 10 and not calm.any(news => is_freak_thaw(news) or is_cold_summer(news))
+}
+
+test "a stroke holds the year at midwinter, and lets go however it ends" {
+  set_time_limit(8m)
+  is_interrupted = each(true, false)
+  tab = open_forest()
+  canvas = css("canvas")
+  wait(200ms)
+  if is_interrupted {
+    tab.finger_down(canvas, 140.0, 150.0)
+    tab.finger_move(canvas, 220.0, 150.0)
+  } else {
+    tab.point_at(canvas, 140.0, 150.0)
+    tab.pointer_down()
+    tab.point_at(canvas, 220.0, 150.0)
+  }
+
+  wait(4s)
+  expect year_shown(tab) == 2073 and tab.is_visible("winter")
+
+  // Either a call comes in, or the mouse is let go over a panel.
+  if is_interrupted {
+    tab.cancel_touch()
+  } else {
+    tab.point_at(css(".time"), 5.0, 5.0)
+    tab.pointer_up()
+  }
+
+  wait(2500ms)
+  expect year_shown(tab) == 2073 and tab.is_visible("spring")
 }
