@@ -1,3 +1,4 @@
+import ./rules/weather { Weather }
 import ./timeline { Pace }
 
 // All the news of the next few seconds.
@@ -35,4 +36,47 @@ test "in wild weather, each freak thaw and cold summer is told with its own numb
   expect heard.any(text => text.contains("A freak thaw wakes"))
     and heard.any(text => text.contains("Cold soil keeps"))
   expect not heard.any(text => text.contains(" 0 groves"))
+}
+
+test "the news of a thaw counts only the cicadas that are under its groves" {
+  var timeline = Timeline.new(1)
+  timeline.mark(1)
+
+  // The 10,000 that this splits off come up in 2088, and the 4,000 that live leave 9,000 eggs at
+  // home.
+  while timeline.now() < 2088.9 { _ = timeline.advance(0.005, :centuries) }
+  timeline.mark(1)
+  expect listen(edit timeline, 1, :paused)
+    == ["2089: Your thaw wakes 1 grove, and 9,000 cicadas count a year that never was."]
+  timeline.mark(5)
+  expect listen(edit timeline, 1, :paused)
+    == ["2089: Your thaw wakes 2 groves, and 19,000 cicadas count a year that never was."]
+}
+
+test "the news of a cold summer counts those kept down, apart from those that came up" {
+  var seed = 0
+  while not only_chills_in_2102(seed) { seed += 1 }
+  var timeline = Timeline.new(seed)
+  while timeline.now() < 2101.5 { _ = timeline.advance(0.01, :centuries) }
+  timeline.is_wild = true
+  while timeline.now() < 2102.1 { _ = timeline.advance(0.01, :centuries) }
+  timeline.is_wild = false
+
+  due = timeline.forest.roots.map(root => root.burrows.count(burrow => burrow?.kind == :thirteen))
+  expect (due[6] + due[7], due.sum()) == (12_272, 12_272 + 27_783)
+  expect listen(edit timeline, 1, :centuries)[..2] == [
+    "2102: Brood XIX comes up, 27,783 strong. The birds are full after 6,000. Cold soil keeps 12,272 down for another year.",
+    "2103: Brood XX comes up, 12,272 strong. The birds eat 8,250 of them.",
+  ]
+}
+
+fn only_chills_in_2102(seed: Int) -> Bool {
+  weather.wild(seed, 2102) == Weather { chilled: [6, 7] }
+}
+
+test "the news says so when the birds eat a whole brood" {
+  var timeline = Timeline.new(1)
+  timeline.mark(8)
+  heard = listen(edit timeline, 10, :centuries)
+  expect heard.has("2166: Brood XVIII comes up, 3 strong. The birds eat every one.")
 }

@@ -72,3 +72,18 @@ test "cold soil keeps one grove down for another year" {
   expect live_a_year(edit forest, soil).survivors.all(adult => adult.grove != 0)
   expect emergences_until(edit forest, 2005) == [(2005, 10_000, 8250)]
 }
+
+// Whether Brood IX, which a thaw in 2000 splits from Brood X, still comes up in 2207.
+fn split_lasts(first: Int, groves: Int) -> Bool {
+  var forest = Forest()
+  for grove in first..first + groves { expect forest.thaw(grove) }
+  emergences_until(edit forest, 2207).last()?.0 == 2207
+}
+
+test "one grove's worth seldom lasts, and three usually do" {
+  set_time_limit(2m)
+
+  // Brood X has no cicadas in the last two groves, and few in the two before them.
+  expect List.filled_by(8, first => split_lasts(first, 1)) == [true] + List.filled(7, false)
+  expect List.filled_by(6, first => split_lasts(first, 3)) == List.filled(6, true)
+}
