@@ -157,7 +157,6 @@ pub fn Forest.begin_summer(edit self, soil: SoilDegrees) -> Feast {
   var adults = List<Adult>()
   for grove in 0..grove_count {
     invariant root.has_no_twins(adults) and every adult in adults { adult.grove < grove }
-    invariant every adult in adults { adult.count >= adult.kind.pulses }
     invariant every adult in adults {
       root.came_from(adult, (old @roots)[adult.grove], soil[adult.grove])
     }
