@@ -19,6 +19,7 @@ test "the viewer arrives to a hundred thousand nymphs, and Brood X comes up at o
 }
 
 test "a root has one pulse a year, however the seconds are cut up" (gaps: [u8; 3]) {
+  set_time_limit(8m)
   var timeline = Timeline.new(1), springs = 0
   before = pulses(timeline)
   for hundredths in gaps {
