@@ -10,9 +10,9 @@ const long_gone: F32 = 1000
 // After the brush is lifted, a thaw lasts this long before the frost comes back.
 const thaw_seconds: F32 = 0.9
 
-// `spring_reach` is how far the latest spring's pulse has run below the ground, and is negative while
-// that's still in the trunk. `thaw_reach` is the same for a thaw's, so that neither hides the other.
-// `thaw`, `chill` and `aim` run from 0.0 to 1.0. Aim shows where a brush would fall.
+// `spring_reach` is how far the latest spring's pulse has run below the ground, and is negative
+// while that's still in the trunk. `thaw_reach` is the same for a thaw's, so that neither hides the
+// other. `thaw`, `chill` and `aim` run from 0.0 to 1.0. Aim shows where a brush would fall.
 pub data GroveAir {
   spring_reach: F32 = -10,
   thaw_reach: F32 = long_gone,
@@ -56,6 +56,4 @@ pub fn GroveAir.sap_at(self, reach: F32) -> F32 {
 }
 
 // A pulse has a sharp front and a long tail.
-fn glow(behind: F32) -> F32 {
-  smoothstep(-1.5, 0.5, behind) * exp(-max(behind, 0) * 0.2)
-}
+fn glow(behind: F32) -> F32 { smoothstep(-1.5, 0.5, behind) * exp(-max(behind, 0) * 0.2) }
