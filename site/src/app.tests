@@ -224,6 +224,21 @@ test "the forest outlives a GPU that's lost" {
   expect colors_around(tab, -13.0, 30.0, 8.0).any(is_blue)
 }
 
+test "the forest outlives a GPU that's lost and found again while the tab is hidden" {
+  set_time_limit(8m)
+  tab = open_forest()
+  wait(200ms)
+  for key in ["1", "[", "t"] { tab.press(key) }
+  wait(1s)
+  tab.hide()
+  tab.lose_gpu(missing_for: 1s)
+  wait(10s)
+  tab.show()
+  look_after(tab, 2s)
+  expect year_shown(tab) == 2073
+  expect colors_around(tab, -13.0, 30.0, 8.0).any(is_blue)
+}
+
 test "the panels fit on a phone, whichever way it's held" {
   set_time_limit(8m)
   (width, height) = each((390, 800), (800, 390))
