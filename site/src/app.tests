@@ -239,6 +239,32 @@ test "the forest outlives a GPU that's lost and found again while the tab is hid
   expect colors_around(tab, -13.0, 30.0, 8.0).any(is_blue)
 }
 
+// The page looks for a new GPU every two seconds, so the tab comes back either before it has one or
+// after. A new forest's painter is made before its first frame, which a hidden tab puts off.
+test "whenever the GPU is lost, the page goes on once it has another" {
+  set_time_limit(8m)
+  (is_hidden, is_newly_planted, losses, time_away) =
+    (each(true, false), each(true, false), each(1, 2), each(500ms, 5s))
+  tab = open_forest()
+  wait(200ms)
+  if is_newly_planted {
+    tab.click("How it works")
+    tab.click("Start a new forest")
+  }
+
+  if is_hidden { tab.hide() }
+  for _ in 0..losses {
+    tab.lose_gpu(missing_for: 1s)
+    wait(time_away)
+  }
+
+  if is_hidden { tab.show() }
+  wait(2500ms)
+  tab.click("Next brood")
+  wait(500ms)
+  expect year_shown(tab) == 2076
+}
+
 test "the panels fit on a phone, whichever way it's held" {
   set_time_limit(8m)
   (width, height) = each((390, 800), (800, 390))
