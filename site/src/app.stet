@@ -18,6 +18,7 @@ const longest_frame_seconds = 0.1
 
 var screen: HTMLCanvasElement? = none
 var has_gpu: Bool? = none
+var gpus_lost = 0
 
 // A browser may take its GPU away, as after a long sleep, and then have none for a while.
 task find_gpu {
@@ -26,6 +27,7 @@ task find_gpu {
     if @has_gpu == true {
       await gpu.lost()
       @has_gpu = none
+      @gpus_lost += 1
     }
 
     await sleep(2s)
@@ -45,11 +47,13 @@ task play {
 
 // Returns if the GPU is lost. The world then waits, just as it was, for another.
 fn animate(edit world: World, canvas: HTMLCanvasElement) {
+  // A hidden tab can lose its GPU and find another between two frames, so has_gpu wouldn't tell.
+  lost_before_painter = @gpus_lost
   var painter = Painter()
   var last_frame = await Window.next_frame()
   loop {
     now = await Window.next_frame()
-    if @has_gpu != true { return }
+    if @gpus_lost != lost_before_painter { return }
 
     controls.steer(edit world)
     world.step(min((now - last_frame) / 1000.0, longest_frame_seconds), controls.pace)
