@@ -91,10 +91,16 @@ fn Ledger.emerge(edit self, feast: Feast) {
   @groups.retain(group => group.pulses_left() > 0 or chilled.has(group.grove))
   @birds = (@birds + eaten / 300 - 5).clamp(40, 64)
 
+  // A quarter fly next door, and if they can't be halved, the odd one goes left.
   var laid = [[0; 10]; 2]
-  for adult in feast.survivors {
-    step = [-1, 1, 0, 0, 0, 0, 0, 0][adult.burrow % 8]
-    laid[Int(adult.kind)][(adult.grove + step).clamp(0, 9)] += 3
+  for kind in Kind.all {
+    edit eggs = laid[Int(kind)]
+    for grove in 0..10 {
+      lived = feast.survivors.count(adult => adult.kind == kind and adult.grove == grove)
+      eggs[grove] += (lived - lived / 4) * 3
+      eggs[max(grove - 1, 0)] += (lived / 4).ceil_div(2) * 3
+      eggs[min(grove + 1, 9)] += lived / 4 / 2 * 3
+    }
   }
 
   @eggs = laid

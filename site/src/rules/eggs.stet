@@ -21,11 +21,33 @@ pub fn nesting_grove(adult: Adult) -> Grove {
   Grove.of(adult.grove + step) else adult.grove
 }
 
+// How many of these adults are of this kind, and came up in this grove.
+spec fn natives(adults: [Adult], kind: Kind, grove: Int) -> Int {
+  adults.count(adult => adult.kind == kind and adult.grove == grove)
+}
+
+// Whether a grove has the eggs of three quarters of its own survivors and an eighth of each
+// neighbor's, and none from farther off.
+spec fn is_fair_share(eggs: Int, survivors: [Adult], kind: Kind, grove: Int) -> Bool {
+  (left, own, right) = (
+    natives(survivors, kind, grove - 1),
+    natives(survivors, kind, grove),
+    natives(survivors, kind, grove + 1),
+  )
+  own - own / 4 + left / 8 + right / 8 <= eggs / 3 <= own + left + right
+}
+
 // Returns the eggs that each grove gets.
 pub fn lay(survivors: [Adult]) -> [Eggs; grove_count] {
   // Each survivor leaves three eggs of its own kind.
   claim result.sum(eggs => eggs.seventeen) == survivors.count(adult => adult.kind == :seventeen) * 3
   claim result.sum(eggs => eggs.thirteen) == survivors.count(adult => adult.kind == :thirteen) * 3
+
+  // Whichever cicadas the birds have spared, most lay at home and some to each side.
+  claim every grove, eggs in result {
+    is_fair_share(eggs.seventeen, survivors, :seventeen, grove)
+      and is_fair_share(eggs.thirteen, survivors, :thirteen, grove)
+  }
 
   var laid = [Eggs {}; grove_count]
   for adult in survivors {
