@@ -63,10 +63,10 @@ test "the news of a cold summer counts those kept down, apart from those that ca
   timeline.is_wild = false
 
   due = timeline.forest.roots.map(root => root.burrows.count(burrow => burrow?.kind == :thirteen))
-  expect (due[6] + due[7], due.sum()) == (12_272, 12_272 + 27_783)
+  expect (due[6] + due[7], due.sum()) == (12_251, 12_251 + 27_753)
   expect listen(edit timeline, 1, :centuries)[..2] == [
-    "2102: Brood XIX comes up, 27,783 strong. The birds are full after 6,000. Cold soil keeps 12,272 down for another year.",
-    "2103: Brood XX comes up, 12,272 strong. The birds eat 8,250 of them.",
+    "2102: Brood XIX comes up, 27,753 strong. The birds are full after 6,000. Cold soil keeps 12,251 down for another year.",
+    "2103: Brood XX comes up, 12,251 strong. The birds eat 8,250 of them.",
   ]
 }
 
@@ -78,5 +78,5 @@ test "the news says so when the birds eat a whole brood" {
   var timeline = Timeline.new(1)
   timeline.mark(8)
   heard = listen(edit timeline, 10, :centuries)
-  expect heard.has("2166: Brood XVIII comes up, 3 strong. The birds eat every one.")
+  expect heard.has("2179: Brood XVIII comes up, 3 strong. The birds eat every one.")
 }

@@ -125,6 +125,19 @@ test "each cicada of a swarm sets out from a burrow that has just been left" {
   expect world.swarms[0].flyers.map(flyer => Int(flyer.burrow)).sorted() == left
 }
 
+test "the survivors are seen to sing in the groves that get their eggs" {
+  var world = World.new(1)
+  world.timeline.mark(3)
+  run_until(edit world, 2075.5, :years)
+
+  // The beech's 1,000 of Brood XVIII leave 125 survivors, and only the beech has room for eggs.
+  survivors = copy world.swarms[0].flyers.filter(flyer => not flyer.is_eaten)
+  expect [2, 3, 4].map(grove => survivors.count(flyer => flyer.nest == grove)) == [16, 94, 15]
+  run_until(edit world, 2075.8, :years)
+  hatched = world.timeline.cohorts.filter(cohort => cohort.count == 0)
+  expect hatched.map(cohort => (cohort.grove, cohort.size)) == [(3, 94 * 3)]
+}
+
 test "every nymph is drawn beside the root that it counts by" {
   for at, burrow in nymphs.dig_burrows().items() {
     expect burrow.grove == at / 10_000

@@ -3,23 +3,47 @@ import ./root { Adult, Grove, Kind, grove_count }
 
 const eggs_per_survivor = 3
 
-// Out of each this many survivors, one flies to the grove on the left and one to the right.
-const one_wanderer_in = 8
-
 pub data Eggs { seventeen: Size = 0, thirteen: Size = 0 }
 
-// The grove that an adult sings and lays in.
-pub fn nesting_grove(adult: Adult) -> Grove {
-  claim (result - adult.grove).abs() <= 1
+// How many adults of each kind, from each grove, have been given a nest so far.
+pub type Nesting { turns: [[Size; grove_count]; 2] = [[0; grove_count]; 2] }
 
-  step = match adult.burrow % one_wanderer_in {
-    0 => -1
-    1 => 1
+pub fn Nesting.new() -> Nesting { Nesting {} }
+
+// The grove that an adult sings and lays in. Every fourth of its kind and grove flies next door, to
+// the left and right by turns, unless that would be out of the forest.
+pub fn Nesting.choose_grove(edit self, adult: Adult) -> Grove {
+  claim (result - adult.grove).abs() <= 1
+  claim every grove in 0..grove_count {
+    nesters(@turns[Int(adult.kind)], grove)
+      == nesters((old @turns)[Int(adult.kind)], grove) + (if grove == result { 1 } else { 0 })
+  }
+
+  edit turn = @turns[Int(adult.kind)][adult.grove]
+  turn += 1
+  step = match turn % 8 {
+    4 => -1
+    0 => 1
     else => 0
   }
 
   Grove.of(adult.grove + step) else adult.grove
 }
+
+// How many of one kind have nested in a grove, once this many have had their turn in each.
+spec fn nesters(turns: [Size; grove_count], grove: Grove) -> Int {
+  from_left = if grove == 0 { flown_left(turns[grove]) } else { flown_right(turns[grove - 1]) }
+  from_right = if grove == grove_count - 1 {
+    flown_right(turns[grove])
+  } else {
+    flown_left(turns[grove + 1])
+  }
+
+  turns[grove] - flown_left(turns[grove]) - flown_right(turns[grove]) + from_left + from_right
+}
+
+spec fn flown_left(turns: Int) -> Int { (turns + 4) / 8 }
+spec fn flown_right(turns: Int) -> Int { turns / 8 }
 
 // How many of these adults are of this kind, and came up in this grove.
 spec fn natives(adults: [Adult], kind: Kind, grove: Int) -> Int {
@@ -49,9 +73,19 @@ pub fn lay(survivors: [Adult]) -> [Eggs; grove_count] {
       and is_fair_share(eggs.thirteen, survivors, :thirteen, grove)
   }
 
-  var laid = [Eggs {}; grove_count]
-  for adult in survivors {
-    edit eggs = laid[nesting_grove(adult)]
+  var laid = [Eggs {}; grove_count], nesting = Nesting()
+  for at, adult in survivors {
+    invariant every grove in 0..grove_count {
+      nesting.turns[0][grove] == natives(survivors[..at], :seventeen, grove)
+        and nesting.turns[1][grove] == natives(survivors[..at], :thirteen, grove)
+    }
+
+    invariant every grove in 0..grove_count {
+      laid[grove].seventeen == nesters(nesting.turns[0], grove) * 3
+        and laid[grove].thirteen == nesters(nesting.turns[1], grove) * 3
+    }
+
+    edit eggs = laid[nesting.choose_grove(adult)]
     match adult.kind {
       :seventeen => eggs.seventeen += eggs_per_survivor
       :thirteen => eggs.thirteen += eggs_per_survivor

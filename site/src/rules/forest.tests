@@ -51,7 +51,7 @@ test "a thaw over one grove splits off a brood that the birds finish" {
   expect early[0] == (2003, 10_000, 6000)
 
   // In 2037 it happens to come up with the 40,000 of Brood XIX, which spares it for a generation.
-  expect early.map(summer => summer.1) == [10_000, 9000, 46_750, 6750, 1686, 420, 78, 18]
+  expect early.map(summer => summer.1) == [10_000, 9000, 46_750, 6750, 1899, 534, 150, 42, 12, 3]
   expect forest.population() == 100_000
 }
 

@@ -5,7 +5,7 @@ import shading {
   Quad, Rgb, Vec2, direction, mix, random, rgb, saturate, sin, smoothstep, sqrt, step, vec2,
 }
 import ../rules/broods { Brood }
-import ../rules/eggs
+import ../rules/eggs { Nesting }
 import ../rules/flock { Feast }
 import ../rules/forest { burrows_per_root }
 import ../rules/root { Adult, Grove }
@@ -38,8 +38,16 @@ pub data Flyer { burrow: u32, nest: Grove, brood: u8, is_eaten: Bool }
 pub data Swarm { year: Int, flyers: List<Flyer>, eaten: Size, appetite: Size, progress: F32 = 0 }
 
 pub fn Swarm.new(year: Int, feast: Feast, appetite: Size) -> Swarm {
-  flyers = feast.survivors.map(adult => Flyer.of(adult, year, false))
-    + feast.eaten.map(adult => Flyer.of(adult, year, true))
+  // The survivors choose first, as they did in the rules, so each sings where its eggs are.
+  var flyers = List<Flyer>(), nesting = Nesting()
+  for adult in feast.survivors {
+    flyers.push(Flyer.of(adult, nesting.choose_grove(adult), year, false))
+  }
+
+  for adult in feast.eaten {
+    flyers.push(Flyer.of(adult, nesting.choose_grove(adult), year, true))
+  }
+
   Swarm { year, flyers, eaten: feast.eaten.size, appetite }
 }
 
@@ -48,10 +56,10 @@ pub fn Swarm.prey(self, choice: F32, time: F32) -> Vec2 {
   @flyers[(choice * F32(@flyers.size)).to_int_clamped(0, @flyers.size - 1)].place_in_chorus(time)
 }
 
-fn Flyer.of(adult: Adult, year: Int, is_eaten: Bool) -> Flyer {
+fn Flyer.of(adult: Adult, nest: Grove, year: Int, is_eaten: Bool) -> Flyer {
   Flyer {
     burrow: u32(adult.grove * burrows_per_root + adult.burrow),
-    nest: eggs.nesting_grove(adult),
+    nest,
     brood: u8(Brood { kind: adult.kind, summer: year }.number()),
     is_eaten,
   }
