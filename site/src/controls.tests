@@ -67,8 +67,7 @@ test "the keys aim, thaw and zoom, and a new forest undoes it all" {
 // The forest recovers from almost anything. A search found these strokes, one for each winter.
 const ruinous_strokes = [(4, 8), (4, 5), (4, 5), (5, 8), (4, 5), (6, 7), (1, 6), (2, 9), (3, 9)]
 
-test "a forest that's shattered into small broods is eaten, and the page offers a new one" {
-  set_time_limit(8m)
+fn open_shattered_forest() -> BrowserTab {
   tab = open_forest()
   wait(200ms)
   tab.click("Wild weather")
@@ -80,12 +79,43 @@ test "a forest that's shattered into small broods is eaten, and the page offers 
     wait(3200ms)
   }
 
+  tab
+}
+
+test "a forest that's shattered into small broods is eaten, and the page offers a new one" {
+  set_time_limit(8m)
+  tab = open_shattered_forest()
   tab.click("Centuries")
   wait(15s)
   expect tab.is_visible("0 underground") and tab.is_disabled("Next brood")
+
+  // The offer stands all year, and there's no brood for the key to skip to.
+  tab.click("Years")
+  tab.press("n")
+  year = year_shown(tab)
+  for _ in 0..25 {
+    wait(100ms)
+    expect tab.is_visible("Start a new forest")
+  }
+
+  expect year_shown(tab) == year + 1
   tab.click("Start a new forest")
   wait(500ms)
   expect tab.is_visible("100,000 underground")
+}
+
+test "the next brood can be skipped to while every cicada is up in the trees" {
+  set_time_limit(8m)
+  tab = open_forest()
+  wait(200ms)
+  for _ in 0..2 {
+    tab.click("Next brood")
+    wait(1500ms)
+  }
+
+  wait(2s)
+  expect year_shown(tab) == 2089 and tab.is_visible("0 underground")
+  expect not tab.is_disabled("Next brood")
 }
 
 test "the wheel zooms, and pointing at a grove lights it" {
