@@ -104,6 +104,23 @@ test "a forest that's shattered into small broods is eaten, and the page offers 
   expect tab.is_visible("100,000 underground")
 }
 
+test "on every frame, the page either has a next brood or offers a new forest, and the end is final" {
+  set_time_limit(8m)
+  tab = open_shattered_forest()
+  tab.click("Centuries")
+  var last_words: Text? = none
+  for _ in 0..200 {
+    wait(100ms)
+    is_over = tab.is_visible("Start a new forest")
+    expect tab.is_disabled("Next brood") == is_over
+    news = tab.texts(css(".news"))[0]
+    if last_words is some(words) { expect is_over and news == words }
+    if is_over { last_words = news }
+  }
+
+  expect (last_words else "").ends_with("The birds eat every one.")
+}
+
 test "the next brood can be skipped to while every cicada is up in the trees" {
   set_time_limit(8m)
   tab = open_forest()
