@@ -11,14 +11,12 @@ pub var news = ""
 pub var cohorts: List<Cohort> = []
 pub var almanac: List<Emergence> = []
 pub var appetite = 0
+pub var is_extinct = false
 
 // The seasons go by too fast to read at the highest speed.
 pub var is_rushing = false
 
 pub live population = @cohorts.sum(cohort => cohort.size)
-
-// In summer the ground may be empty only because everyone is up in the trees.
-pub live is_extinct = @population == 0 and @date?.season != :summer
 
 pub fn take_from(world: World) {
   forest = world.timeline.forest
@@ -28,5 +26,6 @@ pub fn take_from(world: World) {
   if @cohorts != world.timeline.cohorts { @cohorts = world.timeline.cohorts }
   if @almanac.last() != world.timeline.almanac.last() { @almanac = world.timeline.almanac }
   @appetite = world.appetite()
+  @is_extinct = world.timeline.is_extinct()
   @is_rushing = world.blur > 0.5
 }

@@ -79,6 +79,9 @@ pub fn Timeline.new(seed: Int) -> Timeline {
 // The year and its fraction, as one number.
 pub fn Timeline.now(self) -> F64 { F64(@forest.year) + @phase }
 
+// The ground alone doesn't tell, since in summer everyone may be up in the trees.
+pub fn Timeline.is_extinct(self) -> Bool { @cohorts.is_empty() and not @forest.has_eggs() }
+
 pub fn Timeline.mark(edit self, grove: Grove) {
   if not @marked.has(grove) { @marked.push(grove) }
 }
@@ -106,7 +109,8 @@ fn Timeline.years_per_second(self, pace: Pace) -> F64 {
     return if @is_midwinter() { 0.0 } else { hurrying }
   }
 
-  if @is_skipping or pace == :centuries { return Pace.centuries.years_per_second }
+  is_seeking_brood = @is_skipping and not @is_extinct()
+  if is_seeking_brood or pace == :centuries { return Pace.centuries.years_per_second }
 
   slowest = match @forest.season {
     :winter if @forest.has_thawed.has(true) => lingering_on_thaw

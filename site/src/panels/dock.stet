@@ -44,7 +44,7 @@ view TimeControls() {
     <div class="row">
       <button
         class="small"
-        disabled={readings.population == 0}
+        disabled={readings.is_extinct}
         on.click={controls.skip_to_next_brood()}
       >
         <Icon name={icons.skip_forward}/>"Next brood"

@@ -92,6 +92,9 @@ pub fn Forest.new() -> Forest {
 
 pub fn Forest.population(self) -> Int { @roots.sum(root => root.population()) }
 
+// Eggs are laid as summer begins, and have all hatched or starved by autumn.
+pub fn Forest.has_eggs(self) -> Bool { @season == :summer and @eggs.any(laid => laid != Eggs {}) }
+
 // A false spring sends a pulse down one grove's root. It only works in winter, and once in each.
 // Returns whether it did.
 pub fn Forest.thaw(edit self, grove: Grove) -> Bool {
