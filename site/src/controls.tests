@@ -64,6 +64,15 @@ test "the keys aim, thaw and zoom, and a new forest undoes it all" {
   expect year_shown(tab) == 2072 and tab.texts(css(".numerals")) == ["X", "XIX"]
 }
 
+test "the keys still zoom after a button has been pressed" {
+  set_time_limit(8m)
+  tab = open_forest()
+  wait(200ms)
+  tab.click("Pause")
+  tab.press("+")
+  expect not tab.is_disabled("Show all")
+}
+
 // The forest recovers from almost anything. A search found these strokes, one for each winter.
 const ruinous_strokes = [(4, 8), (4, 5), (4, 5), (5, 8), (4, 5), (6, 7), (1, 6), (2, 9), (3, 9)]
 
