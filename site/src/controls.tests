@@ -73,6 +73,30 @@ test "the keys still zoom after a button has been pressed" {
   expect not tab.is_disabled("Show all")
 }
 
+// The ruler is fixed to the first trunk, so it shows where the view has gone.
+fn ruler_x(tab: BrowserTab) -> F64 { tab.bounding_box(css(".ruler span:first-child")).x }
+
+test "the keys work wherever Tab has left the focus" {
+  set_time_limit(8m)
+  tab = open_forest()
+  wait(200ms)
+  home = ruler_x(tab)
+  for _ in 0..20 {
+    tab.press("tab")
+    for (key, label) in [("2", "Seasons"), ("1", "Pause")] {
+      tab.press(key)
+      expect tab.texts(css("[aria-pressed=true]")) == [label]
+    }
+
+    tab.press("+")
+    zoomed = ruler_x(tab)
+    tab.press("right")
+    expect ruler_x(tab) < zoomed < home
+    tab.press("0")
+    expect ruler_x(tab) == home
+  }
+}
+
 // The forest recovers from almost anything. A search found these strokes, one for each winter.
 const ruinous_strokes = [(4, 8), (4, 5), (4, 5), (5, 8), (4, 5), (6, 7), (1, 6), (2, 9), (3, 9)]
 
