@@ -21,7 +21,10 @@ var listener = Listener()
 
 pub fn press(event: KeyEvent) {
   if @listener.press(event, commands) is some(action) { return run(action) }
-  motion = gestures.key(event, controls.viewport.width, controls.viewport.height) else return
+
+  // No control has a use for these keys, so they go to the picture wherever the focus is.
+  for_picture = KeyEvent { ..event, target_is_self: true }
+  motion = gestures.key(for_picture, controls.viewport.width, controls.viewport.height) else return
   event.prevent_default()
   controls.move_view(motion)
 }

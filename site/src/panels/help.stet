@@ -19,7 +19,8 @@ pub view Help(on.close) {
     </p>
     <p>
       "Each trunk is a calendar, a century tall, of the skins that were shed on it. Scroll or pinch "
-      "to look closely, and drag the soil to move about."
+      "to look closely, and drag the soil to move about. The + and - keys zoom too, the arrows "
+      "move, and 0 shows it all."
     </p>
     <shortcuts.Sheet commands={keys.commands}/>
     <footer>
