@@ -1,4 +1,4 @@
-import test_tabs { BrowserTab, css, wait }
+import test_tabs { BrowserTab, css, role, wait }
 import ./looking { color_at, is_mint, is_red, look_after, open_forest, point_at, year_shown }
 import ./scene/land
 
@@ -95,6 +95,27 @@ test "the keys work wherever Tab has left the focus" {
     tab.press("0")
     expect ruler_x(tab) == home
   }
+}
+
+// The tooltips that appear as Tab goes round the page.
+fn tips_by_keyboard(tab: BrowserTab) -> Set<Text> {
+  var tips = Set<Text>()
+  for _ in 0..20 {
+    tab.press("tab")
+    wait(400ms)
+    for tip in tab.texts(role(:tooltip)) { tips.add(tip) }
+  }
+
+  tips
+}
+
+test "Tab tells when each brood in the chart is due, and how large it is" {
+  set_time_limit(8m)
+  tab = open_forest()
+  wait(200ms)
+  tab.press("1")
+  tips = tips_by_keyboard(tab)
+  expect tips.has("Brood X: 60,000 in 2072") and tips.has("Brood XIX: 40,000 in 2076")
 }
 
 // The forest recovers from almost anything. A search found these strokes, one for each winter.
