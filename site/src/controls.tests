@@ -118,6 +118,19 @@ test "Tab tells when each brood in the chart is due, and how large it is" {
   expect tips.has("Brood X: 60,000 in 2072") and tips.has("Brood XIX: 40,000 in 2076")
 }
 
+test "whatever has a tooltip can have the focus, and a bar keeps it as the years go by" {
+  set_time_limit(8m)
+  tab = open_forest()
+  wait(200ms)
+  expect tab.count(css("[data-tip]")) >= 2
+  expect tab.count(css("[data-tip]:not(button, [tabindex='0'])")) == 0
+
+  tab.focus(css(".forecast li:last-child"))
+  wait(15s)
+  expect year_shown(tab) > 2072
+  expect tab.attribute(css(":focus"), "data-tip") == "Brood XIX: 40,000 in 2076"
+}
+
 // The forest recovers from almost anything. A search found these strokes, one for each winter.
 const ruinous_strokes = [(4, 8), (4, 5), (4, 5), (5, 8), (4, 5), (6, 7), (1, 6), (2, 9), (3, 9)]
 
