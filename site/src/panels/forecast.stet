@@ -14,8 +14,9 @@ pub view Forecast(year: Int) {
 
   <figure class="forecast" aria-label="The broods to come">
     <ol>
-      for ahead in 0..=years_ahead {
-        <Summer ahead={ahead} broods={@due.filter(entry => entry.brood.summer == year + ahead)}/>
+      // A bar belongs to its summer, so that it keeps the focus as it moves along.
+      for summer in year..=year + years_ahead {
+        <Summer ahead={summer - year} broods={@due.filter(entry => entry.brood.summer == summer)}/>
       }
     </ol>
     <div class="appetite" style.height="{percent_high(readings.appetite)}%"></div>
@@ -38,6 +39,7 @@ view Summer(ahead: Int, broods: List<BroodSize>) {
   <li
     style.grid-column="{ahead + 1}"
     style.height="{percent_high(total)}%"
+    tabindex="0"
     aria-label={description}
     data-tip={description}
   >
