@@ -191,6 +191,15 @@ test "the forecast and a grove's counts follow a thaw" {
     ]
 }
 
+test "pointing at a grove shows its counts before any thaw, along with how to make one" {
+  set_time_limit(8m)
+  tab = open_forest()
+  wait(200ms)
+  point_at(tab, -10.0, -20.0)
+  expect tab.texts(css(".counts > *")) == ["Elm", "7,000 at 17 of 17", "3,000 at 9 of 13"]
+  expect tab.is_visible("Drag across some trees to give them a false spring.")
+}
+
 test "the ruler's years stand level with their stripes" {
   set_time_limit(8m)
   tab = open_forest()
