@@ -200,6 +200,37 @@ test "pointing at a grove shows its counts before any thaw, along with how to ma
   expect tab.is_visible("Drag across some trees to give them a false spring.")
 }
 
+test "every grove that's aimed at shows its head count, by pointer or key, thaw or no thaw" {
+  set_time_limit(8m)
+  tab = open_forest()
+  wait(200ms)
+  tab.press("1")
+  names = [
+    "Oak", "Hickory", "Maple", "Beech", "Elm", "Cherry", "Ash", "Walnut", "Sweetgum", "Linden",
+  ]
+  for _ in 0..2 {
+    for grove in 0..10 {
+      point_at(tab, F64(land.grove_x(grove)), -20.0)
+      expect grove_shown(tab) == (names[grove], 10_000)
+    }
+
+    for grove in reverse 0..9 {
+      tab.press("[")
+      expect grove_shown(tab) == (names[grove], 10_000)
+    }
+
+    tab.press("t")
+    wait(1s)
+  }
+}
+
+// The name of the grove whose counts are shown, and how many cicadas they add up to.
+fn grove_shown(tab: BrowserTab) -> (Text, Int) {
+  sizes =
+    tab.texts(css(".counts > span")).filter_map(text => text.cut(' ').0.replace(",", "").to_int())
+  (tab.texts(css(".counts > strong")).join(""), sizes.sum())
+}
+
 test "the ruler's years stand level with their stripes" {
   set_time_limit(8m)
   tab = open_forest()
