@@ -22,10 +22,11 @@ pub view Dock(year: Int) {
           "The last brood is gone. "
           <button class="link" on.click={controls.replant()}>"Start a new forest"</button>
         </p>
-      } else if controls.aimed_at is some(grove) and controls.has_brushed {
-        <GroveCounts grove={grove}/>
       } else {
-        <p class="hint">"Drag across some trees to give them a false spring."</p>
+        if controls.aimed_at is some(grove) { <GroveCounts grove={grove}/> }
+        if controls.aimed_at is none or not controls.has_brushed {
+          <p class="hint">"Drag across some trees to give them a false spring."</p>
+        }
       }
     </div>
     <Forecast year={year}/>
