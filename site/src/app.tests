@@ -252,6 +252,18 @@ test "the almanac lists each emergence, with the latest first" {
   expect tab.count(css("dialog")) == 0
 }
 
+test "the almanac sorts its broods by number" {
+  set_time_limit(8m)
+  tab = open_forest()
+  wait(200ms)
+  for key in ["[", "t", "4"] { tab.press(key) }
+  wait(2500ms)
+  tab.click("Almanac")
+  tab.click("Brood")
+  numerals = tab.texts(css("dialog tbody td:nth-child(2)"))
+  expect Set.of(numerals).keys() == ["IX", "X", "XVIII", "XIX"]
+}
+
 test "the forest outlives a GPU that's lost" {
   set_time_limit(8m)
   tab = open_forest()
