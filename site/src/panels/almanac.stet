@@ -4,13 +4,15 @@ import extra/data_table
 import widgets/dialog
 import ../rules/almanac { Emergence }
 
-pub data Entry { year: Int, brood: Text, came_up: Int, eaten: Int, percent_lived: Int }
+// The Brood column shows the numeral, and sorts by the number.
+pub data Entry { year: Int, brood: Int, numeral: Text, came_up: Int, eaten: Int, percent_lived: Int }
 pub Entry is fields.Fields
 
 fn Entry.of(emergence: Emergence) -> Entry {
   Entry {
     year: emergence.brood.summer,
-    brood: emergence.brood.numeral(),
+    brood: emergence.brood.number(),
+    numeral: emergence.brood.numeral(),
     came_up: emergence.size(),
     eaten: emergence.eaten,
     percent_lived: (emergence.size() - emergence.eaten) * 100 / emergence.size(),
@@ -39,7 +41,7 @@ pub view Almanac(emergences: List<Emergence>, on.close) {
           "came_up" => "{entry.came_up.with_commas()}"
           "eaten" => "{entry.eaten.with_commas()}"
           "percent_lived" => "{entry.percent_lived}%"
-          else => "{entry.brood}"
+          else => "{entry.numeral}"
         }
       }
     </data_table.Table>
