@@ -355,6 +355,15 @@ test "the panels fit on a phone, whichever way it's held" {
   }
 }
 
+test "in a short, wide window the news is between the controls and the chart" {
+  set_time_limit(8m)
+  tab = open_forest()
+  tab.resize(1400, 400)
+  wait(300ms)
+  (story, chart) = (tab.bounding_box(css(".story")), tab.bounding_box(css(".forecast")))
+  expect story.x + story.width <= chart.x
+}
+
 test "snow falls in winter, but not where there's a thaw" {
   set_time_limit(8m)
   tab = open_forest()
