@@ -364,6 +364,30 @@ test "in a short, wide window the news is between the controls and the chart" {
   expect story.x + story.width <= chart.x
 }
 
+// These sizes are on both sides of each one at which style.css changes the layout.
+test "in any window, the dock's parts fit and keep apart, and share a row if it's short" {
+  set_time_limit(8m)
+  tab = open_forest()
+  wait(200ms)
+  for width in [640, 641, 1100, 1101, 1920] {
+    for height in [400, 520, 521, 1080] {
+      tab.resize(width, height)
+      boxes = [".time", ".story", ".forecast"].map(part => tab.bounding_box(css(part)))
+      for at, box in boxes {
+        expect box.x >= 0.0
+          and box.x + box.width <= F64(width)
+          and box.y + box.height <= F64(height)
+        for other in boxes[..at] {
+          is_level = box.y < other.y + other.height and other.y < box.y + box.height
+          is_beside = box.x >= other.x + other.width or other.x >= box.x + box.width
+          expect is_beside or not is_level
+          if width > 640 and height <= 520 { expect is_level }
+        }
+      }
+    }
+  }
+}
+
 test "snow falls in winter, but not where there's a thaw" {
   set_time_limit(8m)
   tab = open_forest()
