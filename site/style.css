@@ -102,6 +102,6 @@ dialog.help { width: 38rem; max-width: calc(100vw - 1.5rem); }
   .dock { grid-template-columns: auto 1fr 15rem; gap: 1rem; padding-block: 0.8rem 0.4rem; }
   .story { grid-column: 2; font-size: 0.85rem; }
   .news { font-size: 0.95rem; }
-  .time, .forecast { grid-row: 1; }
-  .forecast { height: 3rem; }
+  .time, .story, .forecast { grid-row: 1; }
+  .forecast { width: auto; height: 3rem; }
 }
