@@ -5,7 +5,15 @@ import widgets/dialog
 import ../rules/almanac { Emergence }
 
 // The Brood column shows the numeral, and sorts by the number.
-pub data Entry { year: Int, brood: Int, numeral: Text, came_up: Int, eaten: Int, percent_lived: Int }
+pub data Entry {
+  year: Int,
+  brood: Int,
+  numeral: Text,
+  came_up: Int,
+  eaten: Int,
+  percent_lived: Int,
+}
+
 pub Entry is fields.Fields
 
 fn Entry.of(emergence: Emergence) -> Entry {

@@ -43,11 +43,7 @@ view TimeControls() {
       }
     </div>
     <div class="row">
-      <button
-        class="small"
-        disabled={readings.is_extinct}
-        on.click={controls.skip_to_next_brood()}
-      >
+      <button class="small" disabled={readings.is_extinct} on.click={controls.skip_to_next_brood()}>
         <Icon name={icons.skip_forward}/>"Next brood"
       </button>
       <label>
