@@ -51,9 +51,10 @@ pub type Forest {
     0 <= seasons_so_far(@year, @season) - seasons_so_far(old @year, old @season) <= 1
   }
 
-  // Only the coming of summer takes a nymph from its burrow, or changes the flock.
+  // Only the coming of summer takes a nymph from its burrow, or changes the flock or the eggs.
   claim every method except [begin_summer] {
     identical(@flock, old @flock)
+      and @eggs == old @eggs
       and every grove in 0..grove_count { root.has_lost_nobody((old @roots)[grove], @roots[grove]) }
   }
 
@@ -157,6 +158,8 @@ pub fn Forest.begin_summer(edit self, soil: SoilDegrees) -> Feast {
   // No cicada is lost or made on the way up, so the birds can't get any that aren't counted.
   claim result.eaten.size + result.survivors.size == ready_count(old @roots, soil, grove_count)
 
+  claim @eggs == eggs.lay(result.survivors)
+
   var adults = List<Adult>()
   for grove in 0..grove_count {
     invariant root.has_no_twins(adults) and every adult in adults { adult.grove < grove }
@@ -184,12 +187,26 @@ spec fn ready_count(roots: [Root], soil: SoilDegrees, groves: Int) -> Int {
     .sum(grove => roots[grove].burrows.count(burrow => root.is_ready(burrow, soil[grove])))
 }
 
+// Whether a root has gained as many of these eggs as it had room for, and no others.
+spec fn has_hatched(laid: Eggs, before: Root, after: Root) -> Bool {
+  seventeens = root.head_count(after, :seventeen) - root.head_count(before, :seventeen)
+  thirteens = root.head_count(after, :thirteen) - root.head_count(before, :thirteen)
+  room = before.burrows.count(burrow => burrow is none)
+  seventeens <= laid.seventeen
+    and thirteens <= laid.thirteen
+    and seventeens + thirteens == min(laid.seventeen + laid.thirteen, room)
+}
+
 // The eggs hatch. Returns how many of the young find a place on a root.
 pub fn Forest.begin_autumn(edit self) -> Int {
   proved require @season == :summer
   claim @season == :autumn and @year == old @year
   claim every grove in 0..grove_count {
     root.has_only_gained_hatchlings((old @roots)[grove], @roots[grove])
+  }
+
+  claim every grove in 0..grove_count {
+    has_hatched((old @eggs)[grove], (old @roots)[grove], @roots[grove])
   }
 
   var settled = 0

@@ -156,11 +156,19 @@ pub spec fn has_only_gained_hatchlings(before: Root, after: Root) -> Bool {
     }
 }
 
+pub spec fn head_count(root: Root, kind: Kind) -> Int {
+  root.burrows.count(burrow => burrow?.kind == kind)
+}
+
 // The hatchlings take the empty burrows in order, and any that find no room starve. Returns how
 // many have settled.
 pub fn Root.settle(edit self, hatchlings: [Kind]) -> Size {
   claim has_only_gained_hatchlings(old self, self)
   claim result == min(hatchlings.size, (old @burrows).count(burrow => burrow is none))
+  claim every kind: Kind {
+    head_count(self, kind)
+      == head_count(old self, kind) + hatchlings[..result].count(young => young == kind)
+  }
 
   var settled = 0
   for at in 0..@burrows.size {
