@@ -400,9 +400,39 @@ test "snow falls in winter, but not where there's a thaw" {
   expect flakes_against_trunks(tab, 0) == 0
 }
 
-// The bare bark at the top of five trunks is dark, so a bluish pixel there is a snowflake.
-fn flakes_against_trunks(tab: BrowserTab, first_grove: Int) -> Int {
-  colors = List.filled_by(500, k => {
+test "a cold summer's frost and rain are over the grove that's kept down" {
+  set_time_limit(8m)
+  tab = open_forest()
+  wait(200ms)
+  while not tab.has_text(css(".news"), "Cold soil") {
+    tab.press("n")
+    wait(100ms)
+    while tab.texts(css(".season")) != ["spring"] { wait(100ms) }
+    while tab.texts(css(".season")) == ["spring"] { wait(100ms) }
+  }
+
+  tab.press("1")
+  look_after(tab, 1s)
+
+  // Random numbers are the same on every run, and these chill the hickory alone.
+  frosted = List.filled_by(10, grove => grove).filter(grove => {
+    x = land.grove_x(grove) + 5
+    topsoil = color_at(tab, F64(x), F64(land.ground_y(x) + 2))
+    topsoil.b > topsoil.r
+  })
+
+  expect frosted == [1]
+
+  // Only these two trunks are free of the thirteen-year kind's pale skins, which look like rain.
+  expect flakes_against_trunks(tab, 1, trunks: 1) >= 2
+  expect flakes_against_trunks(tab, 0, trunks: 1) == 0
+  point_at(tab, F64(land.grove_x(1)), -20.0)
+  expect tab.texts(css(".counts > *")) == ["Hickory", "10,000 at 17 of 17"]
+}
+
+// The bare bark at the top of the trunks is dark, so a bluish pixel there is snow or rain.
+fn flakes_against_trunks(tab: BrowserTab, first_grove: Int, trunks: Size = 5) -> Int {
+  colors = List.filled_by(trunks * 100, k => {
     trunk = trees.great_trunk(first_grove + k / 100)
     at = trunk.center_at(-25.5 + F32(k % 25) * 0.25)
     color_at(tab, F64(at.x) + F64(k / 25 % 4) * 0.5 - 0.75, F64(at.y))
