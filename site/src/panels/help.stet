@@ -14,7 +14,7 @@ pub view Help(on.close) {
     </p>
     <p>
       "Drag across the trees, and they wake in midwinter. Their cicadas count one pulse too many, and "
-      "come up a year early. The birds will finish off one grove's worth, but three or four groves "
+      "come up a year early. The birds usually finish off one grove's worth, but three or four groves "
       "can found a brood that lasts. Thaw the others later, and the broods join again."
     </p>
     <p>
