@@ -51,7 +51,7 @@ spec fn natives(adults: [Adult], kind: Kind, grove: Int) -> Int {
 }
 
 // Whether a grove has the eggs of three quarters of its own survivors and an eighth of each
-// neighbor's, and none from farther off.
+// neighbor's, and no more than those three groves' survivors laid.
 spec fn is_fair_share(eggs: Int, survivors: [Adult], kind: Kind, grove: Int) -> Bool {
   (left, own, right) = (
     natives(survivors, kind, grove - 1),
