@@ -80,3 +80,43 @@ test "the news says so when the birds eat a whole brood" {
   heard = listen(edit timeline, 10, :centuries)
   expect heard.has("2179: Brood XVIII comes up, 3 strong. The birds eat every one.")
 }
+
+// Seed 1 has a cold summer in 2102 and a freak thaw in 2111.
+fn wild_forest_at(date: F64) -> Timeline {
+  var timeline = Timeline.new(1)
+  timeline.is_wild = true
+  _ = timeline.advance((date - timeline.now()) / Pace.centuries.years_per_second, :centuries)
+  timeline
+}
+
+test "a freak thaw doesn't come once wild weather has been switched off, even if it's back on" {
+  flips = each(0, 1, 2)
+  var timeline = wild_forest_at(2111.01)
+  for _ in 0..flips { timeline.is_wild = not timeline.is_wild }
+  heard = listen(edit timeline, 1, :seasons)
+  expect timeline.forest.has_thawed.count(has_thawed => has_thawed)
+    == (if flips == 0 { 3 } else { 0 })
+  if flips == 0 {
+    expect heard[0].starts_with("2111: A freak thaw wakes 3 groves")
+  } else {
+    expect heard.is_empty()
+  }
+}
+
+test "switching wild weather off in spring makes the summer warm" {
+  var timeline = wild_forest_at(2102.3)
+  expect timeline.weather.chilled == [3, 4, 5]
+  timeline.is_wild = false
+  expect listen(edit timeline, 2, :years)
+    == ["2102: Brood XIX comes up, 40,004 strong. The birds are full after 6,000."]
+}
+
+test "a cold summer that has begun runs its course" {
+  var timeline = wild_forest_at(2102.37)
+  timeline.is_wild = false
+  expect timeline.almanac.last()?.size() == 32_003
+  expect timeline.cohorts.filter(cohort => cohort.brood.summer == 2103).sum(cohort => cohort.size)
+    == 8001
+  expect listen(edit timeline, 20, :years)[0]
+    == "2103: Brood XX comes up, 8,001 strong. The birds eat 7,001 of them."
+}
