@@ -30,7 +30,7 @@ pub fn steer(edit world: World) {
     }
   }
 
-  world.timeline.is_wild = @is_wild
+  world.timeline.set_wild(@is_wild)
   world.timeline.is_brushing = pointer.is_brushing
   world.aimed_at = @aimed_at
 }

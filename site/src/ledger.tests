@@ -211,7 +211,12 @@ fn Ledger.play(edit self, edit timeline: Timeline, move: Move) {
     }
     :lift => timeline.is_brushing = false
     :skip => timeline.is_skipping = true
-    :flip_weather => timeline.is_wild = not timeline.is_wild
+    :flip_weather => {
+      timeline.set_wild(not timeline.is_wild)
+
+      // The ledger has already counted any weather that has happened, so it can forget it all.
+      if not timeline.is_wild { @weather = Weather {} }
+    }
     :watch(pace, frames) => {
       for _ in 0..frames { @run_frame(edit timeline, pace) }
     }
@@ -229,6 +234,32 @@ test "whatever the viewer does, the forest and its news agree with a plain ledge
   // Two seconds are enough for any grove that's still waiting to be thawed.
   ledger.play(edit timeline, :watch(:years, 180))
   expect ledger.waiting.is_empty()
+  ledger.check_burrows(timeline)
+}
+
+// A seed that gives both a freak thaw and a cold summer in 2102, when Brood XIX is due.
+fn stormy_seed() -> Int {
+  var seed = 0
+  while not weather.wild(seed, 2102).thawed.has(4) or not weather.wild(seed, 2102).chilled.has(6) {
+    seed += 1
+  }
+
+  seed
+}
+
+test "wherever in a stormy year the switch is flipped, the forest agrees with the ledger" (
+  frames_between_flips: [u8; 3],
+) {
+  set_time_limit(8m)
+  seed = stormy_seed()
+  var timeline = Timeline.new(seed), ledger = Ledger.new(seed)
+  while timeline.now() < 2101.7 { ledger.run_frame(edit timeline, :centuries) }
+  for frames in frames_between_flips {
+    ledger.play(edit timeline, :flip_weather)
+    ledger.play(edit timeline, :watch(:years, frames))
+  }
+
+  ledger.play(edit timeline, :watch(:centuries, 20))
   ledger.check_burrows(timeline)
 }
 

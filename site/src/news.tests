@@ -31,7 +31,7 @@ test "the news tells when the two kinds meet" {
 
 test "in wild weather, each freak thaw and cold summer is told with its own numbers" {
   var timeline = Timeline.new(1)
-  timeline.is_wild = true
+  timeline.set_wild(true)
   heard = listen(edit timeline, 60, :centuries)
   expect heard.any(text => text.contains("A freak thaw wakes"))
     and heard.any(text => text.contains("Cold soil keeps"))
@@ -58,9 +58,9 @@ test "the news of a cold summer counts those kept down, apart from those that ca
   while not only_chills_in_2102(seed) { seed += 1 }
   var timeline = Timeline.new(seed)
   while timeline.now() < 2101.5 { _ = timeline.advance(0.01, :centuries) }
-  timeline.is_wild = true
+  timeline.set_wild(true)
   while timeline.now() < 2102.1 { _ = timeline.advance(0.01, :centuries) }
-  timeline.is_wild = false
+  timeline.set_wild(false)
 
   due = timeline.forest.roots.map(root => root.burrows.count(burrow => burrow?.kind == :thirteen))
   expect (due[6] + due[7], due.sum()) == (12_251, 12_251 + 27_753)
@@ -84,7 +84,7 @@ test "the news says so when the birds eat a whole brood" {
 // Seed 1 has a cold summer in 2102 and a freak thaw in 2111.
 fn wild_forest_at(date: F64) -> Timeline {
   var timeline = Timeline.new(1)
-  timeline.is_wild = true
+  timeline.set_wild(true)
   _ = timeline.advance((date - timeline.now()) / Pace.centuries.years_per_second, :centuries)
   timeline
 }
@@ -92,7 +92,7 @@ fn wild_forest_at(date: F64) -> Timeline {
 test "a freak thaw doesn't come once wild weather has been switched off, even if it's back on" {
   flips = each(0, 1, 2)
   var timeline = wild_forest_at(2111.01)
-  for _ in 0..flips { timeline.is_wild = not timeline.is_wild }
+  for _ in 0..flips { timeline.set_wild(not timeline.is_wild) }
   heard = listen(edit timeline, 1, :seasons)
   expect timeline.forest.has_thawed.count(has_thawed => has_thawed)
     == (if flips == 0 { 3 } else { 0 })
@@ -106,14 +106,14 @@ test "a freak thaw doesn't come once wild weather has been switched off, even if
 test "switching wild weather off in spring makes the summer warm" {
   var timeline = wild_forest_at(2102.3)
   expect timeline.weather.chilled == [3, 4, 5]
-  timeline.is_wild = false
+  timeline.set_wild(false)
   expect listen(edit timeline, 2, :years)
     == ["2102: Brood XIX comes up, 40,004 strong. The birds are full after 6,000."]
 }
 
 test "a cold summer that has begun runs its course" {
   var timeline = wild_forest_at(2102.37)
-  timeline.is_wild = false
+  timeline.set_wild(false)
   expect timeline.almanac.last()?.size() == 32_003
   expect timeline.cohorts.filter(cohort => cohort.brood.summer == 2103).sum(cohort => cohort.size)
     == 8001

@@ -58,13 +58,17 @@ pub type Timeline {
   pub readonly phase: F64 = 0.0,
   pub readonly marked: List<Grove> = [],
   pub is_brushing: Bool = false,
-  pub is_wild: Bool = false,
+  pub readonly is_wild: Bool = false,
   pub is_skipping: Bool = false,
   brushed: List<Grove> = [],
   has_show: Bool = false,
   seed: Int,
 }
   claim if @forest.year < 2090 { @weather.thawed.is_empty() and @weather.chilled.is_empty() }
+
+  // While wild weather is off, no freak thaw is on its way, and nor is a cold summer.
+  claim if not @is_wild { @weather.thawed.is_empty() }
+  claim if not @is_wild and @forest.season is :winter | :spring { @weather.chilled.is_empty() }
 
 pub fn Timeline.new(seed: Int) -> Timeline {
   var timeline = Timeline { forest: Forest(), seed }
@@ -84,6 +88,15 @@ pub fn Timeline.is_extinct(self) -> Bool { @cohorts.is_empty() and not @forest.h
 
 pub fn Timeline.mark(edit self, grove: Grove) {
   if not @marked.has(grove) { @marked.push(grove) }
+}
+
+pub fn Timeline.set_wild(edit self, is_on: Bool) {
+  // What has happened stands, and switching on brings nothing before the new year.
+  claim identical(self, Timeline { ..old self, is_wild: is_on, weather: @weather })
+  claim if is_on or @forest.season is :summer | :autumn { @weather.chilled == old @weather.chilled }
+  claim if is_on { @weather.thawed == old @weather.thawed }
+
+  @is_wild = is_on
 }
 
 // Lets some seconds pass, and returns what happened in them.
@@ -149,6 +162,13 @@ fn Timeline.pass_next_moment(edit self) -> List<Event> {
 
 // A freak thaw gives way to the brush, so that a stroke thaws just what it touches.
 fn Timeline.thaw_what_is_waiting(edit self) -> List<Event> {
+  // With wild weather off, nobody's brood is split unasked.
+  claim every grove: Grove {
+    if not @is_wild and not (old @marked).has(grove) {
+      identical(@forest.roots[grove], (old @forest.roots)[grove])
+    }
+  }
+
   (marked, wild) = (replace(edit @marked, []), replace(edit @weather.thawed, []))
   is_wild = marked.is_empty() and not @is_brushing
   var thawed = List<Grove>()
@@ -185,6 +205,13 @@ fn Timeline.begin_summer(edit self) -> List<Event> {
   claim every event in result {
     if event is :emerged(year, feast, appetite) {
       year == @forest.year and feast.eaten.size <= appetite == (old @forest.flock.birds) * 150
+    }
+  }
+
+  // With wild weather off, nobody whose count is complete is kept down.
+  claim every grove: Grove {
+    every burrow in @forest.roots[grove].burrows {
+      if not @is_wild and burrow is some(nymph) { not root.is_complete(nymph.kind, nymph.count) }
     }
   }
 

@@ -77,7 +77,7 @@ test "skipping stops in the spring of the next brood" {
 
 test "only wild weather thaws groves by itself" (is_wild: Bool) {
   var timeline = Timeline.new(1)
-  timeline.is_wild = is_wild
+  timeline.set_wild(is_wild)
   events = run_for(edit timeline, 20, :centuries)
   expect events.any(event => event is :thawed(_, _)) == is_wild
 }
@@ -85,7 +85,7 @@ test "only wild weather thaws groves by itself" (is_wild: Bool) {
 // Runs until the start of a year that has a freak thaw on the way.
 fn before_freak_thaw() -> Timeline {
   var timeline = Timeline.new(1)
-  timeline.is_wild = true
+  timeline.set_wild(true)
   while timeline.weather.thawed.is_empty() { _ = timeline.pass_next_moment() }
   timeline
 }
@@ -115,7 +115,7 @@ fn stormy_seed() -> Int {
 
 test "wild weather begins in 2090, and not a year sooner" {
   var timeline = Timeline.new(stormy_seed())
-  timeline.is_wild = true
+  timeline.set_wild(true)
   while timeline.forest.year < 2090 {
     expect timeline.weather == weather.calm
     _ = timeline.pass_next_moment()

@@ -60,7 +60,7 @@ test "the seasons hold still while the centuries go by, and swarms don't pile up
 
 test "a cold summer is shown over the groves that it chills" {
   var world = World.new(1)
-  world.timeline.is_wild = true
+  world.timeline.set_wild(true)
   while world.timeline.weather.chilled.is_empty() or world.timeline.phase < 0.6 {
     world.step(0.1, :years)
   }

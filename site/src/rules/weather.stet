@@ -31,6 +31,10 @@ fn front(edit rng: random.Rng, years: Int) -> List<Grove> {
 }
 
 pub fn Weather.soil(self) -> SoilDegrees {
+  claim if @chilled.is_empty() {
+    every degrees in result { degrees >= 18 }
+  }
+
   var soil = [usual_soil_degrees; grove_count]
   for grove in @chilled { soil[grove] = cold_soil_degrees }
   soil
