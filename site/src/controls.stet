@@ -18,7 +18,7 @@ pub var has_brushed = false
 pub var plantings = 0
 
 // These wait for the next frame.
-type Order = thaw(Grove) | skip | stop_skipping
+type Order = thaw(Grove) | skip | stop_skipping | cancel_weather
 var orders: List<Order> = []
 
 pub fn steer(edit world: World) {
@@ -27,6 +27,7 @@ pub fn steer(edit world: World) {
       :thaw(grove) => world.timeline.mark(grove)
       :skip => world.timeline.is_skipping = true
       :stop_skipping => world.timeline.is_skipping = false
+      :cancel_weather => world.timeline.set_wild(false)
     }
   }
 
@@ -46,7 +47,11 @@ pub fn skip_to_next_brood() {
   @orders.push(:skip)
 }
 
-pub fn set_wild(is_on: Bool) { @is_wild = is_on }
+// Switching off counts even if the switch is back on by the next frame.
+pub fn set_wild(is_on: Bool) {
+  @is_wild = is_on
+  if not is_on { @orders.push(:cancel_weather) }
+}
 
 pub fn thaw(grove: Grove) {
   @orders.push(:thaw(grove))

@@ -1,4 +1,4 @@
-import test_tabs { BrowserTab, css, role, wait }
+import test_tabs { BrowserTab, becomes_true, css, role, wait }
 import ./looking { color_at, is_mint, is_red, look_after, open_forest, point_at, year_shown }
 import ./scene/land
 
@@ -247,6 +247,21 @@ test "wild weather comes by itself, and stops when it's switched off" {
   wait(2s)
   calm = news_for(tab, 150)
   expect calm.size >= 10 and not calm.any(news => is_freak_thaw(news) or is_cold_summer(news))
+}
+
+// Random numbers are the same on every run, and these keep some of Brood X down in 2191.
+test "the switch cancels this year's cold summer, even if it's back on before the next frame" {
+  set_time_limit(8m)
+  flips = each(0, 1, 2)
+  tab = open_forest()
+  wait(200ms)
+  tab.click("Centuries")
+  while year_shown(tab) < 2189 { wait(100ms) }
+  tab.click("Years")
+  while year_shown(tab) < 2191 { wait(100ms) }
+  for _ in 0..flips { tab.click("Wild weather") }
+  expect becomes_true(10s, () => tab.has_text(css(".news"), "2191: Brood X"))
+  expect tab.has_text(css(".news"), "Cold soil") == (flips == 0)
 }
 
 test "a stroke holds the year at midwinter, and lets go however it ends" {

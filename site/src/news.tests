@@ -60,7 +60,6 @@ test "the news of a cold summer counts those kept down, apart from those that ca
   while timeline.now() < 2101.5 { _ = timeline.advance(0.01, :centuries) }
   timeline.set_wild(true)
   while timeline.now() < 2102.1 { _ = timeline.advance(0.01, :centuries) }
-  timeline.set_wild(false)
 
   due = timeline.forest.roots.map(root => root.burrows.count(burrow => burrow?.kind == :thirteen))
   expect (due[6] + due[7], due.sum()) == (12_251, 12_251 + 27_753)

@@ -90,6 +90,7 @@ pub fn Timeline.mark(edit self, grove: Grove) {
   if not @marked.has(grove) { @marked.push(grove) }
 }
 
+// Switching off cancels whatever of this year's weather hasn't happened yet.
 pub fn Timeline.set_wild(edit self, is_on: Bool) {
   // What has happened stands, and switching on brings nothing before the new year.
   claim identical(self, Timeline { ..old self, is_wild: is_on, weather: @weather })
@@ -97,6 +98,9 @@ pub fn Timeline.set_wild(edit self, is_on: Bool) {
   claim if is_on { @weather.thawed == old @weather.thawed }
 
   @is_wild = is_on
+  if is_on { return }
+  @weather.thawed.clear()
+  if @forest.season is :winter | :spring { @weather.chilled.clear() }
 }
 
 // Lets some seconds pass, and returns what happened in them.
