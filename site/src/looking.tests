@@ -1,5 +1,6 @@
 // Helpers for the tests that open the page on a GPU and look at its picture.
 import test_tabs { BrowserTab, TestColor, css, open_blank_tab, wait }
+import ./scene/land
 
 // In a window of this size, each of the world's units is four pixels.
 pub fn open_forest() -> BrowserTab {
@@ -28,6 +29,23 @@ pub fn color_at(tab: BrowserTab, x: F64, y: F64) -> TestColor {
 
 pub fn point_at(tab: BrowserTab, x: F64, y: F64) {
   tab.point_at(css("canvas"), (x + 103.0) * 4.0, (y + 64.0) * 4.0)
+}
+
+// Drags across these groves, and waits for the year to hurry on to their thaw.
+pub fn brush(tab: BrowserTab, first: Int, last: Int) {
+  point_at(tab, F64(land.grove_x(first)), -20.0)
+  tab.pointer_down()
+  point_at(tab, F64(land.grove_x(last)), -20.0)
+  tab.pointer_up()
+  wait(1s)
+}
+
+// Thaws these groves in the next winter to begin, and leaves the forest paused there.
+pub fn thaw_next_winter(tab: BrowserTab, first: Int, last: Int) {
+  tab.press("3")
+  while tab.texts(css(".season")) == ["winter"] { wait(200ms) }
+  tab.press("1")
+  brush(tab, first, last)
 }
 
 pub fn brightness(color: TestColor) -> Int { (color.r + color.g + color.b) / 3 }

@@ -1,0 +1,55 @@
+import test_tabs { BoundingBox, BrowserTab, css, wait }
+import ../looking { open_forest, thaw_next_winter }
+
+with test_tabs
+
+// Things that are less than a pixel apart count as touching.
+fn touches(one: BoundingBox, other: BoundingBox) -> Bool {
+  other.overlaps(BoundingBox {
+    x: one.x - 1.0,
+    y: one.y - 1.0,
+    width: one.width + 2.0,
+    height: one.height + 2.0,
+  })
+}
+
+// What's wrong with the numerals, as the browser has laid them out.
+fn clashes(tab: BrowserTab) -> List<Text> {
+  numerals = css(".numerals > span")
+  (names, boxes) = (tab.texts(numerals), tab.bounding_boxes(numerals))
+  bars = tab.bounding_boxes(css(".forecast .swatch"))
+  line = BoundingBox { ..tab.bounding_box(css(".appetite")), height: 1.0 }
+  var found = List<Text>()
+  for at, box in boxes {
+    if boxes[..at].any(other => touches(box, other)) { found.push("{names[at]} touches a numeral") }
+    if bars.any(bar => box.overlaps(bar)) { found.push("{names[at]} is over a bar") }
+    if box.overlaps(line) { found.push("{names[at]} is struck through") }
+  }
+
+  found
+}
+
+test "after three strokes, all seven numerals can be read, and each bar has its tooltip" {
+  set_time_limit(8m)
+  tab = open_forest()
+  wait(200ms)
+  for first in [6, 7, 8] { thaw_next_winter(tab, first, 9) }
+  for (width, height) in [(1280, 760), (390, 844)] {
+    tab.resize(width, height)
+    expect tab.texts(css(".numerals > span")) == ["XVIII", "XIX", "XXIX", "VIII", "XXX", "IX", "X"]
+    expect clashes(tab) == []
+
+    tab.focus("Wild weather")
+    for tip in [
+      "Brood XVIII: 5,000 in 2075",
+      "Brood XIX: 8,000 in 2076",
+      "Brood XXIX: 20,000 in 2086",
+      "Brood VIII: 3,000 in 2087. Brood XXX: 7,000 in 2087",
+      "Brood IX: 5,000 in 2088",
+      "Brood X: 52,000 in 2089",
+    ] {
+      tab.press("tab")
+      expect tab.attribute(css(":focus"), "data-tip") == tip
+    }
+  }
+}
