@@ -1,3 +1,4 @@
+import random
 import test_tabs { BoundingBox, BrowserTab, css, wait }
 import ../looking { open_forest, thaw_next_winter }
 
@@ -51,5 +52,35 @@ test "after three strokes, all seven numerals can be read, and each bar has its 
       tab.press("tab")
       expect tab.attribute(css(":focus"), "data-tip") == tip
     }
+  }
+}
+
+// The chart is at its narrowest or its widest in these, for each of the dock's layouts.
+const windows = [
+  (240, 600), (320, 568), (640, 900), (641, 400), (641, 521), (1100, 760), (1101, 760),
+]
+
+test "whatever the strokes and the window, every brood has a numeral that's clear of all else" {
+  set_time_limit(8m)
+  var rng = random.new(each(1, 2, 3))
+  tab = open_forest()
+  wait(200ms)
+  for _ in 0..14 {
+    (from, to) = (rng.below(10), rng.below(10))
+    thaw_next_winter(tab, from, to)
+    for (width, height) in windows {
+      tab.resize(width, height)
+      expect (width, height, clashes(tab)) == (width, height, [])
+
+      boxes = tab.bounding_boxes(css(".numerals > span"))
+      words = tab.bounding_boxes(css(".time, .story, .forecast figcaption"))
+      expect boxes.size == tab.count(css(".forecast .swatch"))
+      for box in boxes {
+        expect box.x >= 0.0 and box.x + box.width <= F64(width) and box.y >= 0.0
+        expect not words.any(other => box.overlaps(other))
+      }
+    }
+
+    tab.resize(824, 496)
   }
 }
