@@ -46,21 +46,35 @@ main > .alert { position: fixed; margin: 1rem; }
 .dock .counts { display: flex; flex-wrap: wrap; justify-content: center; gap: 0 1rem; margin-top: 0.3rem; }
 .swatch { display: inline-block; width: 0.7em; height: 0.7em; margin-right: 0.4em; border-radius: 2px; }
 
-.forecast { position: relative; width: 26rem; height: 4.2rem; margin: 0 0 1.2rem; font-size: 0.8rem; }
+/* The chart grows upward to make room for its numerals, so none has to be dropped. */
+.forecast { --tallest: 4.2rem; container-type: inline-size; position: relative; width: 26rem; margin: 0 0 1.2rem; font-size: 0.8rem; }
 .forecast ol {
   display: grid;
-  grid-template: 100% / repeat(18, 1fr);
+  grid-template-columns: repeat(18, minmax(0, 1fr));
   align-items: end;
-  height: 100%;
+  min-height: var(--tallest);
   margin: 0;
   padding: 0;
   border-bottom: 1px solid #fbf1e055;
 }
-.forecast li { position: relative; display: flex; flex-direction: column; grid-row: 1; min-height: 2px; margin: 0 2px; pointer-events: auto; }
+.forecast li, .plinth, .bar { display: flex; flex-direction: column; justify-content: end; }
+.forecast li { grid-row: 1; margin: 0 2px; pointer-events: auto; }
+.plinth, .bar, .appetite { height: calc(var(--height) * var(--tallest)); min-height: 2px; }
 .forecast .swatch { width: auto; height: 0; margin: 0; border-radius: 1px; }
-.numerals { position: absolute; bottom: 100%; left: 50%; display: grid; translate: -50%; font: 0.7rem/1.2 var(--font-heading); text-align: center; }
+
+/* forecast.stet counts on each column being at least 1.25em wide. */
+.numerals {
+  display: grid;
+  justify-items: center;
+  align-self: center;
+  gap: 0.4em;
+  margin-bottom: 0.15em;
+  font: min(0.7rem, 100cqw / 18 / 1.25)/1 var(--font-heading);
+  text-shadow: 0 0 4px #0b0910, 0 0 2px #0b0910;
+}
+.numerals .turned { writing-mode: vertical-rl; rotate: 180deg; }
 .appetite { position: absolute; inset: auto 0 0; border-top: 1px dashed #fbf1e0aa; }
-.forecast figcaption { display: flex; justify-content: space-between; margin: 0.2rem 0 0; color: #cdbfa8; font-size: inherit; }
+.forecast figcaption { position: absolute; inset: 100% 0 auto; display: flex; justify-content: space-between; margin: 0.2rem 0 0; color: #cdbfa8; font-size: inherit; }
 .forecast .key::before { content: ""; display: inline-block; width: 1.3rem; margin: 0 0.4rem 0.25em 0; border-top: 1px dashed; }
 
 .ruler span {
@@ -95,7 +109,7 @@ dialog.help { width: 38rem; max-width: calc(100vw - 1.5rem); }
   .time .segmented { display: flex; }
   .time .segmented button { flex: 1; }
   .news { font-size: 1rem; }
-  .forecast { height: 2.8rem; margin-top: 0.4rem; }
+  .forecast { --tallest: 2.8rem; margin-top: 0.4rem; }
 }
 
 @media (max-height: 520px) and (min-width: 641px) {
@@ -103,5 +117,5 @@ dialog.help { width: 38rem; max-width: calc(100vw - 1.5rem); }
   .story { grid-column: 2; font-size: 0.85rem; }
   .news { font-size: 0.95rem; }
   .time, .story, .forecast { grid-row: 1; }
-  .forecast { width: auto; height: 3rem; }
+  .forecast { --tallest: 3rem; width: auto; }
 }

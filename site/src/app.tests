@@ -168,7 +168,7 @@ test "the forecast and a grove's counts follow a thaw" {
 
   // Brood X is ten times the birds' appetite, and heights go by the square root.
   (bar, line) =
-    (tab.bounding_box(css(".forecast li:first-child")), tab.bounding_box(css(".appetite")))
+    (tab.bounding_box(css(".forecast li:first-child .bar")), tab.bounding_box(css(".appetite")))
   expect 2.9 < bar.height / line.height < 3.3
   expect tab.is_visible("Drag across some trees to give them a false spring.")
 

@@ -37,6 +37,9 @@ pub fn brush(tab: BrowserTab, first: Int, last: Int) {
   tab.pointer_down()
   point_at(tab, F64(land.grove_x(last)), -20.0)
   tab.pointer_up()
+
+  // In the corner, the pointer stays on the canvas if the window is resized.
+  tab.point_at(css("canvas"), 1.0, 1.0)
   wait(1s)
 }
 

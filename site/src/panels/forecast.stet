@@ -7,7 +7,20 @@ const years_ahead = 17
 const tallest = 100_000
 
 // Heights go by the square root, so that a small brood can be seen beside a huge one.
-fn percent_high(cicadas: Int) -> F64 { (F64(cicadas) / F64(tallest)).sqrt() * 100.0 }
+fn height_of(cicadas: Int) -> F64 { (F64(cicadas) / F64(tallest)).sqrt() }
+
+// These are in hundredths of the numerals' font size, and allow for a wide font. style.css keeps a
+// column from being any narrower.
+const column_width = 125
+const numeral_gap = 10
+const i_width = 40
+const v_or_x_width = 75
+
+// An upright numeral may reach halfway to the nearest bar. One that's turned fits its own column.
+fn fits_upright(numeral: Str, years_to_nearest: Int) -> Bool {
+  width = numeral.bytes.sum(letter => if letter == 'I' { i_width } else { v_or_x_width })
+  width + numeral_gap <= years_to_nearest * column_width
+}
 
 pub view Forecast(year: Int) {
   live due = broods.forecast(readings.cohorts)
@@ -16,10 +29,10 @@ pub view Forecast(year: Int) {
     <ol>
       // A bar belongs to its summer, so that it keeps the focus as it moves along.
       for summer in year..=year + years_ahead {
-        <Summer ahead={summer - year} broods={@due.filter(entry => entry.brood.summer == summer)}/>
+        <Summer summer={summer} ahead={summer - year} due={@due}/>
       }
     </ol>
-    <div class="appetite" style.height="{percent_high(readings.appetite)}%"></div>
+    <div class="appetite" style.--height="{height_of(readings.appetite)}"></div>
     <figcaption>
       <span>"Now"</span>
       <span class="key">"The birds can eat {readings.appetite.with_commas()}"</span>
@@ -28,26 +41,32 @@ pub view Forecast(year: Int) {
   </figure>
 }
 
-view Summer(ahead: Int, broods: List<BroodSize>) {
+view Summer(summer: Int, ahead: Int, due: List<BroodSize>) {
+  broods = due.filter(entry => entry.brood.summer == summer)
+
   if broods.is_empty() { return }
 
   total = broods.sum(entry => entry.size)
   description = broods
     .map(entry => "{entry.brood.name()}: {entry.size.with_commas()} in {entry.brood.summer}")
     .join(". ")
+  distances = due.map(entry => (entry.brood.summer - summer).abs())
+  years_to_nearest = distances.filter(years => years > 0).min() else years_ahead
 
-  <li
-    style.grid-column="{ahead + 1}"
-    style.height="{percent_high(total)}%"
-    tabindex="0"
-    aria-label={description}
-    data-tip={description}
-  >
+  <li style.grid-column="{ahead + 1}" tabindex="0" aria-label={description} data-tip={description}>
     <span class="numerals">
-      for entry in broods key entry.brood { <span>{entry.brood.numeral()}</span> }
+      for entry in broods key entry.brood {
+        numeral = entry.brood.numeral()
+        <span class.turned={not fits_upright(numeral, years_to_nearest)}>{numeral}</span>
+      }
     </span>
-    for entry in broods key entry.brood {
-      <Swatch brood={entry.brood} style.flex-grow="{entry.size}"/>
-    }
+    // The numerals stand on the bar or on the birds' line, whichever is higher.
+    <span class="plinth" style.--height="{height_of(max(total, readings.appetite))}">
+      <span class="bar" style.--height="{height_of(total)}">
+        for entry in broods key entry.brood {
+          <Swatch brood={entry.brood} style.flex-grow="{entry.size}"/>
+        }
+      </span>
+    </span>
   </li>
 }
