@@ -23,3 +23,11 @@ test "Broods VIII and XXX have different hues, unlike the others that three stro
   expect degrees_apart(8, 30) > 50.0
   expect degrees_apart(each(8, 30), each(9, 10, 18, 19, 29)) > 30.0
 }
+
+// The middle groves have both kinds on one root, and each thaw moves both on by one brood.
+test "however often a grove of the first forest is thawed, its two broods differ in hue" {
+  thaws = each(0..17)
+  seventeen = Brood { kind: :seventeen, summer: 2089 - thaws }
+  thirteen = Brood { kind: :thirteen, summer: 2089 - thaws }
+  expect degrees_apart(seventeen.number(), thirteen.number()) > 25.0
+}
