@@ -53,6 +53,11 @@ test "the news of a thaw counts only the cicadas that are under its groves" {
     == ["2089: Your thaw wakes 2 groves, and 19,000 cicadas count a year that never was."]
 }
 
+test "the news of a thaw speaks of a lone cicada in the singular" {
+  expect thaw(FalseSpring { year: 2200, groves: 1, cicadas: 1, is_wild: false })
+    == "2200: Your thaw wakes 1 grove, and 1 cicada counts a year that never was."
+}
+
 test "the news of a cold summer counts those kept down, apart from those that came up" {
   var seed = 0
   while not only_chills_in_2102(seed) { seed += 1 }
