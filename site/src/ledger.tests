@@ -44,6 +44,7 @@ type Ledger {
   waiting: List<Grove> = [],
   thawed: List<Grove> = [],
   brushed: List<Grove> = [],
+  due_at_new_year: List<Group> = [],
   reports: List<Report> = [],
 }
 
@@ -76,7 +77,15 @@ fn Ledger.thaw(edit self, is_brushing: Bool) {
   @thawed.extend(groves)
   if not is_wild { @brushed.extend(groves) }
   told = if is_wild { groves } else { @brushed }
-  so_far = FalseSpring { year: @year, groves: told.size, cicadas: @size_under(told), is_wild }
+  already_due = @due_at_new_year.filter(group => told.has(group.grove)).sum(group => group.size)
+  so_far = FalseSpring {
+    year: @year,
+    groves: told.size,
+    cicadas: @size_under(told),
+    already_due,
+    is_wild,
+  }
+
   @reports.push(:thawed(groves, so_far))
 }
 
@@ -131,6 +140,7 @@ fn Ledger.follow(edit self, timeline: Timeline, events: [Event]) {
       :winter => {
         @year += 1
         (@thawed, @brushed) = ([], [])
+        @due_at_new_year = @groups.filter(group => group.pulses_left() <= 1)
         @weather = if timeline.is_wild and @year >= 2090 {
           weather.wild(@seed, @year)
         } else {

@@ -20,6 +20,19 @@ fn thaw(spring: FalseSpring) -> Text {
   groves = spring.groves.with_noun("grove", "groves")
   count = if spring.cicadas == 1 { "cicada counts" } else { "cicadas count" }
   "{spring.year}: {cause} wakes {groves}, and {spring.cicadas.with_commas()} {count} a year that never was."
+    + already_due(spring)
+}
+
+// The sentence to add if a thaw can't move some of its cicadas.
+fn already_due(spring: FalseSpring) -> Text {
+  is_all = spring.already_due == spring.cicadas
+  who = match spring.already_due {
+    0 => return ""
+    1 => if is_all { "It was" } else { "1 of them was" }
+    else => if is_all { "They were" } else { "{spring.already_due.with_commas()} of them were" }
+  }
+
+  " {who} already due this summer, and can't come up any sooner."
 }
 
 fn emergence(year: Int, appetite: Size, timeline: Timeline) -> Text {

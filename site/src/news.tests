@@ -1,3 +1,4 @@
+import ./rules/root { Grove }
 import ./rules/weather { Weather }
 import ./timeline { Pace }
 
@@ -49,12 +50,13 @@ test "the news of a thaw counts only the cicadas that are under its groves" {
   expect listen(edit timeline, 1, :paused)
     == ["2089: Your thaw wakes 1 grove, and 9,000 cicadas count a year that never was."]
   timeline.mark(5)
-  expect listen(edit timeline, 1, :paused)
-    == ["2089: Your thaw wakes 2 groves, and 19,000 cicadas count a year that never was."]
+  expect listen(edit timeline, 1, :paused) == [
+    "2089: Your thaw wakes 2 groves, and 19,000 cicadas count a year that never was. 10,000 of them were already due this summer, and can't come up any sooner.",
+  ]
 }
 
 test "the news of a thaw speaks of a lone cicada in the singular" {
-  expect thaw(FalseSpring { year: 2200, groves: 1, cicadas: 1, is_wild: false })
+  expect thaw(FalseSpring { year: 2200, groves: 1, cicadas: 1, already_due: 0, is_wild: false })
     == "2200: Your thaw wakes 1 grove, and 1 cicada counts a year that never was."
 }
 
@@ -85,11 +87,15 @@ test "the news says so when the birds eat a whole brood" {
   expect heard.has("2179: Brood XVIII comes up, 3 strong. The birds eat every one.")
 }
 
+fn run_until(edit timeline: Timeline, date: F64) {
+  _ = timeline.advance((date - timeline.now()) / Pace.centuries.years_per_second, :centuries)
+}
+
 // Seed 1 has a cold summer in 2102 and a freak thaw in 2111.
 fn wild_forest_at(date: F64) -> Timeline {
   var timeline = Timeline.new(1)
   timeline.set_wild(true)
-  _ = timeline.advance((date - timeline.now()) / Pace.centuries.years_per_second, :centuries)
+  run_until(edit timeline, date)
   timeline
 }
 
@@ -123,4 +129,72 @@ test "a cold summer that has begun runs its course" {
     == 8001
   expect listen(edit timeline, 20, :years)[0]
     == "2103: Brood XX comes up, 8,001 strong. The birds eat 7,001 of them."
+}
+
+fn news_of_stroke(edit timeline: Timeline, groves: [Grove]) -> Text {
+  for grove in groves { timeline.mark(grove) }
+  listen(edit timeline, 1, :paused).join(" ")
+}
+
+test "the news says when a thaw's cicadas were all due already" {
+  var timeline = Timeline.new(1)
+  run_until(edit timeline, 2089.01)
+  expect news_of_stroke(edit timeline, [0, 1, 2])
+    == "2089: Your thaw wakes 3 groves, and 30,000 cicadas count a year that never was. They were already due this summer, and can't come up any sooner."
+}
+
+test "the news adds nothing when it's the thaw that makes them due" {
+  var timeline = Timeline.new(1)
+  run_until(edit timeline, 2088.01)
+  _ = news_of_stroke(edit timeline, each(List<Grove>(), [0, 1]))
+  expect news_of_stroke(edit timeline, [0, 1, 2])
+    == "2088: Your thaw wakes 3 groves, and 30,000 cicadas count a year that never was."
+  expect listen(edit timeline, 6, :years)[0].starts_with("2088: Brood IX comes up, 30,000 strong.")
+}
+
+test "those that were already due add up over one winter's strokes" {
+  var timeline = Timeline.new(1)
+  run_until(edit timeline, 2076.01)
+  expect news_of_stroke(edit timeline, [2])
+    == "2076: Your thaw wakes 1 grove, and 10,000 cicadas count a year that never was."
+  expect news_of_stroke(edit timeline, [3])
+    == "2076: Your thaw wakes 2 groves, and 20,000 cicadas count a year that never was. 1,000 of them were already due this summer, and can't come up any sooner."
+  expect news_of_stroke(edit timeline, [3, 4])
+    == "2076: Your thaw wakes 3 groves, and 30,000 cicadas count a year that never was. 4,000 of them were already due this summer, and can't come up any sooner."
+
+  run_until(edit timeline, 2077.01)
+  expect news_of_stroke(edit timeline, [4])
+    == "2077: Your thaw wakes 1 grove, and 10,000 cicadas count a year that never was."
+}
+
+test "those that cold soil has kept down were already due" {
+  var timeline = wild_forest_at(2103.01)
+  expect news_of_stroke(edit timeline, [3, 4, 5]).ends_with(
+    "never was. 8,001 of them were already due this summer, and can't come up any sooner."
+  )
+}
+
+test "a freak thaw's news tells of those that were already due" {
+  var seed = 0
+  while weather.wild(seed, 2102).thawed != [9] { seed += 1 }
+  var timeline = Timeline.new(seed)
+  run_until(edit timeline, 2101.9)
+  timeline.set_wild(true)
+  expect listen(edit timeline, 1, :years) == [
+    "2102: A freak thaw wakes 1 grove, and 10,000 cicadas count a year that never was. They were already due this summer, and can't come up any sooner.",
+  ]
+
+  // A stroke that follows it has its own figures.
+  expect news_of_stroke(edit timeline, [0, 9])
+    == "2102: Your thaw wakes 1 grove, and 10,000 cicadas count a year that never was."
+}
+
+test "one cicada was already due, and an empty grove's news adds nothing" {
+  (cicadas, due, ending) = each(
+    (1, 1, " It was already due this summer, and can't come up any sooner."),
+    (2, 1, " 1 of them was already due this summer, and can't come up any sooner."),
+    (0, 0, ""),
+  )
+  spring = FalseSpring { year: 2200, groves: 1, cicadas, already_due: due, is_wild: false }
+  expect thaw(spring).ends_with("a year that never was.{ending}")
 }

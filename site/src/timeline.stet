@@ -37,7 +37,8 @@ const first_wild_year = 2090
 const almanac_years = 500
 
 // A stroke thaws its groves one by one, and this adds up all that it has thawed so far.
-pub data FalseSpring { year: Int, groves: Size, cicadas: Int, is_wild: Bool }
+// `already_due` is how many of the cicadas were due this summer before their grove thawed.
+pub data FalseSpring { year: Int, groves: Size, cicadas: Int, already_due: Int, is_wild: Bool }
 
 // `held_back` is for cicadas that were due, but whose soil stayed cold. `appetite` is the most that
 // the birds could have eaten.
@@ -50,6 +51,7 @@ pub type Event =
 
 // `phase` is the fraction of the year that has gone by. `marked` has the groves that were brushed
 // and are waiting for midwinter, and `brushed` those that the brush has thawed this winter.
+// `brushed_already_due` counts the cicadas under those that were due without it.
 pub type Timeline {
   pub readonly forest: Forest,
   pub readonly cohorts: List<Cohort> = [],
@@ -61,6 +63,7 @@ pub type Timeline {
   pub readonly is_wild: Bool = false,
   pub is_skipping: Bool = false,
   brushed: List<Grove> = [],
+  brushed_already_due: Int = 0,
   has_show: Bool = false,
   seed: Int,
 }
@@ -181,11 +184,22 @@ fn Timeline.thaw_what_is_waiting(edit self) -> List<Event> {
   }
 
   if thawed.is_empty() { return [] }
+
+  // The cohorts are still as they were before the thaw.
+  were_due = @cohorts
+    .filter(cohort => thawed.has(cohort.grove) and cohort.brood.summer == @forest.year)
+    .sum(cohort => cohort.size)
   @cohorts = broods.census(@forest)
-  if not is_wild { @brushed.extend(thawed) }
+  if not is_wild {
+    @brushed.extend(thawed)
+    @brushed_already_due += were_due
+  }
+
   groves = if is_wild { thawed } else { @brushed }
+  already_due = if is_wild { were_due } else { @brushed_already_due }
   cicadas = @cohorts.filter(cohort => groves.has(cohort.grove)).sum(cohort => cohort.size)
-  [:thawed(thawed, FalseSpring { year: @forest.year, groves: groves.size, cicadas, is_wild })]
+  so_far = FalseSpring { year: @forest.year, groves: groves.size, cicadas, already_due, is_wild }
+  [:thawed(thawed, so_far)]
 }
 
 fn Timeline.cicadas_due(self) -> Int {
@@ -253,6 +267,7 @@ fn Timeline.begin_winter(edit self) {
   @forest.begin_winter()
   @phase = 0.0
   @brushed.clear()
+  @brushed_already_due = 0
   is_wild = @is_wild and @forest.year >= first_wild_year
   @weather = if is_wild { weather.wild(@seed, @forest.year) } else { weather.calm }
 }

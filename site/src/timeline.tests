@@ -64,8 +64,13 @@ test "a tap in summer thaws its grove in the next winter" {
   var timeline = Timeline.new(1)
   timeline.mark(7)
   events = run_for(edit timeline, 1, :paused)
-  expect events.last()
-    == Event.thawed([7], FalseSpring { year: 2073, groves: 1, cicadas: 10_000, is_wild: false })
+  expect events.last() == Event.thawed([7], FalseSpring {
+    year: 2073,
+    groves: 1,
+    cicadas: 10_000,
+    already_due: 0,
+    is_wild: false,
+  })
 }
 
 test "skipping stops in the spring of the next brood" {
