@@ -119,3 +119,10 @@ dialog.help { width: 38rem; max-width: calc(100vw - 1.5rem); }
   .time, .story, .forecast { grid-row: 1; }
   .forecast { --tallest: 3rem; width: auto; }
 }
+
+/* In a short window that's also narrow, the controls stack up to leave the news some width. */
+@media (max-height: 520px) and (min-width: 641px) and (max-width: 820px) {
+  .dock { grid-template-columns: min-content 1fr 15rem; padding-inline: 0.9rem; }
+  .time .segmented { display: grid; grid-template-columns: auto auto; }
+  .news { font-size: 0.85rem; }
+}

@@ -7,7 +7,7 @@ import ./scene/roots
 import ./scene/trees
 import ./looking {
   brightness, color_at, colors_around, is_blue, is_green, is_mint, is_orange, is_red, look_after,
-  open_forest, point_at, year_shown,
+  open_forest, pause_in, point_at, thaw_next_winter, year_shown,
 }
 
 with test_tabs
@@ -369,7 +369,7 @@ test "in any window, the dock's parts fit and keep apart, and share a row if it'
   set_time_limit(8m)
   tab = open_forest()
   wait(200ms)
-  for width in [640, 641, 1100, 1101, 1920] {
+  for width in [640, 641, 820, 821, 1100, 1101, 1920] {
     for height in [400, 520, 521, 1080] {
       tab.resize(width, height)
       boxes = [".time", ".story", ".forecast"].map(part => tab.bounding_box(css(part)))
@@ -385,6 +385,27 @@ test "in any window, the dock's parts fit and keep apart, and share a row if it'
         }
       }
     }
+  }
+}
+
+test "the longest news of a thaw fits the dock, which keeps to the lower half of the window" {
+  set_time_limit(8m)
+  tab = open_forest()
+  wait(200ms)
+  pause_in(tab, 2075)
+  thaw_next_winter(tab, 0, 9)
+  expect tab.is_visible(
+    "2076: Your thaw wakes 10 groves, and 100,000 cicadas count a year that never was. 40,000 of them were already due this summer, and can't come up any sooner."
+  )
+
+  for (width, height) in [
+    (390, 844), (641, 375), (820, 375), (821, 375), (641, 521), (1101, 521), (1280, 760),
+  ] {
+    tab.resize(width, height)
+    (news, dock) = (tab.bounding_box(css(".news")), tab.bounding_box(css(".dock")))
+    expect news.y >= dock.y >= F64(height) / 2.0
+    expect not tab.overflows_horizontally(css(".dock, .news, .time"))
+    expect not tab.bounding_boxes(css(".time, .forecast")).any(box => box.overlaps(news))
   }
 }
 

@@ -1,5 +1,7 @@
 import test_tabs { BrowserTab, becomes_true, css, role, wait }
-import ./looking { color_at, is_mint, is_red, look_after, open_forest, point_at, year_shown }
+import ./looking {
+  color_at, is_mint, is_red, look_after, open_forest, pause_in, point_at, year_shown,
+}
 import ./scene/land
 
 with test_tabs
@@ -255,11 +257,9 @@ test "the switch cancels this year's cold summer, even if it's back on before th
   flips = each(0, 1, 2)
   tab = open_forest()
   wait(200ms)
-  tab.click("Centuries")
-  while year_shown(tab) < 2189 { wait(100ms) }
-  tab.click("Years")
-  while year_shown(tab) < 2191 { wait(100ms) }
+  pause_in(tab, 2191)
   for _ in 0..flips { tab.click("Wild weather") }
+  tab.click("Years")
   expect becomes_true(10s, () => tab.has_text(css(".news"), "2191: Brood X"))
   expect tab.has_text(css(".news"), "Cold soil") == (flips == 0)
 }

@@ -72,3 +72,12 @@ pub fn is_mint(color: TestColor) -> Bool { color.g > color.r + 20 and color.b > 
 pub fn year_shown(tab: BrowserTab) -> Int {
   tab.texts(css(".date strong"))[0].to_int() else panic("the year isn't a number")
 }
+
+// Speeds on to a later year, and pauses as it begins.
+pub fn pause_in(tab: BrowserTab, year: Int) {
+  tab.press("4")
+  while year_shown(tab) < year - 2 { wait(100ms) }
+  tab.press("3")
+  while year_shown(tab) < year { wait(100ms) }
+  tab.press("1")
+}
