@@ -2,6 +2,7 @@
 import browser
 import gpu
 import graphics
+import widgets/dialog
 import widgets/tooltips
 import ./controls
 import ./keys
@@ -86,6 +87,7 @@ view Page() {
       <Masthead date={date}/>
       <Dock year={date.year}/>
     }
+    <dialog.ConfirmDialog/>
     <tooltips.Tooltips/>
   </main>
 }

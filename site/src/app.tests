@@ -328,6 +328,7 @@ test "whenever the GPU is lost, the page goes on once it has another" {
   if is_newly_planted {
     tab.click("How it works")
     tab.click("Start a new forest")
+    tab.click("Start over")
   }
 
   if is_hidden { tab.hide() }

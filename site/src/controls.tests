@@ -1,6 +1,7 @@
 import test_tabs { BrowserTab, becomes_true, css, role, wait }
 import ./looking {
-  color_at, is_mint, is_red, look_after, open_forest, pause_in, point_at, year_shown,
+  color_at, is_mint, is_red, look_after, open_forest, pause_in, point_at, thaw_next_winter,
+  year_shown,
 }
 import ./scene/land
 
@@ -62,8 +63,39 @@ test "the keys aim, thaw and zoom, and a new forest undoes it all" {
 
   tab.click("How it works")
   tab.click("Start a new forest")
+  tab.click("Start over")
   wait(500ms)
   expect year_shown(tab) == 2072 and tab.texts(css(".numerals")) == ["X", "XIX"]
+}
+
+test "the help asks before it starts a new forest, and keeping this one changes nothing" {
+  set_time_limit(8m)
+  tab = open_forest()
+  wait(200ms)
+  thaw_next_winter(tab, 0, 2)
+  wait(2s)
+  tab.click("How it works")
+  expect tab.is_visible("A forest isn't saved, so reloading the page starts a new one.")
+  before = tab.screen()
+  for key in ["enter", "escape", "escape"] {
+    tab.click("Start a new forest")
+    expect tab.is_visible("Start a new forest? This one will be lost.")
+    expect tab.is_focused("Keep this one")
+
+    // The forest's own keys don't reach it while the question is open.
+    for stray in ["[", "t", "4"] { tab.press(stray) }
+    tab.press(key)
+    wait(1s)
+    expect tab.screen() == before
+    expect year_shown(tab) == 2073 and tab.texts(css(".season")) == ["winter"]
+    expect tab.texts(css(".numerals")) == ["XIX", "IX", "X"]
+  }
+
+  tab.click("Start a new forest")
+  tab.click("Start over")
+  wait(500ms)
+  expect year_shown(tab) == 2072 and tab.texts(css(".numerals")) == ["X", "XIX"]
+  expect tab.count(css("dialog")) == 0
 }
 
 test "the keys still zoom after a button has been pressed" {

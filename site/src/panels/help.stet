@@ -5,6 +5,18 @@ import ../controls
 import ../keys
 
 pub view Help(on.close) {
+  fn ask_to_start_over() {
+    is_agreed = await dialog.confirm(
+      "Start a new forest? This one will be lost.",
+      accept: "Start over",
+      decline: "Keep this one",
+      is_destructive: true,
+    )
+    if not is_agreed { return }
+    controls.replant()
+    await on.close()
+  }
+
   <dialog.Dialog aria-label="How it works" class="help" on.close={on.close()}>
     <h2 tabindex="-1" autofocus>"How it works"</h2>
     <p>
@@ -22,16 +34,10 @@ pub view Help(on.close) {
       "to look closely, and drag the soil to move about. The + and - keys zoom too, the arrows "
       "move, and 0 shows it all."
     </p>
+    <p>"A forest isn't saved, so reloading the page starts a new one."</p>
     <shortcuts.Sheet commands={keys.commands}/>
     <footer>
-      <button
-        on.click={
-          controls.replant()
-          on.close()
-        }
-      >
-        "Start a new forest"
-      </button>
+      <button on.click={await ask_to_start_over()}>"Start a new forest"</button>
       <button class="primary" on.click={on.close()}>"Close"</button>
     </footer>
   </dialog.Dialog>
