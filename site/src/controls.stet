@@ -77,7 +77,7 @@ pub fn resize(width: F64, height: F64) {
   @viewport = if has_turned {
     Viewport.new(width, height)
   } else {
-    Viewport { width, height, zoom: @viewport.zoom }
+    Viewport { ..@viewport, width, height }
   }
 }
 

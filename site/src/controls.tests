@@ -1,7 +1,7 @@
 import test_tabs { BrowserTab, becomes_true, css, role, wait }
 import ./looking {
-  color_at, is_mint, is_red, look_after, open_forest, pause_in, point_at, thaw_next_winter,
-  year_shown,
+  color_at, is_mint, is_orange, is_red, look_after, open_forest, pause_in, point_at,
+  thaw_next_winter, year_shown,
 }
 import ./scene/land
 
@@ -109,6 +109,52 @@ test "the keys still zoom after a button has been pressed" {
 
 // The ruler is fixed to the first trunk, so it shows where the view has gone.
 fn ruler_x(tab: BrowserTab) -> F64 { tab.bounding_box(css(".ruler span:first-child")).x }
+
+// How many of a hundred places across the middle of a 1280 by 760 window have a nymph's color.
+fn nymphs_across(tab: BrowserTab) -> Int {
+  colors = List.filled_by(100, k => tab.color_at(css("canvas"), 390.0 + F64(k) * 5.0, 380.0))
+  colors.count(color => is_orange(color) or is_mint(color))
+}
+
+test "each of four presses of Zoom in shows nymphs, and the last is near enough for their eyes" {
+  set_time_limit(8m)
+  tab = open_forest()
+  tab.resize(1280, 760)
+  wait(200ms)
+  tab.click("Pause")
+  wait(2s)
+  home = ruler_x(tab)
+  for _ in 0..4 {
+    tab.click("Zoom in")
+    look_after(tab, 200ms)
+    expect nymphs_across(tab) >= 10
+  }
+
+  closeup =
+    List.filled_by(400, k => tab.color_at(css("canvas"), F64(k % 20) * 64.0, F64(k / 20) * 32.0))
+  expect closeup.any(color => color.r > 200 and color.g < 70)
+  tab.click("Show all")
+  expect ruler_x(tab) == home and tab.is_disabled("Show all")
+}
+
+test "the + key heads for the nymphs too, unless the view was moved, even before a resize" {
+  set_time_limit(8m)
+  is_moved = each(false, true)
+  tab = open_forest()
+
+  // By now Brood X has left its burrows.
+  wait(4s)
+  tab.press("+")
+  if is_moved {
+    for _ in 0..10 { tab.press("up") }
+  }
+
+  tab.resize(1280, 760)
+  wait(200ms)
+  for _ in 0..6 { tab.press("+") }
+  look_after(tab, 200ms)
+  expect (nymphs_across(tab) >= 10) == not is_moved
+}
 
 test "the keys work wherever Tab has left the focus" {
   set_time_limit(8m)

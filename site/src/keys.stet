@@ -26,7 +26,7 @@ pub fn press(event: KeyEvent) {
   for_picture = KeyEvent { ..event, target_is_self: true }
   motion = gestures.key(for_picture, controls.viewport.width, controls.viewport.height) else return
   event.prevent_default()
-  controls.move_view(motion)
+  if motion.scale == 1.0 { controls.move_view(motion) } else { controls.zoom_by(motion.scale) }
 }
 
 fn run(action: Action) {

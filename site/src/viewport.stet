@@ -6,8 +6,18 @@ import ./scene/land { picture }
 
 const most_zoom = 40.0
 
-// The width and height are the window's, in CSS pixels.
-pub data Viewport { width: F64 = 1.0, height: F64 = 1.0, zoom: Zoom = Zoom.new() }
+// Both of the first broods feed here, between the cherry's thick roots, so there are nymphs to see
+// even while one of them is up in the trees.
+const closeup = vec2(land.grove_x(5) - 6, 26)
+
+// The width and height are the window's, in CSS pixels. `is_moved` is whether the viewer has chosen
+// where to look since the whole picture was last in view.
+pub data Viewport {
+  width: F64 = 1.0,
+  height: F64 = 1.0,
+  zoom: Zoom = Zoom.new(),
+  is_moved: Bool = false,
+}
 
 // A tall window starts zoomed in, so that the forest isn't a thin strip across it.
 pub fn Viewport.new(width: F64, height: F64) -> Viewport {
@@ -21,11 +31,17 @@ pub fn Viewport.new(width: F64, height: F64) -> Viewport {
 
 pub fn Viewport.follow(edit self, motion: Motion) {
   @zoom.follow(motion, @across(), @down(), most_zoom)
+  @is_moved = @is_zoomed()
 }
 
-// Zooms in or out about the middle of the window.
+// Zooms in or out about the middle of the window. Until the viewer has moved the view, zooming in
+// also brings the roots to the middle.
 pub fn Viewport.zoom_by(edit self, scale: F64) {
-  @follow(Motion { x: @width / 2.0, y: @height / 2.0, scale })
+  (x, y) = (@width / 2.0, @height / 2.0)
+  (from_x, from_y) = if scale > 1.0 and not @is_moved { @pixel_of(closeup) } else { (x, y) }
+  motion = Motion { x, y, dx: x - from_x, dy: y - from_y, scale }
+  @zoom.follow(motion, @across(), @down(), most_zoom)
+  if not @is_zoomed() { @is_moved = false }
 }
 
 pub fn Viewport.can_zoom_in(self) -> Bool { @zoom.scale < most_zoom }
