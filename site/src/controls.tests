@@ -86,7 +86,7 @@ test "the help asks before it starts a new forest, and keeping this one changes 
     for stray in ["[", "t", "4"] { tab.press(stray) }
     tab.press(key)
     wait(1s)
-    expect tab.screen() == before
+    expect tab.screen() == before and tab.is_focused("Start a new forest")
     expect year_shown(tab) == 2073 and tab.texts(css(".season")) == ["winter"]
     expect tab.texts(css(".numerals")) == ["XIX", "IX", "X"]
   }

@@ -5,7 +5,9 @@ import ../controls
 import ../keys
 
 pub view Help(on.close) {
-  fn ask_to_start_over() {
+  action ask_to_start_over() {
+    skip if running
+
     is_agreed = await dialog.confirm(
       "Start a new forest? This one will be lost.",
       accept: "Start over",
@@ -37,7 +39,7 @@ pub view Help(on.close) {
     <p>"A forest isn't saved, so reloading the page starts a new one."</p>
     <shortcuts.Sheet commands={keys.commands}/>
     <footer>
-      <button on.click={await ask_to_start_over()}>"Start a new forest"</button>
+      <button on.click={ask_to_start_over()}>"Start a new forest"</button>
       <button class="primary" on.click={on.close()}>"Close"</button>
     </footer>
   </dialog.Dialog>
