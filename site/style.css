@@ -77,16 +77,18 @@ main > .alert { position: fixed; margin: 1rem; }
 .forecast figcaption { position: absolute; inset: 100% 0 auto; display: flex; justify-content: space-between; margin: 0.2rem 0 0; color: #cdbfa8; font-size: inherit; }
 .forecast .key::before { content: ""; display: inline-block; width: 1.3rem; margin: 0 0.4rem 0.25em 0; border-top: 1px dashed; }
 
-.ruler span {
+.ruler > * {
   position: fixed;
   translate: -100% -50%;
   padding: 0 0.35em;
   border-radius: 3px 8px 8px 3px;
-  font: 0.75rem/1.3 var(--font-heading);
+  font: 1em/1.3 var(--font-heading);
   color: #fbf1e0;
   background: #1c1420aa;
   pointer-events: none;
 }
+.ruler .across { translate: 0 -50%; border-radius: 8px 3px 3px 8px; }
+.ruler strong { color: #1c1420; background: #fbf1e0; }
 
 dialog.almanac { width: 48rem; max-width: calc(100vw - 1.5rem); }
 dialog.help { width: 38rem; max-width: calc(100vw - 1.5rem); }

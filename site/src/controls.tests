@@ -108,7 +108,7 @@ test "the keys still zoom after a button has been pressed" {
 }
 
 // The ruler is fixed to the first trunk, so it shows where the view has gone.
-fn ruler_x(tab: BrowserTab) -> F64 { tab.bounding_box(css(".ruler span:first-child")).x }
+fn ruler_x(tab: BrowserTab) -> F64 { tab.bounding_box(css(".ruler strong")).x }
 
 // How many of a hundred places across the middle of a 1280 by 760 window have a nymph's color.
 fn nymphs_across(tab: BrowserTab) -> Int {
