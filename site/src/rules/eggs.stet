@@ -95,7 +95,40 @@ pub fn lay(survivors: [Adult]) -> [Eggs; grove_count] {
   laid
 }
 
+// The same as `lay`, given just how many of each kind have survived in each grove.
+pub fn lay_by_count(survivors: [[Size; grove_count]; 2]) -> [Eggs; grove_count] {
+  var laid = [Eggs {}; grove_count]
+  for grove in 0..grove_count {
+    laid[grove] = Eggs {
+      seventeen: count_nesters(survivors[0], grove) * eggs_per_survivor,
+      thirteen: count_nesters(survivors[1], grove) * eggs_per_survivor,
+    }
+  }
+
+  laid
+}
+
+fn count_nesters(survivors: [Size; grove_count], grove: Grove) -> Int {
+  claim result == nesters(survivors, grove)
+
+  var count = survivors[grove] - survivors[grove] / 4
+  for from, size in survivors {
+    if max(from - 1, 0) == grove { count += (size + 4) / 8 }
+    if min(from + 1, grove_count - 1) == grove { count += size / 8 }
+  }
+
+  count
+}
+
 // If there isn't room for them all, the two kinds share it in proportion to their eggs.
+pub fn Eggs.that_fit(self, room: Size) -> Eggs {
+  total = @seventeen + @thirteen
+  if total == 0 { return Eggs {} }
+  hatching = min(total, room)
+  seventeens = hatching * @seventeen / total
+  Eggs { seventeen: seventeens, thirteen: hatching - seventeens }
+}
+
 pub fn Eggs.hatch(self, room: Size) -> List<Kind> {
   claim result.size == min(@seventeen + @thirteen, room)
 
@@ -103,9 +136,6 @@ pub fn Eggs.hatch(self, room: Size) -> List<Kind> {
   claim result.count(kind => kind == :seventeen) <= @seventeen
   claim result.count(kind => kind == :thirteen) <= @thirteen
 
-  total = @seventeen + @thirteen
-  if total == 0 { return [] }
-  hatching = min(total, room)
-  seventeens = hatching * @seventeen / total
-  List.filled(seventeens, Kind.seventeen) + List.filled(hatching - seventeens, Kind.thirteen)
+  young = @that_fit(room)
+  List.filled(young.seventeen, Kind.seventeen) + List.filled(young.thirteen, Kind.thirteen)
 }

@@ -29,6 +29,11 @@ pub fn Flock.appetite(self) -> Size {
   @birds * cicadas_per_bird
 }
 
+// How many the birds eat when this many come up.
+pub fn Flock.meal(self, came_up: Size) -> Size {
+  min(@appetite(), came_up - came_up / one_hidden_in)
+}
+
 pub fn Flock.hunt(self, adults: [Adult]) -> Feast {
   claim result.eaten.size <= @appetite()
   claim is_permutation(result.eaten + result.survivors, adults)
@@ -36,7 +41,7 @@ pub fn Flock.hunt(self, adults: [Adult]) -> Feast {
   // Either the birds are full, or they've eaten at least seven in every eight.
   claim result.eaten.size == @appetite() or result.eaten.size * 8 >= adults.size * 7
 
-  meal = min(@appetite(), adults.size - adults.size / one_hidden_in)
+  meal = @meal(adults.size)
   var eaten = List<Adult>(), survivors = List<Adult>(), hunger = 0
 
   // The birds take evenly from the whole swarm, so no grove or brood pays more than its share.

@@ -23,7 +23,7 @@ pub type Forest {
   pub readonly year: Int,
   pub readonly season: Season = :winter,
   pub readonly has_thawed: [Bool; grove_count] = [false; grove_count],
-  eggs: [Eggs; grove_count] = [Eggs {}; grove_count],
+  pub readonly eggs: [Eggs; grove_count] = [Eggs {}; grove_count],
   thaws: ProofOnly<List<Thaw>> = proof_only([]),
 } where roots.size == grove_count
   claim every grove in 0..grove_count {

@@ -1,0 +1,139 @@
+// A copy of the forest that's quick to run on through calm years. Neighboring burrows mostly hold
+// the same brood, so it keeps stretches of them in place of nymphs. Their order is kept too, since
+// that decides just who is eaten when both kinds come up together.
+import ./almanac { Emergence }
+import ./broods { Brood }
+import ./eggs { Eggs }
+import ./flock { Flock }
+import ./forest { Forest }
+import ./root { Grove, Kind, Nymph, grove_count }
+
+// Neighboring burrows that all hold one brood, or are all empty.
+data Stretch { brood: Brood?, size: Size }
+
+// A sketch stands in the autumn of `year`, once the eggs have hatched.
+pub type Sketch { roots: List<List<Stretch>>, flock: Flock, pub readonly year: Int }
+
+// If this year's summer hasn't begun, the sketch stands in last year's autumn.
+pub fn Sketch.of(forest: Forest) -> Sketch {
+  var sketch = Sketch {
+    roots: forest.roots.map(root => stretches(root.burrows, forest)),
+    flock: forest.flock,
+    year: if forest.season is :winter | :spring { forest.year - 1 } else { forest.year },
+  }
+
+  if forest.season == :summer { sketch.hatch(forest.eggs) }
+  sketch
+}
+
+fn stretches(burrows: [Nymph?], forest: Forest) -> List<Stretch> {
+  var found = List<Stretch>(), first = 0
+  for at, burrow in burrows {
+    if at + 1 < burrows.size and are_alike(burrow, burrows[at + 1]) { continue }
+    brood = burrow.map(nymph => Brood {
+      kind: nymph.kind,
+      summer: broods.summer_due(forest.year, forest.season, nymph.kind.pulses - nymph.count),
+    })
+
+    lengthen(edit found, brood, at + 1 - first)
+    first = at + 1
+  }
+
+  found
+}
+
+fn are_alike(one: Nymph?, other: Nymph?) -> Bool {
+  one?.kind == other?.kind and one?.count == other?.count
+}
+
+// Adds some burrows to the end of a root.
+fn lengthen(edit root: List<Stretch>, brood: Brood?, size: Size) {
+  if size == 0 { return }
+  if root.last() is some(last) and last.brood == brood {
+    root[root.size - 1].size += size
+  } else {
+    root.push(Stretch { brood, size })
+  }
+}
+
+// A brood is listed once for each stretch that it has.
+pub fn Sketch.underground(self) -> List<Brood> {
+  @roots.flat_map(root => root.filter_map(stretch => stretch.brood))
+}
+
+// The cicadas that have come up from one stretch.
+data Party { kind: Kind, grove: Grove, size: Size }
+
+// Lives on to the next autumn, and returns what came up.
+pub fn Sketch.live_a_year(edit self) -> List<Emergence> {
+  @year += 1
+  swarm = @emerge()
+  came_up = swarm.sum(party => party.size)
+  meal = @flock.meal(came_up)
+  @flock.breed(meal)
+  if came_up == 0 { return [] }
+
+  var entries = Kind.all.map(kind => Emergence {
+    brood: Brood { kind, summer: @year },
+    skins: [0; grove_count],
+    eaten: 0,
+  })
+
+  var survivors: [[Size; grove_count]; 2] = [[0; grove_count]; 2], passed = 0
+  for party in swarm {
+    // The birds take evenly from the whole swarm, in the order that it came up.
+    eaten = meal * (passed + party.size) / came_up - meal * passed / came_up
+    passed += party.size
+    entries[Int(party.kind)].skins[party.grove] += party.size
+    entries[Int(party.kind)].eaten += eaten
+    survivors[Int(party.kind)][party.grove] += party.size - eaten
+  }
+
+  @hatch(eggs.lay_by_count(survivors))
+  entries.filter(entry => entry.size() > 0)
+}
+
+fn Sketch.emerge(edit self) -> List<Party> {
+  var swarm = List<Party>()
+  for grove, edit root in @roots {
+    for edit stretch in root {
+      brood = stretch.brood else continue
+      if brood.summer > @year { continue }
+      swarm.push(Party { kind: brood.kind, grove, size: stretch.size })
+      stretch.brood = none
+    }
+  }
+
+  swarm
+}
+
+// The hatchlings take the empty burrows in order, with the seventeen-year kind first.
+fn Sketch.hatch(edit self, laid: [Eggs; grove_count]) {
+  for grove, edit root in @roots {
+    room = root.filter(stretch => stretch.brood is none).sum(stretch => stretch.size)
+    young = laid[grove].that_fit(room)
+    settle(
+      edit root,
+      Brood { kind: :seventeen, summer: @year + Kind.seventeen.pulses },
+      young.seventeen,
+    )
+    settle(
+      edit root,
+      Brood { kind: :thirteen, summer: @year + Kind.thirteen.pulses },
+      young.thirteen,
+    )
+  }
+}
+
+fn settle(edit root: List<Stretch>, brood: Brood, hatchlings: Size) {
+  if hatchlings == 0 { return }
+  var settled = List<Stretch>(), waiting = hatchlings
+  for stretch in root {
+    taken = if stretch.brood is none { min(waiting, stretch.size) } else { 0 }
+    lengthen(edit settled, brood, taken)
+    lengthen(edit settled, stretch.brood, stretch.size - taken)
+    waiting -= taken
+  }
+
+  root = settled
+}
