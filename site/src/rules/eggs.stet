@@ -5,6 +5,10 @@ const eggs_per_survivor = 3
 
 pub data Eggs { seventeen: Size = 0, thirteen: Size = 0 }
 
+pub fn Eggs.of_kind(self, kind: Kind) -> Size {
+  if kind == :seventeen { @seventeen } else { @thirteen }
+}
+
 // How many adults of each kind, from each grove, have been given a nest so far.
 pub type Nesting { turns: [[Size; grove_count]; 2] = [[0; grove_count]; 2] }
 

@@ -112,16 +112,9 @@ fn Sketch.hatch(edit self, laid: [Eggs; grove_count]) {
   for grove, edit root in @roots {
     room = root.filter(stretch => stretch.brood is none).sum(stretch => stretch.size)
     young = laid[grove].that_fit(room)
-    settle(
-      edit root,
-      Brood { kind: :seventeen, summer: @year + Kind.seventeen.pulses },
-      young.seventeen,
-    )
-    settle(
-      edit root,
-      Brood { kind: :thirteen, summer: @year + Kind.thirteen.pulses },
-      young.thirteen,
-    )
+    for kind in Kind.all {
+      settle(edit root, Brood { kind, summer: @year + kind.pulses }, young.of_kind(kind))
+    }
   }
 }
 
