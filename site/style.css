@@ -46,8 +46,13 @@ main > .alert { position: fixed; margin: 1rem; }
 .dock .counts { display: flex; flex-wrap: wrap; justify-content: center; gap: 0 1rem; margin-top: 0.3rem; }
 .swatch { display: inline-block; width: 0.7em; height: 0.7em; margin-right: 0.4em; border-radius: 2px; }
 
+.future { width: 26rem; font-size: 0.8rem; }
+.dock .prospects { padding-top: 0.3rem; font-size: 0.85rem; line-height: 1.25; text-align: center; }
+.prospects span { display: inline-block; }
+.prospects span + span { color: #d9b98a; }
+
 /* The chart grows upward to make room for its numerals, so none has to be dropped. */
-.forecast { --tallest: 4.2rem; container-type: inline-size; position: relative; width: 26rem; margin: 0 0 1.2rem; font-size: 0.8rem; }
+.forecast { --tallest: 4.2rem; container-type: inline-size; position: relative; margin: 0 0 1.2rem; }
 .forecast ol {
   display: grid;
   grid-template-columns: repeat(18, minmax(0, 1fr));
@@ -97,7 +102,7 @@ dialog.help { width: 38rem; max-width: calc(100vw - 1.5rem); }
 @media (max-width: 1100px) {
   .dock { grid-template-columns: auto minmax(0, 26rem); justify-content: space-between; }
   .story { grid-row: 1; grid-column: 1 / -1; text-shadow: 0 0 6px #0b0910, 0 0 3px #0b0910; }
-  .forecast { width: auto; }
+  .future { width: auto; }
   .tools > button span { position: absolute; clip-path: inset(50%); white-space: nowrap; width: 1px; overflow: hidden; }
 }
 
@@ -111,15 +116,17 @@ dialog.help { width: 38rem; max-width: calc(100vw - 1.5rem); }
   .time .segmented { display: flex; }
   .time .segmented button { flex: 1; }
   .news { font-size: 1rem; }
-  .forecast { --tallest: 2.8rem; margin-top: 0.4rem; }
+  .forecast { --tallest: 2.8rem; }
 }
 
 @media (max-height: 520px) and (min-width: 641px) {
   .dock { grid-template-columns: auto 1fr 15rem; gap: 1rem; padding-block: 0.8rem 0.4rem; }
   .story { grid-column: 2; font-size: 0.85rem; }
   .news { font-size: 0.95rem; }
-  .time, .story, .forecast { grid-row: 1; }
-  .forecast { --tallest: 3rem; width: auto; }
+  .time, .story, .future { grid-row: 1; }
+  .future { width: auto; }
+  .dock .prospects { font-size: inherit; }
+  .forecast { --tallest: 3rem; }
 }
 
 /* In a short window that's also narrow, the controls stack up to leave the news some width. */

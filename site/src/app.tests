@@ -350,7 +350,7 @@ test "the panels fit on a phone, whichever way it's held" {
   tab = open_forest()
   tab.resize(width, height)
   wait(300ms)
-  for part in [".tools", ".date", ".time", ".story", ".forecast"] {
+  for part in [".tools", ".date", ".time", ".story", ".forecast", ".prospects"] {
     box = tab.bounding_box(css(part))
     expect box.x >= 0.0 and box.x + box.width <= F64(width) and box.y + box.height <= F64(height)
   }
@@ -373,7 +373,7 @@ test "in any window, the dock's parts fit and keep apart, and share a row if it'
   for width in [640, 641, 820, 821, 1100, 1101, 1920] {
     for height in [400, 520, 521, 1080] {
       tab.resize(width, height)
-      boxes = [".time", ".story", ".forecast"].map(part => tab.bounding_box(css(part)))
+      boxes = [".time", ".story", ".future"].map(part => tab.bounding_box(css(part)))
       for at, box in boxes {
         expect box.x >= 0.0
           and box.x + box.width <= F64(width)
@@ -406,7 +406,7 @@ test "the longest news of a thaw fits the dock, which keeps to the lower half of
     (news, dock) = (tab.bounding_box(css(".news")), tab.bounding_box(css(".dock")))
     expect news.y >= dock.y >= F64(height) / 2.0
     expect not tab.overflows_horizontally(css(".dock, .news, .time"))
-    expect not tab.bounding_boxes(css(".time, .forecast")).any(box => box.overlaps(news))
+    expect not tab.bounding_boxes(css(".time, .future")).any(box => box.overlaps(news))
   }
 }
 

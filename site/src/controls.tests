@@ -260,6 +260,7 @@ test "on every frame, the page either has a next brood or offers a new forest, a
     wait(100ms)
     is_over = tab.is_visible("Start a new forest")
     expect tab.is_disabled("Next brood") == is_over
+    expect tab.is_visible(css(".prospects")) == not is_over
     news = tab.texts(css(".news"))[0]
     if last_words is some(words) { expect is_over and news == words }
     if is_over { last_words = news }

@@ -81,3 +81,18 @@ pub fn pause_in(tab: BrowserTab, year: Int) {
   while year_shown(tab) < year { wait(100ms) }
   tab.press("1")
 }
+
+// Opens a forest with wild weather off, and pauses it in the spring of 2072.
+pub fn open_calm_forest() -> BrowserTab {
+  tab = open_forest()
+  wait(200ms)
+  tab.click("Wild weather")
+  tab.press("1")
+  tab
+}
+
+// The line by the chart, without its opening words.
+pub fn outlook_shown(tab: BrowserTab) -> Text {
+  tab.texts(css(".prospects"))[0].strip_prefix("Broods that last if left alone: ")
+    else panic("the line begins with other words")
+}

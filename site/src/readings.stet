@@ -2,6 +2,7 @@
 import ./rules/almanac { Emergence }
 import ./rules/broods { Cohort }
 import ./rules/forest { Season }
+import ./rules/outlook { Outlook }
 import ./world { World }
 
 pub data Date { year: Int, season: Season }
@@ -10,6 +11,7 @@ pub var date: Date? = none
 pub var news = ""
 pub var cohorts: List<Cohort> = []
 pub var almanac: List<Emergence> = []
+pub var outlook = Outlook {}
 pub var appetite = 0
 pub var is_extinct = false
 
@@ -25,6 +27,7 @@ pub fn take_from(world: World) {
   if @news != world.news { @news = world.news }
   if @cohorts != world.timeline.cohorts { @cohorts = world.timeline.cohorts }
   if @almanac.last() != world.timeline.almanac.last() { @almanac = world.timeline.almanac }
+  if @outlook != world.outlook { @outlook = world.outlook }
   @appetite = world.appetite()
   @is_extinct = world.timeline.is_extinct()
   @is_rushing = world.blur > 0.5

@@ -1,6 +1,7 @@
 // The forest as it's seen. It moves the timeline on, and keeps the animations in step with it.
 import ./news
 import ./rules/flock { cicadas_per_bird }
+import ./rules/outlook { Outlook }
 import ./rules/root { Grove, grove_count }
 import ./scene/air { Air, Season }
 import ./scene/birds { Bird }
@@ -19,6 +20,7 @@ const shortest_show_seconds = 1.5
 // that the pointer is over.
 pub type World {
   pub timeline: Timeline,
+  pub readonly outlook: Outlook,
   pub aimed_at: Grove? = none,
   pub readonly news: Text = news.opening,
   pub readonly edition: Int = 0,
@@ -29,13 +31,22 @@ pub type World {
   pub readonly blur: F64 = 0.0,
 }
 
-pub fn World.new(seed: Int) -> World { World { timeline: Timeline.new(seed) } }
+pub fn World.new(seed: Int) -> World {
+  timeline = Timeline.new(seed)
+  World { outlook: Outlook.of(timeline.forest), timeline }
+}
 
 pub fn World.step(edit self, seconds: F64, pace: Pace) {
-  before = @timeline.now()
+  (before, year_before) = (@timeline.now(), @timeline.forest.year)
   events = @timeline.advance(seconds, pace)
   for event in events { @show(event) }
   if news.of(events, @timeline) is some(latest) { @news = latest }
+
+  // A true spring is all that can happen without changing the outlook.
+  if @timeline.forest.year != year_before or events.any(event => event is not :sap_rose) {
+    @outlook = Outlook.of(@timeline.forest)
+  }
+
   @time += seconds
   @step_groves(F32(seconds))
   @play_swarms(seconds)

@@ -105,7 +105,7 @@ test "a thaw lasts while the brush is held, and then the frost comes back" {
 
 fn birds_drawn(world: World) -> Int { world.birds.count(bird => bird.sprite() is not none) }
 
-fn run_until(edit world: World, date: F64, pace: Pace) {
+pub fn run_until(edit world: World, date: F64, pace: Pace) {
   while world.timeline.now() < date { world.step(0.05, pace) }
 }
 

@@ -1,6 +1,7 @@
 // The strip along the bottom: the controls for time, the news and the forecast.
 import icons { Icon }
 import ../controls
+import ../prospects
 import ../readings
 import ../rules/root { Grove }
 import ../scene/leaves { Species }
@@ -29,7 +30,16 @@ pub view Dock(year: Int) {
         }
       }
     </div>
-    <Forecast year={year}/>
+    <div class="future">
+      <Forecast year={year}/>
+      if not readings.is_extinct {
+        <p class="prospects">
+          for at, sentence in prospects.summary(readings.outlook) key at {
+            <span>{sentence}</span>" "
+          }
+        </p>
+      }
+    </div>
   </footer>
 }
 

@@ -73,7 +73,7 @@ test "whatever the strokes and the window, every brood has a numeral that's clea
       expect (width, height, clashes(tab)) == (width, height, [])
 
       boxes = tab.bounding_boxes(css(".numerals > span"))
-      words = tab.bounding_boxes(css(".time, .story, .forecast figcaption"))
+      words = tab.bounding_boxes(css(".time, .story, .forecast figcaption, .prospects"))
       expect boxes.size == tab.count(css(".forecast .swatch"))
       for box in boxes {
         expect box.x >= 0.0 and box.x + box.width <= F64(width) and box.y >= 0.0

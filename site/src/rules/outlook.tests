@@ -1,6 +1,5 @@
 import ./forest { Season }
 import ./sketch { battered_forest, pass_season }
-import ./weather { Weather }
 
 fn live_until(edit forest: Forest, year: Int, season: Season) -> List<Emergence> {
   var seen = List<Emergence>()

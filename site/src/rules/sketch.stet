@@ -43,7 +43,9 @@ fn stretches(burrows: [Nymph?], forest: Forest) -> List<Stretch> {
 }
 
 fn are_alike(one: Nymph?, other: Nymph?) -> Bool {
-  one?.kind == other?.kind and one?.count == other?.count
+  first = one else return other is none
+  second = other else return false
+  first.kind == second.kind and first.count == second.count
 }
 
 // Adds some burrows to the end of a root.
