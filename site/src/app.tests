@@ -7,7 +7,7 @@ import ./scene/roots
 import ./scene/trees
 import ./looking {
   brightness, color_at, colors_around, is_blue, is_green, is_mint, is_orange, is_red, look_after,
-  open_forest, pause_in, point_at, thaw_next_winter, year_shown,
+  open_forest, pause_in, point_at, thaw_next_winter, tips_shown, year_shown,
 }
 
 with test_tabs
@@ -181,16 +181,12 @@ test "the forecast and a grove's counts follow a thaw" {
   )
   expect tab.texts(css(".counts > *")) == ["Elm", "7,000 at 1 of 17", "3,000 at 10 of 13"]
   expect tab.is_visible("The birds can eat 8,250")
-  expect List.filled_by(
-    4,
-    at => tab.attribute(css(".forecast li:nth-child({at + 1})"), "data-tip") else "",
-  )
-    == [
-      "Brood XVIII: 3,000 in 2075",
-      "Brood XIX: 37,000 in 2076",
-      "Brood IX: 7,000 in 2088",
-      "Brood X: 53,000 in 2089",
-    ]
+  expect tips_shown(tab) == [
+    "Brood XVIII: 3,000 in 2075. The birds will eat 2,625. Dies out in 2166.",
+    "Brood XIX: 37,000 in 2076. The birds will eat 7,200. Lasts.",
+    "Brood IX: 7,000 in 2088. The birds will eat 5,353. Dies out in 2207.",
+    "Brood X: 53,000 in 2089. The birds will eat 4,778. Lasts.",
+  ]
 }
 
 test "pointing at a grove shows its counts before any thaw, along with how to make one" {

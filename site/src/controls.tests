@@ -195,7 +195,8 @@ test "Tab tells when each brood in the chart is due, and how large it is" {
   wait(200ms)
   tab.press("1")
   tips = tips_by_keyboard(tab)
-  expect tips.has("Brood X: 60,000 in 2072") and tips.has("Brood XIX: 40,000 in 2076")
+  expect tips.has("Brood X: 60,000 in 2072. The birds will eat 6,000. Lasts.")
+  expect tips.has("Brood XIX: 40,000 in 2076. The birds will eat 6,000. Lasts.")
 }
 
 test "whatever has a tooltip can have the focus, and a bar keeps it as the years go by" {
@@ -208,7 +209,8 @@ test "whatever has a tooltip can have the focus, and a bar keeps it as the years
   tab.focus(css(".forecast li:last-child"))
   wait(15s)
   expect year_shown(tab) > 2072
-  expect tab.attribute(css(":focus"), "data-tip") == "Brood XIX: 40,000 in 2076"
+  expect tab.attribute(css(":focus"), "data-tip")
+    == "Brood XIX: 40,000 in 2076. The birds will eat 6,000. Lasts."
 }
 
 // The forest recovers from almost anything. A search found these strokes, one for each winter.

@@ -96,3 +96,11 @@ pub fn outlook_shown(tab: BrowserTab) -> Text {
   tab.texts(css(".prospects"))[0].strip_prefix("Broods that last if left alone: ")
     else panic("the line begins with other words")
 }
+
+// The chart's tooltips, from left to right.
+pub fn tips_shown(tab: BrowserTab) -> List<Text> {
+  List.filled_by(
+    tab.count(css(".forecast li")),
+    at => tab.attribute(css(".forecast li:nth-child({at + 1})"), "data-tip") else "",
+  )
+}

@@ -1,4 +1,5 @@
 // Puts the outlook into words.
+import ./rules/broods { Brood, Cohort }
 import ./rules/outlook { Outlook }
 
 // The sentences of the line by the chart.
@@ -10,4 +11,22 @@ pub fn summary(outlook: Outlook) -> List<Text> {
   }
 
   sentences
+}
+
+// A brood that's underground, and what's in store for it.
+pub data Prospect { brood: Brood, size: Int, eaten: Int, dies_out: Int? }
+
+// These go from the soonest to the latest.
+pub fn underground(cohorts: [Cohort], outlook: Outlook) -> List<Prospect> {
+  broods.forecast(cohorts).map(due => {
+    next = outlook.emergences.first_where(emergence => emergence.brood == due.brood)
+      else panic("the outlook has missed a summer")
+    fate = outlook.fate_of(due.brood) else panic("the outlook has missed a brood")
+    Prospect { brood: due.brood, size: due.size, eaten: next.eaten, dies_out: fate.dies_out }
+  })
+}
+
+pub fn Prospect.describe(self) -> Text {
+  fate = if @dies_out is some(year) { "Dies out in {year}." } else { "Lasts." }
+  "{@brood.name()}: {@size.with_commas()} in {@brood.summer}. The birds will eat {@eaten.with_commas()}. {fate}"
 }

@@ -6,6 +6,10 @@ pub fn line(world: World) -> Text {
   summary(world.outlook).join(" ").replace("Broods that last if left alone: ", "")
 }
 
+pub fn tooltips(world: World) -> List<Text> {
+  underground(world.timeline.cohorts, world.outlook).map(prospect => prospect.describe())
+}
+
 // Brushes these groves, and lets the year hurry on to their thaw.
 pub fn stroke(edit world: World, first: Grove, last: Grove) {
   for grove in first..=last { world.timeline.mark(grove) }
@@ -30,8 +34,14 @@ test "a cold summer only enters the outlook once it has begun, even if its frost
   run_until(edit world, 2101.0, :centuries)
   run_until(edit world, 2102.3, :years)
   expect world.air(0.1).groves[4].chill > 0 and line(world) == "2 of 2."
+  expect tooltips(world) == [
+    "Brood XIX: 40,004 in 2102. The birds will eat 6,000. Lasts.",
+    "Brood X: 59,996 in 2106. The birds will eat 6,000. Lasts.",
+  ]
+
   run_until(edit world, 2102.4, :years)
   expect line(world) == "2 of 3. Brood XX dies out in 2194."
+  expect tooltips(world).has("Brood X: 59,996 in 2106. The birds will eat 8,100. Lasts.")
 }
 
 test "on every frame the outlook is up to date, and the forest is as if nobody had looked ahead" {
@@ -49,6 +59,7 @@ test "on every frame the outlook is up to date, and the forest is as if nobody h
     world.step(0.013, pace)
     _ = blind.advance(0.013, pace)
     expect world.outlook == Outlook.of(blind.forest)
+    expect tooltips(world).size == broods.forecast(blind.cohorts).size
   }
 
   expect world.timeline.forest.year > 2300 and world.timeline.almanac == blind.almanac

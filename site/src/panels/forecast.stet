@@ -1,6 +1,6 @@
 // A chart of the summers to come, with the birds' appetite drawn across it.
+import ../prospects { Prospect }
 import ../readings
-import ../rules/broods { BroodSize }
 import ./swatch { Swatch }
 
 const years_ahead = 17
@@ -23,7 +23,7 @@ fn fits_upright(numeral: Str, years_to_nearest: Int) -> Bool {
 }
 
 pub view Forecast(year: Int) {
-  live due = broods.forecast(readings.cohorts)
+  live due = prospects.underground(readings.cohorts, readings.outlook)
 
   <figure class="forecast" aria-label="The broods to come">
     <ol>
@@ -41,19 +41,23 @@ pub view Forecast(year: Int) {
   </figure>
 }
 
-view Summer(summer: Int, ahead: Int, due: List<BroodSize>) {
+view Summer(summer: Int, ahead: Int, due: List<Prospect>) {
   broods = due.filter(entry => entry.brood.summer == summer)
 
   if broods.is_empty() { return }
 
   total = broods.sum(entry => entry.size)
-  description = broods
-    .map(entry => "{entry.brood.name()}: {entry.size.with_commas()} in {entry.brood.summer}")
-    .join(". ")
+  description = broods.map(entry => entry.describe()).join(" ")
   distances = due.map(entry => (entry.brood.summer - summer).abs())
   years_to_nearest = distances.filter(years => years > 0).min() else years_ahead
 
-  <li style.grid-column="{ahead + 1}" tabindex="0" aria-label={description} data-tip={description}>
+  <li
+    style.grid-column="{ahead + 1}"
+    tabindex="0"
+    aria-label={description}
+    data-tip={description}
+    data-tip-side="top"
+  >
     <span class="numerals">
       for entry in broods key entry.brood {
         numeral = entry.brood.numeral()
@@ -66,6 +70,7 @@ view Summer(summer: Int, ahead: Int, due: List<BroodSize>) {
         for entry in broods key entry.brood {
           <Swatch brood={entry.brood} style.flex-grow="{entry.size}"/>
         }
+        <span class="eaten" style.--height="{height_of(broods.sum(entry => entry.eaten))}"></span>
       </span>
     </span>
   </li>

@@ -1,6 +1,6 @@
 import random
 import test_tabs { BoundingBox, BrowserTab, css, wait }
-import ../looking { open_forest, thaw_next_winter }
+import ../looking { brush, open_calm_forest, open_forest, thaw_next_winter, tips_shown }
 
 with test_tabs
 
@@ -42,12 +42,12 @@ test "after three strokes, all seven numerals can be read, and each bar has its 
 
     tab.focus("Wild weather")
     for tip in [
-      "Brood XVIII: 5,000 in 2075",
-      "Brood XIX: 8,000 in 2076",
-      "Brood XXIX: 20,000 in 2086",
-      "Brood VIII: 3,000 in 2087. Brood XXX: 7,000 in 2087",
-      "Brood IX: 5,000 in 2088",
-      "Brood X: 52,000 in 2089",
+      "Brood XVIII: 5,000 in 2075. The birds will eat 4,375. Dies out in 2179.",
+      "Brood XIX: 8,000 in 2076. The birds will eat 7,000. Dies out in 2193.",
+      "Brood XXIX: 20,000 in 2086. The birds will eat 6,000. Lasts.",
+      "Brood VIII: 3,000 in 2087. The birds will eat 2,475. Dies out in 2206. Brood XXX: 7,000 in 2087. The birds will eat 5,775. Dies out in 2178.",
+      "Brood IX: 5,000 in 2088. The birds will eat 4,375. Dies out in 2224.",
+      "Brood X: 52,000 in 2089. The birds will eat 9,084. Lasts.",
     ] {
       tab.press("tab")
       expect tab.attribute(css(":focus"), "data-tip") == tip
@@ -83,4 +83,40 @@ test "whatever the strokes and the window, every brood has a numeral that's clea
 
     tab.resize(824, 496)
   }
+}
+
+// Whether each bar is shaded from its foot up to this many cicadas, on the birds' line's scale.
+fn is_shaded_to(tab: BrowserTab, eaten: [Int], appetite: Int) -> Bool {
+  line = tab.bounding_box(css(".appetite"))
+  (shades, bars) = (tab.bounding_boxes(css(".eaten")), tab.bounding_boxes(css(".bar")))
+  shades.size == eaten.size and List.filled_by(eaten.size, at => at).all(at => {
+    (shade, bar) = (shades[at], bars[at])
+    shade.height.is_near(line.height * (F64(eaten[at]) / F64(appetite)).sqrt(), 0.1)
+      and (shade.y + shade.height).is_near(bar.y + bar.height, 0.1)
+      and (shade.x, shade.width) == (bar.x, bar.width)
+  })
+}
+
+test "each bar shows what the birds will eat of it, and tells each brood's fate" {
+  set_time_limit(8m)
+  tab = open_calm_forest()
+  expect tips_shown(tab)[0] == "Brood X: 60,000 in 2072. The birds will eat 6,000. Lasts."
+
+  brush(tab, 3, 3)
+  wait(2s)
+  expect tips_shown(tab) == [
+    "Brood XVIII: 1,000 in 2075. The birds will eat 875. Dies out in 2153.",
+    "Brood XIX: 39,000 in 2076. The birds will eat 6,300. Lasts.",
+    "Brood IX: 9,000 in 2088. The birds will eat 5,817. Dies out in 2207.",
+    "Brood X: 51,000 in 2089. The birds will eat 4,639. Lasts.",
+  ]
+  expect is_shaded_to(tab, [875, 6300, 5817, 4639], 8250)
+}
+
+test "a bar that two broods share is shaded for both" {
+  set_time_limit(8m)
+  tab = open_calm_forest()
+  for first in [6, 7, 8] { thaw_next_winter(tab, first, 9) }
+  (shade, bar) = (tab.bounding_boxes(css(".eaten"))[3], tab.bounding_boxes(css(".bar"))[3])
+  expect (shade.height / bar.height).is_near((F64(2475 + 5775) / 10_000.0).sqrt(), 0.01)
 }
