@@ -1,6 +1,7 @@
 // A plain model of the forest's year, written from README.md, that the timeline is compared with.
 // It keeps head counts in place of burrows. It takes the date from the timeline, along with which
 // of a swarm were eaten, and works out all the rest for itself.
+import ./rules/almanac { Upset }
 import ./rules/flock { Feast }
 import ./rules/forest { Season }
 import ./rules/root { Grove, Kind }
@@ -45,6 +46,7 @@ type Ledger {
   thawed: List<Grove> = [],
   brushed: List<Grove> = [],
   due_at_new_year: List<Group> = [],
+  upsets: Set<Upset> = Set(),
   reports: List<Report> = [],
 }
 
@@ -75,6 +77,7 @@ fn Ledger.thaw(edit self, is_brushing: Bool) {
   }
 
   @thawed.extend(groves)
+  @upsets.add(Upset { year: @year, cause: if is_wild { :freak_thaw } else { :brush } })
   if not is_wild { @brushed.extend(groves) }
   told = if is_wild { groves } else { @brushed }
   already_due = @due_at_new_year.filter(group => told.has(group.grove)).sum(group => group.size)
@@ -97,6 +100,7 @@ fn Ledger.emerge(edit self, feast: Feast) {
   eaten = min(@birds * 150, (came_up * 7).ceil_div(8))
   if came_up > 0 { @reports.push(:emerged(@year, came_up, eaten, @birds * 150)) }
   if kept_down > 0 { @reports.push(:held_back(kept_down)) }
+  if kept_down > 0 { @upsets.add(Upset { year: @year, cause: :cold_summer }) }
   @groups.retain(group => group.pulses_left() > 0 or chilled.has(group.grove))
   @birds = (@birds + eaten / 300 - 5).clamp(40, 64)
 
@@ -181,6 +185,8 @@ fn Ledger.run_frame(edit self, edit timeline: Timeline, pace: Pace) {
   expect events.map(report) == @reports[told_before..]
   expect (timeline.forest.year, timeline.forest.season, timeline.forest.flock.birds)
     == (@year, @season, @birds)
+  expect timeline.upsets
+    == @upsets.keys().filter(upset => upset.year >= timeline.almanac[0].brood.summer)
   expect timeline.cohorts
       .map(
         cohort => (
@@ -292,6 +298,7 @@ test "six centuries of wild weather and a few strokes agree with the ledger" {
   // These are the cases whose figures are easiest to get wrong: a freak thaw, a thaw of groves that
   // aren't full, and a cold summer that only keeps some of a brood down.
   reports = ledger.reports
+  expect ledger.upsets.size > timeline.upsets.size
   expect reports.any(told => told is :thawed(_, so_far) and so_far.is_wild)
   expect reports.any(told => told is :thawed(_, so_far) and so_far.cicadas < so_far.groves * 10_000)
   expect List

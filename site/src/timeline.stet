@@ -1,5 +1,5 @@
 // Turns seconds into seasons. It decides when things happen to the forest, and how fast time runs.
-import ./rules/almanac { Emergence }
+import ./rules/almanac { Emergence, Upset }
 import ./rules/broods { Cohort }
 import ./rules/flock { Feast }
 import ./rules/forest { Forest }
@@ -56,6 +56,7 @@ pub type Timeline {
   pub readonly forest: Forest,
   pub readonly cohorts: List<Cohort> = [],
   pub readonly almanac: List<Emergence> = [],
+  pub readonly upsets: List<Upset> = [],
   pub readonly weather: Weather = weather.calm,
   pub readonly phase: F64 = 0.0,
   pub readonly marked: List<Grove> = [],
@@ -190,6 +191,8 @@ fn Timeline.thaw_what_is_waiting(edit self) -> List<Event> {
     .filter(cohort => thawed.has(cohort.grove) and cohort.brood.summer == @forest.year)
     .sum(cohort => cohort.size)
   @cohorts = broods.census(@forest)
+  upset = Upset { year: @forest.year, cause: if is_wild { :freak_thaw } else { :brush } }
+  if not @upsets.has(upset) { @upsets.push(upset) }
   if not is_wild {
     @brushed.extend(thawed)
     @brushed_already_due += were_due
@@ -240,11 +243,16 @@ fn Timeline.begin_summer(edit self) -> List<Event> {
   @cohorts = broods.census(@forest)
   @almanac.retain(emergence => emergence.brood.summer > year - almanac_years)
   @almanac.append(almanac.emergences(year, feast))
+  if @almanac.first() is some(oldest) { @upsets.retain(upset => upset.year >= oldest.brood.summer) }
 
   came_up = feast.eaten.size + feast.survivors.size
   var events = List<Event>()
   if came_up > 0 { events.push(:emerged(year, feast, appetite)) }
-  if came_up < due { events.push(:held_back(due - came_up)) }
+  if came_up < due {
+    events.push(:held_back(due - came_up))
+    @upsets.push(Upset { year, cause: :cold_summer })
+  }
+
   events
 }
 

@@ -41,3 +41,12 @@ pub fn emergences(summer: Int, feast: Feast) -> List<Emergence> {
     .map(kind => Emergence.of(Brood { kind, summer }, feast))
     .filter(entry => entry.size() > 0)
 }
+
+pub table Cause | label: Str {
+  brush       | "Your thaw"
+  freak_thaw  | "Freak thaw"
+  cold_summer | "Cold summer"
+}
+
+// A year that had a thaw, or a cold summer that kept anyone down.
+pub data Upset { year: Int, cause: Cause }
