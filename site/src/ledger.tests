@@ -33,6 +33,9 @@ fn report(event: Event) -> Report {
   }
 }
 
+// What the ledger notes as each year begins.
+data Opening { year: Int, groups: List<Group>, birds: Int, upsets: Set<Upset> }
+
 type Ledger {
   seed: Int,
   groups: List<Group>,
@@ -47,6 +50,8 @@ type Ledger {
   brushed: List<Grove> = [],
   due_at_new_year: List<Group> = [],
   upsets: Set<Upset> = Set(),
+  opening: Opening? = none,
+  brushed_winters: List<Opening> = [],
   reports: List<Report> = [],
 }
 
@@ -78,6 +83,11 @@ fn Ledger.thaw(edit self, is_brushing: Bool) {
 
   @thawed.extend(groves)
   @upsets.add(Upset { year: @year, cause: if is_wild { :freak_thaw } else { :brush } })
+  if not is_wild and @brushed.is_empty() {
+    @brushed_winters.push(@opening else panic("a thaw came before any winter"))
+    @brushed_winters = @brushed_winters[max(@brushed_winters.size - 10, 0)..]
+  }
+
   if not is_wild { @brushed.extend(groves) }
   told = if is_wild { groves } else { @brushed }
   already_due = @due_at_new_year.filter(group => told.has(group.grove)).sum(group => group.size)
@@ -135,6 +145,21 @@ fn Ledger.hatch(edit self) {
   if has_hatched { @reports.push(:hatched) }
 }
 
+fn Ledger.begin_year(edit self, is_wild: Bool) {
+  @opening = Opening { year: @year, groups: @groups, birds: @birds, upsets: @upsets }
+  (@season, @is_midwinter, @thawed, @brushed) = (:winter, false, [], [])
+  @due_at_new_year = @groups.filter(group => group.pulses_left() <= 1)
+  @weather = if is_wild and @year >= 2090 { weather.wild(@seed, @year) } else { Weather {} }
+}
+
+fn Ledger.take_back(edit self, is_brushing: Bool, is_wild: Bool) -> Bool {
+  if is_brushing or not @waiting.is_empty() { return false }
+  opening = @brushed_winters.pop() else return false
+  (@year, @groups, @birds, @upsets) = (opening.year, opening.groups, opening.birds, opening.upsets)
+  @begin_year(is_wild)
+  true
+}
+
 // Catches up with a timeline that has passed no more than one season's start.
 fn Ledger.follow(edit self, timeline: Timeline, events: [Event]) {
   if @is_midwinter { @thaw(timeline.is_brushing) }
@@ -143,13 +168,7 @@ fn Ledger.follow(edit self, timeline: Timeline, events: [Event]) {
     match @season {
       :winter => {
         @year += 1
-        (@thawed, @brushed) = ([], [])
-        @due_at_new_year = @groups.filter(group => group.pulses_left() <= 1)
-        @weather = if timeline.is_wild and @year >= 2090 {
-          weather.wild(@seed, @year)
-        } else {
-          Weather {}
-        }
+        @begin_year(timeline.is_wild)
       }
       :spring => {
         for edit group in @groups { group.count += 1 }
@@ -215,7 +234,15 @@ fn Ledger.check_burrows(self, timeline: Timeline) {
   }
 }
 
-type Move = tap(Grove) | drag(Grove) | lift | skip | flip_weather | watch(pace: Pace, frames: u8)
+type Move =
+  | tap(Grove)
+  | drag(Grove)
+  | lift
+  | skip
+  | flip_weather
+  | take_back
+  | watch(pace: Pace, frames: u8)
+
 type Moves = List<Move> where it.size <= 16
 
 fn Ledger.play(edit self, edit timeline: Timeline, move: Move) {
@@ -232,6 +259,11 @@ fn Ledger.play(edit self, edit timeline: Timeline, move: Move) {
 
       // The ledger has already counted any weather that has happened, so it can forget it all.
       if not timeline.is_wild { @weather = Weather {} }
+    }
+    :take_back => {
+      is_allowed = @take_back(timeline.is_brushing, timeline.is_wild)
+      expect timeline.take_back() == is_allowed
+      @run_frame(edit timeline, :paused)
     }
     :watch(pace, frames) => {
       for _ in 0..frames { @run_frame(edit timeline, pace) }
@@ -307,4 +339,29 @@ test "six centuries of wild weather and a few strokes agree with the ledger" {
       at => reports[at] is :emerged(_, _, _, _) and reports[at + 1] is :held_back(_),
     )
     .has(true)
+}
+
+// Each round brushes a winter that's some way into the stormy year or near it.
+test "however strokes are taken back around a stormy year, the forest agrees with the ledger" (
+  rounds: [(Grove, u8, Bool, Bool); 4],
+) {
+  set_time_limit(8m)
+  seed = stormy_seed()
+  var timeline = Timeline.new(seed), ledger = Ledger.new(seed)
+  ledger.play(edit timeline, :flip_weather)
+  while timeline.now() < 2101.85 { ledger.run_frame(edit timeline, :centuries) }
+  for (grove, frames, flips, is_taken_back) in rounds {
+    moves: List<Move> = [
+      :watch(:years, frames / 4),
+      :tap(grove),
+      :watch(:years, 60),
+      :watch(:centuries, frames / 8),
+    ]
+    for move in moves { ledger.play(edit timeline, move) }
+    if flips { ledger.play(edit timeline, :flip_weather) }
+    if is_taken_back { ledger.play(edit timeline, :take_back) }
+  }
+
+  ledger.play(edit timeline, :watch(:centuries, 20))
+  ledger.check_burrows(timeline)
 }

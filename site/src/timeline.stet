@@ -35,6 +35,7 @@ const opening_phase = 0.28
 // The first split is left for the viewer to make.
 const first_wild_year = 2090
 const almanac_years = 500
+const most_take_backs = 10
 
 // A stroke thaws its groves one by one, and this adds up all that it has thawed so far.
 // `already_due` is how many of the cicadas were due this summer before their grove thawed.
@@ -49,9 +50,19 @@ pub type Event =
   | emerged(year: Int, feast: Feast, appetite: Size)
   | hatched
 
+// How things stood as a year began.
+data NewYear {
+  forest: Forest,
+  cohorts: List<Cohort>,
+  almanac: List<Emergence>,
+  upsets: List<Upset>,
+}
+
 // `phase` is the fraction of the year that has gone by. `marked` has the groves that were brushed
 // and are waiting for midwinter, and `brushed` those that the brush has thawed this winter.
 // `brushed_already_due` counts the cicadas under those that were due without it.
+// `ways_back` has the new years of the latest winters that were brushed. A forest is slow to copy,
+// so `this_new_year` is only made once a thaw is about to change it.
 pub type Timeline {
   pub readonly forest: Forest,
   pub readonly cohorts: List<Cohort> = [],
@@ -66,6 +77,8 @@ pub type Timeline {
   brushed: List<Grove> = [],
   brushed_already_due: Int = 0,
   has_show: Bool = false,
+  ways_back: List<NewYear> = [],
+  this_new_year: NewYear? = none,
   seed: Int,
 }
   claim if @forest.year < 2090 { @weather.thawed.is_empty() and @weather.chilled.is_empty() }
@@ -105,6 +118,28 @@ pub fn Timeline.set_wild(edit self, is_on: Bool) {
   if is_on { return }
   @weather.thawed.clear()
   if @forest.season is :winter | :spring { @weather.chilled.clear() }
+}
+
+pub fn Timeline.can_take_back(self) -> Bool {
+  not @ways_back.is_empty() and not @is_brushing and @marked.is_empty()
+}
+
+// Returns to the new year of the latest winter that was brushed, and says whether it could.
+pub fn Timeline.take_back(edit self) -> Bool {
+  if not @can_take_back() { return false }
+  NewYear { forest, cohorts, almanac, upsets } = @ways_back.remove(@ways_back.size - 1)
+  self = Timeline {
+    weather: weather_of(forest.year, @seed, @is_wild),
+    forest,
+    cohorts,
+    almanac,
+    upsets,
+    is_wild: @is_wild,
+    ways_back: replace(edit @ways_back, []),
+    seed: @seed,
+  }
+
+  true
 }
 
 // Lets some seconds pass, and returns what happened in them.
@@ -179,8 +214,18 @@ fn Timeline.thaw_what_is_waiting(edit self) -> List<Event> {
 
   (marked, wild) = (replace(edit @marked, []), replace(edit @weather.thawed, []))
   is_wild = marked.is_empty() and not @is_brushing
+  waiting = if is_wild { wild } else { marked }
+  if not waiting.is_empty() and not @forest.has_thawed.has(true) {
+    @this_new_year = NewYear {
+      forest: @forest,
+      cohorts: @cohorts,
+      almanac: @almanac,
+      upsets: @upsets,
+    }
+  }
+
   var thawed = List<Grove>()
-  for grove in (if is_wild { wild } else { marked }) {
+  for grove in waiting {
     if @forest.thaw(grove) { thawed.push(grove) }
   }
 
@@ -196,6 +241,8 @@ fn Timeline.thaw_what_is_waiting(edit self) -> List<Event> {
   if not is_wild {
     @brushed.extend(thawed)
     @brushed_already_due += were_due
+    if @this_new_year.take() is some(new_year) { @ways_back.push(new_year) }
+    if @ways_back.size > most_take_backs { _ = @ways_back.remove(0) }
   }
 
   groves = if is_wild { thawed } else { @brushed }
@@ -276,6 +323,10 @@ fn Timeline.begin_winter(edit self) {
   @phase = 0.0
   @brushed.clear()
   @brushed_already_due = 0
-  is_wild = @is_wild and @forest.year >= first_wild_year
-  @weather = if is_wild { weather.wild(@seed, @forest.year) } else { weather.calm }
+  @this_new_year = none
+  @weather = weather_of(@forest.year, @seed, @is_wild)
+}
+
+fn weather_of(year: Int, seed: Int, is_wild: Bool) -> Weather {
+  if is_wild and year >= first_wild_year { weather.wild(seed, year) } else { weather.calm }
 }

@@ -141,3 +141,72 @@ test "the almanac has every emergence of the last five hundred years" {
       == summers.filter(summer => (summer - first_summer) % kind.pulses == 0)
   }
 }
+
+fn run_to_new_year(edit timeline: Timeline, year: Int) {
+  while timeline.forest.year < year { _ = timeline.advance(0.003, :centuries) }
+}
+
+fn stroke(edit timeline: Timeline, grove: Grove) {
+  timeline.mark(grove)
+  while not timeline.marked.is_empty() { _ = timeline.advance(0.05, :paused) }
+}
+
+// Seed 1 has a freak thaw in 2111, which either gives way to the stroke or comes before it.
+test "after a take back, the forest goes on as if that winter's strokes had never been made" {
+  set_time_limit(8m)
+  (phase, until) = (each(0.0, 0.1), each(2111, 2120, 2800))
+  var timeline = Timeline.new(1)
+  timeline.set_wild(true)
+  stroke(edit timeline, 3)
+  run_to_new_year(edit timeline, 2111)
+  var unbrushed = copy timeline
+
+  _ = timeline.advance(phase / 0.4, :years)
+  expect timeline.forest.has_thawed.has(true) == (phase > midwinter)
+  stroke(edit timeline, 0)
+  stroke(edit timeline, 9)
+  run_to_new_year(edit timeline, until)
+  expect timeline.take_back() and timeline.now() == 2111.0
+
+  run_to_new_year(edit timeline, 2400)
+  run_to_new_year(edit unbrushed, 2400)
+  expect timeline.forest.roots == unbrushed.forest.roots
+  expect timeline.forest.flock == unbrushed.forest.flock
+  expect timeline.almanac == unbrushed.almanac and timeline.upsets == unbrushed.upsets
+}
+
+test "only the latest ten winters can be taken back" {
+  var timeline = Timeline.new(1), years = List<Int>()
+  for year in 2073..=2083 {
+    run_to_new_year(edit timeline, year)
+    stroke(edit timeline, 0)
+  }
+
+  while timeline.take_back() { years.push(timeline.forest.year) }
+  expect years == [2083, 2082, 2081, 2080, 2079, 2078, 2077, 2076, 2075, 2074]
+  expect timeline.upsets == [Upset { year: 2073, cause: :brush }]
+}
+
+test "a freak thaw can't be taken back, and nor can a stroke that thawed nothing after it" {
+  var timeline = before_freak_thaw()
+  grove = timeline.weather.thawed[0]
+  _ = timeline.advance(0.2, :years)
+  stroke(edit timeline, grove)
+  expect timeline.forest.has_thawed[grove] and not timeline.take_back()
+}
+
+test "nothing is taken back while a stroke is held or waiting, and a skip ends when it is" {
+  var timeline = Timeline.new(1)
+  timeline.is_brushing = true
+  stroke(edit timeline, 3)
+  expect not timeline.take_back()
+
+  timeline.is_brushing = false
+  timeline.mark(4)
+  expect not timeline.take_back()
+
+  _ = timeline.advance(0.0, :paused)
+  timeline.is_skipping = true
+  expect timeline.take_back()
+  expect run_for(edit timeline, 1, :paused).is_empty() and timeline.now() == 2073.0
+}
