@@ -3,6 +3,8 @@ import ./timeline { Event, FalseSpring, Timeline }
 
 pub const opening = "A hundred thousand cicadas are counting, and Brood X has just reached 17."
 
+pub fn taken_back(year: Int) -> Text { "{year}: Your thaw is taken back." }
+
 // Returns none if nothing has happened that's worth telling.
 pub fn of(events: [Event], timeline: Timeline) -> Text? {
   sentences = events.filter_map(event => match event {

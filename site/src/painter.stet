@@ -22,7 +22,7 @@ import ./world { World }
 
 data Trees { trunks: gpu.Buffer<Trunk>, boughs: gpu.Buffer<Bough>, leaves: gpu.Buffer<Leaf> }
 
-// `edition` and `latest_emergence` are the world's as of the last frame.
+// `edition`, `take_backs` and `latest_emergence` are the world's as of the last frame.
 pub type Painter {
   distant_trees: Trees,
   great_trees: Trees,
@@ -32,6 +32,7 @@ pub type Painter {
   skins: gpu.Buffer<Skin>,
   flyers_by_year: Map<Int, gpu.Buffer<Flyer>> = Map(),
   edition: Int? = none,
+  take_backs: Int = 0,
   latest_emergence: Emergence? = none,
 }
 
@@ -66,6 +67,12 @@ pub fn Painter.draw(edit self, world: World, canvas: HTMLCanvasElement, camera: 
 
 // Copies to the GPU whatever has changed since the last frame.
 fn Painter.catch_up(edit self, world: World) {
+  // A year that's lived again may turn out differently.
+  if @take_backs != world.take_backs {
+    @flyers_by_year.clear()
+    (@take_backs, @latest_emergence) = (world.take_backs, none)
+  }
+
   @flyers_by_year.retain((year, _) => world.swarms.any(swarm => swarm.year == year))
   for swarm in world.swarms {
     if not @flyers_by_year.has(swarm.year) {

@@ -1,3 +1,4 @@
+import ./rules/almanac { Upset }
 import ./rules/root { Grove }
 import ./timeline { Pace }
 import ./world { World, run_until }
@@ -40,6 +41,8 @@ test "a cold summer only enters the outlook once it has begun, even if its frost
   ]
 
   run_until(edit world, 2102.4, :years)
+  expect world.timeline.upsets.last() == Upset { year: 2102, cause: :cold_summer }
+  expect not world.timeline.can_take_back()
   expect line(world) == "2 of 3. Brood XX dies out in 2194."
   expect tooltips(world).has("Brood X: 59,996 in 2106. The birds will eat 8,100. Lasts.")
 }

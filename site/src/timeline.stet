@@ -124,6 +124,10 @@ pub fn Timeline.can_take_back(self) -> Bool {
   not @ways_back.is_empty() and not @is_brushing and @marked.is_empty()
 }
 
+pub fn Timeline.has_way_back_to(self, year: Int) -> Bool {
+  @ways_back.any(new_year => new_year.forest.year == year)
+}
+
 // Returns to the new year of the latest winter that was brushed, and says whether it could.
 pub fn Timeline.take_back(edit self) -> Bool {
   if not @can_take_back() { return false }

@@ -17,16 +17,18 @@ const blurred_speed = 5.0
 const shortest_show_seconds = 1.5
 
 // `edition` goes up whenever the nymphs need to be drawn differently, and `aimed_at` is the grove
-// that the pointer is over.
+// that the pointer is over. `new_years_birds` is for this year and each that can be gone back to.
 pub type World {
   pub timeline: Timeline,
   pub readonly outlook: Outlook,
   pub aimed_at: Grove? = none,
   pub readonly news: Text = news.opening,
   pub readonly edition: Int = 0,
+  pub readonly take_backs: Int = 0,
   pub readonly birds: List<Bird> = birds.hatch(),
   pub readonly swarms: List<Swarm> = [],
   groves: [GroveAir; grove_count] = [GroveAir {}; grove_count],
+  new_years_birds: Map<Int, List<Bird>> = Map(),
   time: F64 = 0.0,
   pub readonly blur: F64 = 0.0,
 }
@@ -54,6 +56,25 @@ pub fn World.step(edit self, seconds: F64, pace: Pace) {
   for edit bird in @birds { bird.digest(F32(years)) }
   birds.step(edit @birds, @appetite() / cicadas_per_bird, @swarms, F32(@time), F32(seconds))
   @blur_seasons(years, seconds)
+  for year in year_before + 1..=@timeline.forest.year {
+    @new_years_birds.retain((kept, _) => @timeline.has_way_back_to(kept))
+    @new_years_birds[year] = @birds
+  }
+}
+
+// Nothing that's playing out belongs to the year that it returns to.
+pub fn World.take_back(edit self) {
+  if not @timeline.take_back() { return }
+  year = @timeline.forest.year
+  @outlook = Outlook.of(@timeline.forest)
+  @news = news.taken_back(year)
+  @edition += 1
+  @take_backs += 1
+  @swarms.clear()
+  @blur = 0.0
+  for edit grove in @groves { grove.fall_still() }
+  @birds = @new_years_birds.get(year) else panic("a new year's birds weren't kept")
+  birds.muster(edit @birds, @timeline.forest.flock.birds, F32(@time))
 }
 
 // The blur comes quickly, before the seasons can strobe, and clears more gently.

@@ -35,6 +35,17 @@ pub fn hatch() -> List<Bird> {
   })
 }
 
+// Any bird that's still on its way to or from the flock gets there at once.
+pub fn muster(edit birds: [Bird], flock_size: Int, time: F32) {
+  for number, edit bird in birds {
+    if number >= flock_size {
+      bird.at = place_away(number)
+    } else if not bird.is_stuffed {
+      bird.at = place_in_flock(number, time)
+    }
+  }
+}
+
 pub fn step(edit birds: [Bird], flock_size: Int, swarms: [Swarm], time: F32, seconds: F32) {
   hunted = swarms.find_where(swarm => hunt_begins - 0.06 < swarm.progress < hunt_ends)
   for number, edit bird in birds {

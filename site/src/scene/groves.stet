@@ -31,6 +31,8 @@ pub fn GroveAir.begin_thaw(edit self) {
   (@thaw_reach, @thaw_seconds_left) = (sap_start, thaw_seconds)
 }
 
+pub fn GroveAir.fall_still(edit self) { self = GroveAir { spring_reach: long_gone, aim: @aim } }
+
 pub fn GroveAir.step(
   edit self,
   seconds: F32,
