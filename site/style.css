@@ -137,3 +137,8 @@ dialog.help { width: 38rem; max-width: calc(100vw - 1.5rem); }
   .time .segmented { display: grid; grid-template-columns: auto auto; }
   .news { font-size: 0.85rem; }
 }
+
+/* Where its words would crowd the news or the chart, "Take back" is just its arrow. */
+@media (max-width: 370px), (min-width: 641px) and (max-width: 1000px) {
+  .time button span { position: absolute; clip-path: inset(50%); white-space: nowrap; width: 1px; overflow: hidden; }
+}

@@ -1,13 +1,12 @@
 import test_tabs { BrowserTab, TestColor, css, open_tab, wait }
 import ./rules/broods { Brood }
 import ./rules/root { Kind }
-import ./scene/calendar
 import ./scene/land
 import ./scene/roots
 import ./scene/trees
 import ./looking {
   brightness, color_at, colors_around, is_blue, is_green, is_mint, is_orange, is_red, look_after,
-  open_forest, pause_in, point_at, thaw_next_winter, tips_shown, year_shown,
+  open_forest, pause_in, point_at, stripe, thaw_next_winter, tips_shown, year_shown,
 }
 
 with test_tabs
@@ -67,14 +66,6 @@ test "sap runs down the roots, and each brood's nymphs wait on their own side" {
   expect bare.count(color => color.r > 90 and color.r > color.g > color.b) >= 3
   look_after(tab, 7s)
   expect colors_around(tab, -68.0, 22.0, 14.0).count(is_orange) >= 3
-}
-
-// The colors along one year's height on a trunk.
-fn stripe(tab: BrowserTab, grove: Int, year: Int) -> List<TestColor> {
-  List.filled_by(5, k => {
-    at = calendar.place_on_stripe(grove, -2 - F32(year - 2000) * 0.232, F32(k - 2) * 0.3)
-    color_at(tab, F64(at.x), F64(at.y))
-  })
 }
 
 test "skins stripe each trunk at the years that its broods came up" {

@@ -2,6 +2,7 @@
 // frame.
 import extra/gestures
 import ./pointer
+import ./readings
 import ./rules/root { Grove }
 import ./scene/land
 import ./timeline { Pace }
@@ -18,8 +19,12 @@ pub var has_brushed = false
 pub var plantings = 0
 
 // These wait for the next frame.
-type Order = thaw(Grove) | skip | stop_skipping | cancel_weather
+type Order = thaw(Grove) | skip | stop_skipping | cancel_weather | take_back(is_wild: Bool)
 var orders: List<Order> = []
+
+// The readings are a frame old, so they may not know of a stroke yet.
+pub live can_take_back =
+  readings.can_take_back and not pointer.is_brushing and not @orders.any(order => order is :thaw(_))
 
 pub fn steer(edit world: World) {
   for order in replace(edit @orders, []) {
@@ -28,6 +33,10 @@ pub fn steer(edit world: World) {
       :skip => world.timeline.is_skipping = true
       :stop_skipping => world.timeline.is_skipping = false
       :cancel_weather => world.timeline.set_wild(false)
+      :take_back(is_wild) => {
+        world.timeline.set_wild(is_wild)
+        world.take_back()
+      }
     }
   }
 
@@ -56,6 +65,13 @@ pub fn set_wild(is_on: Bool) {
 pub fn thaw(grove: Grove) {
   @orders.push(:thaw(grove))
   @has_brushed = true
+}
+
+// The year begins afresh under the switch as it stands now, even if it's flipped by the next frame.
+pub fn take_back() {
+  if not @can_take_back { return }
+  @pace = :paused
+  @orders.push(:take_back(@is_wild))
 }
 
 pub fn aim_at(grove: Grove?) { @aimed_at = grove }

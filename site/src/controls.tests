@@ -253,6 +253,18 @@ test "a forest that's shattered into small broods is eaten, and the page offers 
   expect tab.is_visible("100,000 underground")
 }
 
+test "the last brood's death can be taken back" {
+  set_time_limit(8m)
+  tab = open_shattered_forest()
+  tab.click("Centuries")
+  wait(15s)
+  expect tab.is_visible("Start a new forest")
+  tab.click("Take back")
+  wait(200ms)
+  expect not tab.is_visible("Start a new forest") and tab.is_enabled("Next brood")
+  expect tab.is_visible(css(".prospects")) and year_shown(tab) < 2090
+}
+
 test "on every frame, the page either has a next brood or offers a new forest, and the end is final" {
   set_time_limit(8m)
   tab = open_shattered_forest()

@@ -1,5 +1,6 @@
 // Helpers for the tests that open the page on a GPU and look at its picture.
 import test_tabs { BrowserTab, TestColor, css, open_blank_tab, wait }
+import ./scene/calendar
 import ./scene/land
 
 // In a window of this size, each of the world's units is four pixels.
@@ -59,6 +60,14 @@ pub fn colors_around(tab: BrowserTab, x: F64, y: F64, size: F64) -> List<TestCol
     25,
     k => color_at(tab, x + F64(k % 5 - 2) * size / 4.0, y + F64(k / 5 - 2) * size / 4.0),
   )
+}
+
+// The colors along one year's height on a trunk.
+pub fn stripe(tab: BrowserTab, grove: Int, year: Int) -> List<TestColor> {
+  List.filled_by(5, k => {
+    at = calendar.place_on_stripe(grove, -2 - F32(year - 2000) * 0.232, F32(k - 2) * 0.3)
+    color_at(tab, F64(at.x), F64(at.y))
+  })
 }
 
 pub fn is_green(color: TestColor) -> Bool { color.g > color.r + 10 and color.g > color.b + 10 }

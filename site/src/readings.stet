@@ -14,6 +14,7 @@ pub var almanac: List<Emergence> = []
 pub var outlook = Outlook {}
 pub var appetite = 0
 pub var is_extinct = false
+pub var can_take_back = false
 
 // The seasons go by too fast to read at the highest speed.
 pub var is_rushing = false
@@ -26,9 +27,10 @@ pub fn take_from(world: World) {
   if @date != today { @date = today }
   if @news != world.news { @news = world.news }
   if @cohorts != world.timeline.cohorts { @cohorts = world.timeline.cohorts }
-  if @almanac.last() != world.timeline.almanac.last() { @almanac = world.timeline.almanac }
+  if @almanac != world.timeline.almanac { @almanac = world.timeline.almanac }
   if @outlook != world.outlook { @outlook = world.outlook }
   @appetite = world.appetite()
   @is_extinct = world.timeline.is_extinct()
+  @can_take_back = world.timeline.can_take_back()
   @is_rushing = world.blur > 0.5
 }

@@ -56,6 +56,9 @@ view TimeControls() {
       <button class="small" disabled={readings.is_extinct} on.click={controls.skip_to_next_brood()}>
         <Icon name={icons.skip_forward}/>"Next brood"
       </button>
+      <button class="small" disabled={not controls.can_take_back} on.click={controls.take_back()}>
+        <Icon name={icons.undo_2}/><span>"Take back"</span>
+      </button>
       <label>
         <input
           type="checkbox"

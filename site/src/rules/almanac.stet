@@ -43,9 +43,9 @@ pub fn emergences(summer: Int, feast: Feast) -> List<Emergence> {
 }
 
 pub table Cause | label: Str {
-  brush       | "Your thaw"
-  freak_thaw  | "Freak thaw"
-  cold_summer | "Cold summer"
+  brush         | "Your thaw"
+  freak_thaw    | "Freak thaw"
+  cold_summer   | "Cold summer"
 }
 
 // A year that had a thaw, or a cold summer that kept anyone down.
