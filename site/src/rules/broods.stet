@@ -23,6 +23,11 @@ const roman_digits: List<Text> = ["", "I", "II", "III", "IV", "V", "VI", "VII", 
 pub fn Brood.numeral(self) -> Text { "X".repeat(@number() / 10) + roman_digits[@number() % 10] }
 pub fn Brood.name(self) -> Text { "Brood {@numeral()}" }
 
+// One generation of each brood, in the order of their numbers.
+pub fn one_of_each(broods: [Brood]) -> List<Brood> {
+  Map.of(broods, brood => (brood.number(), brood)).values().sorted_by(brood => brood.number())
+}
+
 // The summer that a nymph is due in, if every year to come has one pulse and warm soil.
 pub fn summer_due(year: Int, season: Season, pulses_left: Int) -> Int {
   next_spring = if season == :winter { year } else { year + 1 }

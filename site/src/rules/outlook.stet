@@ -18,7 +18,7 @@ pub data Outlook { emergences: List<Emergence> = [], fates: List<Fate> = [] }
 
 pub fn Outlook.of(forest: Forest) -> Outlook {
   var sketch = Sketch.of(forest), emergences = List<Emergence>()
-  living = one_of_each(sketch.underground() + up_in_the_trees(forest))
+  living = broods.one_of_each(sketch.underground() + up_in_the_trees(forest))
   while sketch.year < forest.year + years_ahead { emergences.append(sketch.live_a_year()) }
   lasting = sketch.underground()
   Outlook { emergences, fates: living.map(brood => Fate.of(brood, emergences, lasting)) }
@@ -30,10 +30,6 @@ fn up_in_the_trees(forest: Forest) -> List<Brood> {
   Kind.all
     .filter(kind => forest.eggs.any(laid => laid.of_kind(kind) > 0))
     .map(kind => Brood { kind, summer: forest.year })
-}
-
-fn one_of_each(broods: [Brood]) -> List<Brood> {
-  Map.of(broods, brood => (brood.number(), brood)).values().sorted_by(brood => brood.number())
 }
 
 fn Fate.of(brood: Brood, emergences: [Emergence], lasting: [Brood]) -> Fate {
