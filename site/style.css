@@ -97,6 +97,37 @@ main > .alert { position: fixed; margin: 1rem; }
 .ruler .across { translate: 0 -50%; border-radius: 8px 3px 3px 8px; }
 .ruler strong { color: #1c1420; background: #fbf1e0; }
 
+/* The years and the numerals stay in view as the almanac's picture scrolls. history.stet counts on a year being at least 1.4px wide. */
+.history, .legend { --paper: #14111b; --ink: #fbf1e0; }
+.history { --numerals: 4.5rem; max-height: max(55vh, 12rem); overflow: auto; scroll-padding: 5rem 0 0 var(--numerals); isolation: isolate; border-radius: var(--radius); color: var(--ink); background: var(--paper); font: 0.85rem/1.2 var(--font-heading); }
+.history > div { position: relative; min-width: calc(var(--numerals) + (var(--last) - var(--first)) * 1.4px); padding-bottom: 0.3rem; }
+.history .heading { position: sticky; top: 0; z-index: 3; padding-block: 0.4rem 0.2rem; background: var(--paper); }
+.lane { position: relative; height: 16px; }
+.lane.upsets { height: 12px; }
+.lane > :not(b), .history .now {
+  position: absolute;
+  top: 50%;
+  left: calc(var(--numerals) + (100% - var(--numerals)) * (var(--year) - var(--first)) / (var(--last) - var(--first)));
+  translate: -50% -50%;
+}
+.lane > strong { padding: 0 0.35em; border-radius: 3px; color: var(--paper); background: var(--ink); }
+.history .now { top: 0; height: 100%; translate: -50% 0; border-left: 1px solid #fbf1e088; pointer-events: none; }
+.lineage { height: 22px; background: linear-gradient(#fbf1e01c 0 0) center / 100% 1px no-repeat; }
+.lineage b { position: sticky; left: 0; z-index: 2; display: flex; align-items: center; box-sizing: border-box; width: var(--numerals); height: 100%; padding-left: 0.4rem; font-weight: 400; color: var(--ink); background: var(--paper); }
+.lineage .swatch { flex: none; }
+.spot { z-index: 1; display: grid; place-items: center; height: 100%; min-height: 0; min-width: 0; padding: 0; color: inherit; }
+.dot { width: 18px; height: 18px; fill: currentColor; stroke: currentColor; stroke-width: 1.4; }
+.dot.hollow { fill: var(--paper); }
+.cross { width: 20px; height: 20px; rotate: 45deg; background: linear-gradient(var(--ink) 0 0) center / 100% 2px no-repeat, linear-gradient(var(--ink) 0 0) center / 2px 100% no-repeat; }
+.mark { width: 10px; height: 10px; }
+.mark-brush { background: #ffc861; clip-path: polygon(0 0, 100% 0, 50% 100%); }
+.mark-freak_thaw { background: #ff8fb3; clip-path: polygon(50% 0, 100% 50%, 50% 100%, 0 50%); }
+.mark-cold_summer { background: #9ccfff; clip-path: inset(1px); }
+.legend { display: flex; flex-wrap: wrap; gap: 0.1rem 1rem; font-size: 0.85rem; }
+.legend > span { display: flex; align-items: center; gap: 0.4em; }
+.legend .cross { width: 14px; height: 14px; }
+.legend .caption { flex-basis: 100%; }
+
 dialog.almanac { width: 48rem; max-width: calc(100vw - 1.5rem); }
 dialog.help { width: 38rem; max-width: calc(100vw - 1.5rem); }
 

@@ -1,5 +1,5 @@
 // What the panels show, copied from the world whenever it changes.
-import ./rules/almanac { Emergence }
+import ./rules/almanac { Emergence, Upset }
 import ./rules/broods { Cohort }
 import ./rules/forest { Season }
 import ./rules/outlook { Outlook }
@@ -11,6 +11,7 @@ pub var date: Date? = none
 pub var news = ""
 pub var cohorts: List<Cohort> = []
 pub var almanac: List<Emergence> = []
+pub var upsets: List<Upset> = []
 pub var outlook = Outlook {}
 pub var appetite = 0
 pub var is_extinct = false
@@ -28,6 +29,7 @@ pub fn take_from(world: World) {
   if @news != world.news { @news = world.news }
   if @cohorts != world.timeline.cohorts { @cohorts = world.timeline.cohorts }
   if @almanac != world.timeline.almanac { @almanac = world.timeline.almanac }
+  if @upsets != world.timeline.upsets { @upsets = world.timeline.upsets }
   if @outlook != world.outlook { @outlook = world.outlook }
   @appetite = world.appetite()
   @is_extinct = world.timeline.is_extinct()

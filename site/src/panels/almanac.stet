@@ -1,8 +1,11 @@
-// A table of the broods that have come up, and what the birds made of each.
+// A picture of the broods' past and outlook, and a table of what the birds made of each.
 import fields
 import extra/data_table
 import widgets/dialog
+import ../chronicle { Chronicle }
+import ../readings
 import ../rules/almanac { Emergence }
+import ./history { History }
 
 // The Brood column shows the numeral, and sorts by the number.
 pub data Entry {
@@ -27,9 +30,10 @@ fn Entry.of(emergence: Emergence) -> Entry {
   }
 }
 
-pub view Almanac(emergences: List<Emergence>, on.close) {
-  // The rows stay as they were when the almanac was opened, so that they can be read at any speed.
-  var entries = emergences.map(Entry.of).reversed()
+pub view Almanac(year: Int, on.close) {
+  // Both stay as they were when the almanac was opened, so that they can be read at any speed.
+  var picture = Chronicle.of(year, readings.almanac, readings.upsets, readings.outlook)
+  var entries = readings.almanac.map(Entry.of).reversed()
   live columns = [
     data_table.column("year", "Year"),
     data_table.column("brood", "Brood"),
@@ -42,7 +46,13 @@ pub view Almanac(emergences: List<Emergence>, on.close) {
 
   <dialog.Dialog aria-label="Almanac" class="almanac" on.close={on.close()}>
     <h2>"Almanac"</h2>
-    <data_table.Table table={@table} label="Past emergences" cards={false} style.max-height="55vh">
+    <History chronicle={@picture}/>
+    <data_table.Table
+      table={@table}
+      label="Past emergences"
+      cards={false}
+      style.max-height="max(30vh, 12rem)"
+    >
       view cell(entry, field) {
         match field {
           "year" => "{entry.year}"

@@ -35,6 +35,6 @@ pub view Masthead(date: Date) {
   </header>
   if @shows_help { <Help on.close={@shows_help = false}/> }
   if @shows_almanac {
-    <Almanac emergences={readings.almanac} on.close={@shows_almanac = false}/>
+    <Almanac year={date.year} on.close={@shows_almanac = false}/>
   }
 }
