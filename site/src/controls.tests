@@ -98,6 +98,16 @@ test "the help asks before it starts a new forest, and keeping this one changes 
   expect tab.count(css("dialog")) == 0
 }
 
+test "the help explains the outlook and taking back, and lists the U key" {
+  set_time_limit(8m)
+  tab = open_forest()
+  wait(200ms)
+  tab.click("How it works")
+  expect tab.has_text(css(".help"), "what the next 300 years will bring")
+  expect tab.has_text(css(".help"), "“Take back” returns to the new year")
+  expect tab.has_text(css(".shortcuts"), "Take back your latest thaw")
+}
+
 test "the keys still zoom after a button has been pressed" {
   set_time_limit(8m)
   tab = open_forest()

@@ -32,6 +32,17 @@ pub view Help(on.close) {
       "can found a brood that lasts. Thaw the others later, and the broods join again."
     </p>
     <p>
+      "The line under the chart is the outlook: what the next 300 years will bring if there are no "
+      "more thaws or cold summers. A bar's shaded part is what the birds will eat, and pointing at it "
+      "tells whether its brood lasts. The almanac draws it all, with hollow dots for the summers to "
+      "come and a cross where a brood dies out."
+    </p>
+    <p>
+      "“Take back” returns to the new year of the latest winter that you thawed in, and pauses, so "
+      "you can try another stroke. Everything since then is lost, even centuries, and there's no "
+      "redo. Each press goes back one more such winter, up to ten."
+    </p>
+    <p>
       "Each trunk is a calendar, a century tall, of the skins that were shed on it. Scroll or pinch "
       "to look closely, and drag the soil to move about. The + and - keys zoom too, the arrows "
       "move, and 0 shows it all."
