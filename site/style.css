@@ -46,8 +46,8 @@ main > .alert { position: fixed; margin: 1rem; }
 .dock .counts { display: flex; flex-wrap: wrap; justify-content: center; gap: 0 1rem; margin-top: 0.3rem; }
 .swatch { display: inline-block; width: 0.7em; height: 0.7em; margin-right: 0.4em; border-radius: 2px; }
 
-.future { width: 26rem; font-size: 0.8rem; }
-.dock .prospects { padding-top: 0.3rem; font-size: 0.85rem; line-height: 1.25; text-align: center; }
+.future { display: grid; width: 26rem; font-size: 0.8rem; }
+.dock .prospects { margin-top: 0.3rem; font-size: 0.85rem; line-height: 1.25; text-align: center; }
 .prospects span { display: inline-block; }
 .prospects span + span { color: #d9b98a; }
 
@@ -146,8 +146,10 @@ dialog.help { width: 38rem; max-width: calc(100vw - 1.5rem); }
   .tools > div { display: none; }
   .dock { grid-template-columns: 100%; padding-inline: 0.9rem; background: linear-gradient(transparent, #0b0910dd 15%); }
   .time { grid-row: 3; }
+  .time .row { --gap: 0.3rem; }
+  .time .row button { padding-inline: 0.4rem; }
   .time .segmented { display: flex; }
-  .time .segmented button { flex: 1; }
+  .time .segmented button { flex: 1; padding-inline: 0.4rem; }
   .news { font-size: 1rem; }
   .forecast { --tallest: 2.8rem; }
 }
@@ -170,6 +172,6 @@ dialog.help { width: 38rem; max-width: calc(100vw - 1.5rem); }
 }
 
 /* Where its words would crowd the news or the chart, "Take back" is just its arrow. */
-@media (max-width: 370px), (min-width: 641px) and (max-width: 1000px) {
+@media (max-width: 385px), (min-width: 641px) and (max-width: 1000px) {
   .time button span { position: absolute; clip-path: inset(50%); white-space: nowrap; width: 1px; overflow: hidden; }
 }

@@ -4,8 +4,9 @@ import ./scene/calendar
 import ./scene/land
 
 // In a window of this size, each of the world's units is four pixels.
-pub fn open_forest() -> BrowserTab {
+pub fn open_forest(has_touch_screen: Bool = false) -> BrowserTab {
   tab = open_blank_tab()
+  if has_touch_screen { tab.add_touch_screen() }
   tab.add_gpu()
   tab.resize(824, 496)
   tab.set_frame_rate(10)

@@ -1,5 +1,7 @@
 import test_tabs { css, wait }
-import ../looking { brush, open_calm_forest, outlook_shown, pause_in }
+import ../looking {
+  brush, open_calm_forest, open_forest, outlook_shown, pause_in, thaw_next_winter,
+}
 
 with test_tabs
 
@@ -23,4 +25,28 @@ test "the line names the brood that the beech's thaw dooms, until it has died ou
   tab.press("3")
   wait(3s)
   expect outlook_shown(tab) == "2 of 2."
+}
+
+// A touch screen's buttons are larger. These sizes are on both sides of each at which "Take back"
+// loses its words.
+test "with a crowded chart, the dock's parts fit the window, and the buttons share a row" {
+  set_time_limit(8m)
+  tab = open_forest(has_touch_screen: each(false, true))
+  wait(200ms)
+  for first in [6, 7, 8] { thaw_next_winter(tab, first, 9) }
+  for (width, height) in [
+    (320, 568), (385, 700), (386, 700), (640, 360), (641, 360), (844, 390), (1000, 400),
+    (1001, 400), (1280, 760),
+  ] {
+    tab.resize(width, height)
+    boxes = tab.bounding_boxes(css(".time, .story, .forecast ol, .forecast figcaption, .prospects"))
+    for at, box in boxes {
+      expect box.x >= 0.0 and box.x + box.width <= F64(width)
+      expect box.y >= 0.0 and box.y + box.height <= F64(height)
+      expect not boxes[..at].any(other => other.overlaps(box))
+    }
+
+    expect not tab.overflows_horizontally(css(".dock, .time, .prospects"))
+    expect tab.bounding_box("Take back").y.is_near(tab.bounding_box("Next brood").y, 2.0)
+  }
 }
