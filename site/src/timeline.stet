@@ -51,18 +51,20 @@ pub type Event =
   | hatched
 
 // How things stood as a year began.
-data NewYear {
+type NewYear {
   forest: Forest,
   cohorts: List<Cohort>,
   almanac: List<Emergence>,
   upsets: List<Upset>,
 }
+  claim @forest.season == :winter and not @forest.has_thawed.has(true)
 
 // `phase` is the fraction of the year that has gone by. `marked` has the groves that were brushed
 // and are waiting for midwinter, and `brushed` those that the brush has thawed this winter.
 // `brushed_already_due` counts the cicadas under those that were due without it.
 // `ways_back` has the new years of the latest winters that were brushed. A forest is slow to copy,
-// so `this_new_year` is only made once a thaw is about to change it.
+// so `this_new_year` is only made once a thaw is about to change it. `true_new_year` is noted as
+// each year begins. It's only there for the claims, and isn't stored.
 pub type Timeline {
   pub readonly forest: Forest,
   pub readonly cohorts: List<Cohort> = [],
@@ -79,6 +81,7 @@ pub type Timeline {
   has_show: Bool = false,
   ways_back: List<NewYear> = [],
   this_new_year: NewYear? = none,
+  true_new_year: ProofOnly<NewYear?>,
   seed: Int,
 }
   claim if @forest.year < 2090 { @weather.thawed.is_empty() and @weather.chilled.is_empty() }
@@ -87,8 +90,36 @@ pub type Timeline {
   claim if not @is_wild { @weather.thawed.is_empty() }
   claim if not @is_wild and @forest.season is :winter | :spring { @weather.chilled.is_empty() }
 
+  // Nothing changes between the new year and its first thaw, so the copy that's made then is true.
+  claim if @forest.season == :winter and not @forest.has_thawed.has(true) {
+    @brushed.is_empty() and identical(@true_new_year, some(NewYear {
+      forest: @forest,
+      cohorts: @cohorts,
+      almanac: @almanac,
+      upsets: @upsets,
+    }))
+  }
+  claim if @forest.has_thawed.has(true) and @brushed.is_empty() { @this_new_year is not none }
+  claim if @this_new_year is not none {
+    identical(@this_new_year, @true_new_year) and @brushed.is_empty()
+  }
+
+  // Once a winter has been brushed, the way back leads to its new year, before any freak thaw too.
+  claim if not @brushed.is_empty() {
+    @ways_back.last() is some(latest) and identical(some(latest), @true_new_year)
+  }
+  claim @ways_back.size <= 10
+  claim every method except [advance, pass_next_moment, begin_winter, take_back] {
+    identical(@true_new_year, old @true_new_year)
+  }
+  claim every method except [advance, thaw_what_is_waiting, take_back] {
+    identical(@ways_back, old @ways_back)
+  }
+
 pub fn Timeline.new(seed: Int) -> Timeline {
-  var timeline = Timeline { forest: Forest(), seed }
+  forest = Forest()
+  spec first = NewYear { forest, cohorts: [], almanac: [], upsets: [] }
+  var timeline = Timeline { forest, true_new_year: proof_only(some(first)), seed }
   while timeline.forest.year < opening_year or timeline.phase < spring_begins {
     _ = timeline.pass_next_moment()
   }
@@ -130,9 +161,30 @@ pub fn Timeline.has_way_back_to(self, year: Int) -> Bool {
 
 // Returns to the new year of the latest winter that was brushed, and says whether it could.
 pub fn Timeline.take_back(edit self) -> Bool {
+  claim result == old (@ways_back.size > 0 and not @is_brushing and @marked.size == 0)
+  claim if not result { identical(self, old self) }
+  claim @is_wild == old @is_wild and @seed == old @seed
+  claim if result {
+    last = (old @ways_back).size - 1
+    identical((old @ways_back)[last], NewYear {
+      forest: @forest,
+      cohorts: @cohorts,
+      almanac: @almanac,
+      upsets: @upsets,
+    }) and identical(@ways_back, (old @ways_back)[..last])
+  }
+
+  // Nothing of the strokes is left to thaw a grove, and the year begins as any other does.
+  claim if result {
+    not @forest.has_thawed.has(true) and @marked.is_empty() and not @is_skipping and @phase == 0.0
+  }
+
+  claim if result { has_own_weather(self) }
+
   if not @can_take_back() { return false }
   NewYear { forest, cohorts, almanac, upsets } = @ways_back.remove(@ways_back.size - 1)
   self = Timeline {
+    true_new_year: proof_only(some(NewYear { forest, cohorts, almanac, upsets })),
     weather: weather_of(forest.year, @seed, @is_wild),
     forest,
     cohorts,
@@ -209,11 +261,27 @@ fn Timeline.pass_next_moment(edit self) -> List<Event> {
 
 // A freak thaw gives way to the brush, so that a stroke thaws just what it touches.
 fn Timeline.thaw_what_is_waiting(edit self) -> List<Event> {
+  proved require @forest.season == :winter
+
   // With wild weather off, nobody's brood is split unasked.
   claim every grove: Grove {
     if not @is_wild and not (old @marked).has(grove) {
       identical(@forest.roots[grove], (old @forest.roots)[grove])
     }
+  }
+
+  // A winter's first stroke to thaw a grove adds a way back, and nothing else does.
+  claim if (old @brushed).is_empty() and not @brushed.is_empty() {
+    identical(
+      @ways_back[..@ways_back.size - 1],
+      (old @ways_back)[max((old @ways_back).size - 9, 0)..],
+    )
+  } else {
+    identical(@ways_back, old @ways_back)
+  }
+
+  claim every grove in old @marked {
+    if @forest.has_thawed[grove] != (old @forest.has_thawed)[grove] { not @brushed.is_empty() }
   }
 
   (marked, wild) = (replace(edit @marked, []), replace(edit @weather.thawed, []))
@@ -229,7 +297,10 @@ fn Timeline.thaw_what_is_waiting(edit self) -> List<Event> {
   }
 
   var thawed = List<Grove>()
-  for grove in waiting {
+  for at, grove in waiting {
+    invariant @forest.season == :winter and if at > 0 { @forest.has_thawed.has(true) }
+    invariant if thawed.is_empty() { identical(@forest, old @forest) } else { at > 0 }
+
     if @forest.thaw(grove) { thawed.push(grove) }
   }
 
@@ -317,18 +388,26 @@ fn Timeline.begin_autumn(edit self) -> List<Event> {
 
 fn Timeline.begin_winter(edit self) {
   proved require @forest.season == :autumn
-  claim if @is_wild and @forest.year >= 2090 {
-    @weather == weather.wild(@seed, @forest.year)
-  } else {
-    @weather.thawed.is_empty() and @weather.chilled.is_empty()
-  }
+  claim has_own_weather(self)
 
   @forest.begin_winter()
   @phase = 0.0
   @brushed.clear()
   @brushed_already_due = 0
   @this_new_year = none
+  @true_new_year = proof_only(
+    some(NewYear { forest: @forest, cohorts: @cohorts, almanac: @almanac, upsets: @upsets })
+  )
   @weather = weather_of(@forest.year, @seed, @is_wild)
+}
+
+// Whether a year that has just begun has the weather that its seed and the switch give it.
+spec fn has_own_weather(timeline: Timeline) -> Bool {
+  if timeline.is_wild and timeline.forest.year >= 2090 {
+    timeline.weather == weather.wild(timeline.seed, timeline.forest.year)
+  } else {
+    timeline.weather.thawed.is_empty() and timeline.weather.chilled.is_empty()
+  }
 }
 
 fn weather_of(year: Int, seed: Int, is_wild: Bool) -> Weather {
