@@ -17,6 +17,8 @@ pub data Fate { brood: Brood, next_size: Int, dies_out: Int? }
 pub data Outlook { emergences: List<Emergence> = [], fates: List<Fate> = [] }
 
 pub fn Outlook.of(forest: Forest) -> Outlook {
+  claim every entry in result.emergences { forest.year <= entry.brood.summer <= forest.year + 300 }
+
   var sketch = Sketch.of(forest), emergences = List<Emergence>()
   living = broods.one_of_each(sketch.underground() + up_in_the_trees(forest))
   while sketch.year < forest.year + years_ahead { emergences.append(sketch.live_a_year()) }

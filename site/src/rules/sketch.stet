@@ -68,6 +68,11 @@ data Party { kind: Kind, grove: Grove, size: Size }
 
 // Lives on to the next autumn, and returns what came up.
 pub fn Sketch.live_a_year(edit self) -> List<Emergence> {
+  claim @year == old @year + 1 and every entry in result { entry.brood.summer == @year }
+
+  // The birds are no hungrier in the outlook than they are in the forest.
+  claim result.sum(entry => entry.eaten) <= (old @flock.birds) * 150
+
   @year += 1
   swarm = @emerge()
   came_up = swarm.sum(party => party.size)
@@ -82,7 +87,10 @@ pub fn Sketch.live_a_year(edit self) -> List<Emergence> {
   })
 
   var survivors: [[Size; grove_count]; 2] = [[0; grove_count]; 2], passed = 0
-  for party in swarm {
+  for at, party in swarm {
+    invariant passed == swarm[..at].sum(earlier => earlier.size)
+    invariant entries[0].eaten + entries[1].eaten == meal * passed / came_up
+
     // The birds take evenly from the whole swarm, in the order that it came up.
     eaten = meal * (passed + party.size) / came_up - meal * passed / came_up
     passed += party.size
