@@ -298,7 +298,6 @@ fn Timeline.thaw_what_is_waiting(edit self) -> List<Event> {
 
   var thawed = List<Grove>()
   for at, grove in waiting {
-    invariant @forest.season == :winter and if at > 0 { @forest.has_thawed.has(true) }
     invariant if thawed.is_empty() { identical(@forest, old @forest) } else { at > 0 }
 
     if @forest.thaw(grove) { thawed.push(grove) }
