@@ -263,12 +263,21 @@ test "a forest that's shattered into small broods is eaten, and the page offers 
   expect tab.is_visible("100,000 underground")
 }
 
-test "the last brood's death can be taken back" {
+test "the last brood's death leaves the almanac with no outlook, and can be taken back" {
   set_time_limit(8m)
   tab = open_shattered_forest()
   tab.click("Centuries")
   wait(15s)
   expect tab.is_visible("Start a new forest")
+  tab.click("Almanac")
+
+  // A table this long draws only some of its rows, and counts its heading as one.
+  dots = tab.count(css(".history .dot"))
+  expect tab.attribute(css("dialog table"), "aria-rowcount") == "{dots + 1}"
+  expect tab.count(css(".history .hollow, .history .cross")) == 0
+  expect tab.texts(css(".history strong")) == ["Now"]
+  tab.click("Close")
+
   tab.click("Take back")
   wait(200ms)
   expect not tab.is_visible("Start a new forest") and tab.is_enabled("Next brood")
