@@ -41,10 +41,16 @@ pub fn Flock.hunt(self, adults: [Adult]) -> Feast {
   // Either the birds are full, or they've eaten at least seven in every eight.
   claim result.eaten.size == @appetite() or result.eaten.size * 8 >= adults.size * 7
 
-  meal = @meal(adults.size)
-  var eaten = List<Adult>(), survivors = List<Adult>(), hunger = 0
+  take_evenly(adults, @meal(adults.size))
+}
 
-  // The birds take evenly from the whole swarm, so no grove or brood pays more than its share.
+// The birds take evenly from the whole swarm, so no grove or brood pays more than its share.
+fn take_evenly(adults: [Adult], meal: Size) -> Feast {
+  require meal <= adults.size
+  claim result.eaten.size == meal
+  claim is_permutation(result.eaten + result.survivors, adults)
+
+  var eaten = List<Adult>(), survivors = List<Adult>(), hunger = 0
   for at, adult in adults {
     invariant 0 <= hunger < max(adults.size, 1) and eaten.size * adults.size + hunger == meal * at
 

@@ -75,10 +75,9 @@ pub fn Sketch.live_a_year(edit self) -> List<Emergence> {
 
   @year += 1
   swarm = @emerge()
-  came_up = swarm.sum(party => party.size)
-  meal = @flock.meal(came_up)
-  @flock.breed(meal)
-  if came_up == 0 { return [] }
+  losses = hunt(swarm, @flock)
+  @flock.breed(losses.sum())
+  if swarm.is_empty() { return [] }
 
   var entries = Kind.all.map(kind => Emergence {
     brood: Brood { kind, summer: @year },
@@ -86,21 +85,40 @@ pub fn Sketch.live_a_year(edit self) -> List<Emergence> {
     eaten: 0,
   })
 
-  var survivors: [[Size; grove_count]; 2] = [[0; grove_count]; 2], passed = 0
+  var survivors: [[Size; grove_count]; 2] = [[0; grove_count]; 2]
   for at, party in swarm {
-    invariant passed == swarm[..at].sum(earlier => earlier.size)
-    invariant entries[0].eaten + entries[1].eaten == meal * passed / came_up
-
-    // The birds take evenly from the whole swarm, in the order that it came up.
-    eaten = meal * (passed + party.size) / came_up - meal * passed / came_up
-    passed += party.size
     entries[Int(party.kind)].skins[party.grove] += party.size
-    entries[Int(party.kind)].eaten += eaten
-    survivors[Int(party.kind)][party.grove] += party.size - eaten
+    entries[Int(party.kind)].eaten += losses[at]
+    survivors[Int(party.kind)][party.grove] += party.size - losses[at]
   }
 
   @hatch(eggs.lay_by_count(survivors))
   entries.filter(entry => entry.size() > 0)
+}
+
+// How many the birds eat of each party.
+fn hunt(swarm: [Party], birds: Flock) -> List<Size> {
+  sizes = swarm.map(party => party.size)
+  take_evenly(sizes, birds.meal(sizes.sum()))
+}
+
+// The birds take evenly from the whole swarm, in the order that it came up.
+fn take_evenly(sizes: [Size], meal: Size) -> List<Size> {
+  require meal <= sizes.sum()
+  claim result.size == sizes.size and result.sum() == meal
+
+  whole = sizes.sum()
+  var taken = List<Size>(), hunger = 0
+  for at, size in sizes {
+    invariant 0 <= hunger < max(whole, 1)
+      and taken.sum() * whole + hunger == meal * sizes[..at].sum()
+
+    hunger += meal * size
+    taken.push(if size == 0 { 0 } else { hunger / whole })
+    hunger -= taken[at] * whole
+  }
+
+  taken
 }
 
 fn Sketch.emerge(edit self) -> List<Party> {
