@@ -173,9 +173,9 @@ test "the forecast and a grove's counts follow a thaw" {
   expect tab.texts(css(".counts > *")) == ["Elm", "7,000 at 1 of 17", "3,000 at 10 of 13"]
   expect tab.is_visible("The birds can eat 8,250")
   expect tips_shown(tab) == [
-    "Brood XVIII: 3,000 in 2075. The birds will eat 2,625. Dies out in 2166.",
+    "Brood XVIII: 3,000 in 2075. The birds will eat 2,625. Dies out in 2101.",
     "Brood XIX: 37,000 in 2076. The birds will eat 7,200. Lasts.",
-    "Brood IX: 7,000 in 2088. The birds will eat 5,353. Dies out in 2207.",
+    "Brood IX: 7,000 in 2088. The birds will eat 5,353. Dies out in 2139.",
     "Brood X: 53,000 in 2089. The birds will eat 4,778. Lasts.",
   ]
 }

@@ -16,12 +16,12 @@ test "a doomed brood's dots turn solid as it dwindles, and its cross goes once i
   before = chronicle_of(world)
   expect (before.first_year, before.now, before.last_year) == (2004, 2073, 2373)
   expect before.rows.map(row => (row.brood.numeral(), row.dies_out))
-    == [("IX", some(2207)), ("X", none), ("XVIII", some(2153)), ("XIX", none)]
+    == [("IX", some(2156)), ("X", none), ("XVIII", some(2088)), ("XIX", none)]
   expect years(before.rows[1], true) == [2004, 2021, 2038, 2055, 2072]
-  expect years(before.rows[0], false) == [2088, 2105, 2122, 2139, 2156, 2173, 2190, 2207]
-  expect before.rows[0].dots.map(dot => dot.size) == [9000, 7164, 2016, 567, 159, 45, 12, 3]
+  expect years(before.rows[0], false) == [2088, 2105, 2122, 2139, 2156]
+  expect before.rows[0].dots.map(dot => dot.size) == [9000, 7386, 2079, 585, 165]
 
-  run_until(edit world, 2208.0, :centuries)
+  run_until(edit world, 2157.0, :centuries)
   after = chronicle_of(world)
   expect after.rows[0].dots == before.rows[0].dots.map(dot => Dot { ..dot, is_past: true })
   expect after.rows.map(row => row.dies_out) == [none, none, none, none]

@@ -102,12 +102,33 @@ fn Ledger.thaw(edit self, is_brushing: Bool) {
   @reports.push(:thawed(groves, so_far))
 }
 
+// How many of one kind would live if the meal were spaced evenly along the burrows.
+fn usual_survivors(feast: Feast, meal: Int, kind: Kind) -> Int {
+  swarm = (feast.eaten + feast.survivors).sorted_by(adult => (adult.grove, adult.burrow))
+  var lived = 0
+  for at, adult in swarm {
+    if adult.kind == kind and meal * (at + 1) / swarm.size == meal * at / swarm.size { lived += 1 }
+  }
+
+  lived
+}
+
 fn Ledger.emerge(edit self, feast: Feast) {
   chilled = copy @weather.chilled
   due = @groups.filter(group => group.pulses_left() <= 0)
   came_up = due.filter(group => not chilled.has(group.grove)).sum(group => group.size)
   kept_down = due.filter(group => chilled.has(group.grove)).sum(group => group.size)
-  eaten = min(@birds * 150, (came_up * 7).ceil_div(8))
+  sizes = Kind.all.map(
+    kind => due
+      .filter(group => group.kind == kind and not chilled.has(group.grove))
+      .sum(group => group.size)
+  )
+
+  // The birds eat their usual meal, and then the rest of each remnant, but never overeat.
+  meal = min(@birds * 150, (came_up * 7).ceil_div(8))
+  remnants = Kind.all.filter(kind => 0 < sizes[Int(kind)] < 500)
+  eaten = min(@birds * 150, meal + remnants.sum(kind => usual_survivors(feast, meal, kind)))
+  expect not feast.survivors.any(adult => remnants.has(adult.kind))
   if came_up > 0 { @reports.push(:emerged(@year, came_up, eaten, @birds * 150)) }
   if kept_down > 0 { @reports.push(:held_back(kept_down)) }
   if kept_down > 0 { @upsets.add(Upset { year: @year, cause: :cold_summer }) }

@@ -84,7 +84,11 @@ test "the news says so when the birds eat a whole brood" {
   var timeline = Timeline.new(1)
   timeline.mark(8)
   heard = listen(edit timeline, 10, :centuries)
-  expect heard.has("2179: Brood XVIII comes up, 3 strong. The birds eat every one.")
+
+  // One frame has both of these summers.
+  expect heard.has(
+    "2127: Brood XVIII comes up, 234 strong. The birds eat every one. 2128: Brood XIX comes up, 39,273 strong. The birds are full after 6,000."
+  )
 }
 
 fn run_until(edit timeline: Timeline, date: F64) {

@@ -19,13 +19,14 @@ pub fn stroke(edit world: World, first: Grove, last: Grove) {
 
 test "the line follows the years, as a brood's end comes into view" {
   var world = World.new(1)
-  stroke(edit world, 2, 6)
-  while world.timeline.forest.year == 2073 {
+  stroke(edit world, 5, 7)
+  run_until(edit world, 2092.0, :centuries)
+  while world.timeline.forest.year < 2094 {
     expect line(world) == "4 of 4."
     world.step(0.05, :years)
   }
 
-  expect line(world) == "3 of 4. Brood XVIII dies out in 2374."
+  expect line(world) == "3 of 4. Brood IX dies out in 2394."
 }
 
 // Seed 1 has a cold summer in 2102, over the beech, the elm and the cherry.
@@ -43,7 +44,7 @@ test "a cold summer only enters the outlook once it has begun, even if its frost
   run_until(edit world, 2102.4, :years)
   expect world.timeline.upsets.last() == Upset { year: 2102, cause: :cold_summer }
   expect not world.timeline.can_take_back()
-  expect line(world) == "2 of 3. Brood XX dies out in 2194."
+  expect line(world) == "2 of 3. Brood XX dies out in 2142."
   expect tooltips(world).has("Brood X: 59,996 in 2106. The birds will eat 8,100. Lasts.")
 }
 

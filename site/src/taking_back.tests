@@ -25,16 +25,16 @@ test "each press of U goes back a winter, until there's nothing to take back" {
   expect tab.is_disabled("Take back")
   for (first, last) in [(6, 9), (7, 9), (8, 8)] { thaw_next_winter(tab, first, last) }
   brush(tab, 9, 9)
-  expect outlook_shown(tab) == "2 of 7. Brood XIX dies out in 2193."
+  expect outlook_shown(tab) == "2 of 7. Brood XIX dies out in 2141."
 
   press_u(tab)
-  expect (year_shown(tab), outlook_shown(tab)) == (2075, "2 of 6. Brood XIX dies out in 2193.")
+  expect (year_shown(tab), outlook_shown(tab)) == (2075, "2 of 6. Brood XIX dies out in 2141.")
   look_after(tab, 200ms)
   expect table_rows(tab)[0] == "2074 XXX"
   expect stripe(tab, 9, 2074).count(color => brightness(color) > 90) >= 4
 
   press_u(tab)
-  expect (year_shown(tab), outlook_shown(tab)) == (2074, "2 of 4. Brood IX dies out in 2241.")
+  expect (year_shown(tab), outlook_shown(tab)) == (2074, "2 of 4. Brood IX dies out in 2173.")
   look_after(tab, 200ms)
   expect table_rows(tab)[0] == "2072 X"
   expect stripe(tab, 9, 2074).all(color => brightness(color) < 70)
@@ -109,7 +109,7 @@ test "ten presses lead back through eleven winters to the second, and a held key
   for _ in 0..9 { tab.click("Take back") }
   wait(200ms)
   expect year_shown(tab) == 2074 and tab.is_disabled("Take back")
-  expect outlook_shown(tab) == "2 of 3. Brood IX dies out in 2275."
+  expect outlook_shown(tab) == "2 of 3. Brood IX dies out in 2190."
   expect tips_shown(tab)[1].starts_with("Brood IX: 10,000 in 2088.")
 }
 

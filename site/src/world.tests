@@ -227,10 +227,11 @@ test "a thaw can be taken back even if one frame went through its whole year" {
 test "another stroke can be tried in the same winter" {
   var world = World.new(1)
   stroke(edit world, 6, 6)
-  expect line(world) == "2 of 4. Brood IX dies out in 2190."
+  expect line(world) == "2 of 4. Brood IX dies out in 2122."
   world.take_back()
   stroke(edit world, 2, 6)
-  expect world.timeline.forest.year == 2073 and line(world) == "4 of 4."
+  expect world.timeline.forest.year == 2073
+    and line(world) == "3 of 4. Brood XVIII dies out in 2309."
   world.take_back()
   expect tooltips(world) == [
     "Brood XIX: 40,000 in 2076. The birds will eat 6,000. Lasts.",

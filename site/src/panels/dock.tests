@@ -19,9 +19,9 @@ test "the line names the brood that the beech's thaw dooms, until it has died ou
   tab = open_calm_forest()
   brush(tab, 3, 3)
   expect tab.texts(css(".prospects"))
-    == ["Broods that last if left alone: 2 of 4. Brood IX dies out in 2207."]
-  pause_in(tab, 2207)
-  expect outlook_shown(tab) == "2 of 3. Brood IX dies out in 2207."
+    == ["Broods that last if left alone: 2 of 4. Brood IX dies out in 2156."]
+  pause_in(tab, 2156)
+  expect outlook_shown(tab) == "2 of 3. Brood IX dies out in 2156."
   tab.press("3")
   wait(3s)
   expect outlook_shown(tab) == "2 of 2."

@@ -42,11 +42,11 @@ test "after three strokes, all seven numerals can be read, and each bar has its 
 
     tab.focus("Wild weather")
     for tip in [
-      "Brood XVIII: 5,000 in 2075. The birds will eat 4,375. Dies out in 2179.",
-      "Brood XIX: 8,000 in 2076. The birds will eat 7,000. Dies out in 2193.",
+      "Brood XVIII: 5,000 in 2075. The birds will eat 4,375. Dies out in 2114.",
+      "Brood XIX: 8,000 in 2076. The birds will eat 7,000. Dies out in 2141.",
       "Brood XXIX: 20,000 in 2086. The birds will eat 6,000. Lasts.",
-      "Brood VIII: 3,000 in 2087. The birds will eat 2,475. Dies out in 2206. Brood XXX: 7,000 in 2087. The birds will eat 5,775. Dies out in 2178.",
-      "Brood IX: 5,000 in 2088. The birds will eat 4,375. Dies out in 2224.",
+      "Brood VIII: 3,000 in 2087. The birds will eat 2,475. Dies out in 2121. Brood XXX: 7,000 in 2087. The birds will eat 5,775. Dies out in 2126.",
+      "Brood IX: 5,000 in 2088. The birds will eat 4,375. Dies out in 2139.",
       "Brood X: 52,000 in 2089. The birds will eat 9,084. Lasts.",
     ] {
       tab.press("tab")
@@ -105,12 +105,12 @@ test "each bar shows what the birds will eat of it, and tells each brood's fate"
   brush(tab, 3, 3)
   wait(2s)
   expect tips_shown(tab) == [
-    "Brood XVIII: 1,000 in 2075. The birds will eat 875. Dies out in 2153.",
+    "Brood XVIII: 1,000 in 2075. The birds will eat 875. Dies out in 2088.",
     "Brood XIX: 39,000 in 2076. The birds will eat 6,300. Lasts.",
-    "Brood IX: 9,000 in 2088. The birds will eat 5,817. Dies out in 2207.",
+    "Brood IX: 9,000 in 2088. The birds will eat 5,718. Dies out in 2156.",
     "Brood X: 51,000 in 2089. The birds will eat 4,639. Lasts.",
   ]
-  expect is_shaded_to(tab, [875, 6300, 5817, 4639], 8250)
+  expect is_shaded_to(tab, [875, 6300, 5718, 4639], 8250)
 }
 
 test "a bar that two broods share is shaded for both" {

@@ -31,13 +31,13 @@ test "the picture shows the past, the thaw and how the broods that it split off 
   expect years_of(tab, ".history strong, .history .now") == [2073, 2073]
   expect years_of(tab, ".history .mark") == [2073] == years_of(tab, ".history .mark-brush")
   expect years_of(tab, "{row(2)} .dot:not(.hollow)") == [2004, 2021, 2038, 2055, 2072]
-  expect years_of(tab, "{row(1)} .hollow") == [2088, 2105, 2122, 2139, 2156, 2173, 2190, 2207]
-  expect years_of(tab, ".history .cross") == [2207, 2153]
-  expect years_of(tab, "{row(1)} .cross") == [2207]
+  expect years_of(tab, "{row(1)} .hollow") == [2088, 2105, 2122, 2139, 2156]
+  expect years_of(tab, ".history .cross") == [2156, 2088]
+  expect years_of(tab, "{row(1)} .cross") == [2156]
 
   widths = tab.bounding_boxes(css("{row(1)} circle")).map(box => box.width)
-  expect widths.size == 8 and widths[7] >= 4.5
-  for at, size in ["9,000", "7,164", "2,016", "567", "159", "45", "12", "3"] {
+  expect widths.size == 5 and widths[4] >= 4.5 and radius_of(1) * 2.0 >= 4.5
+  for at, size in ["9,000", "7,386", "2,079", "585", "165"] {
     expect at == 0 or widths[at] < widths[at - 1]
     tab.hover(css("{row(1)} .spot:nth-child({at + 3})"))
     wait(400ms)
@@ -49,11 +49,11 @@ test "the picture shows the past, the thaw and how the broods that it split off 
 
   // The table comes to have the figures that the picture foretold.
   tab.click("Close")
-  pause_in(tab, 2208)
+  pause_in(tab, 2157)
   tab.click("Almanac")
   rows = tab.texts(css("dialog tbody td")).chunks(5).map(cells => (cells[1], cells[2]))
   expect rows.filter(cells => cells.0 == "IX").map(cells => cells.1).reversed()
-    == ["9,000", "7,164", "2,016", "567", "159", "45", "12", "3"]
+    == ["9,000", "7,386", "2,079", "585", "165"]
   expect tab.count(css(".history .cross")) == 0 and tab.count(css("{row(1)} .hollow")) == 0
 }
 
@@ -87,7 +87,7 @@ test "on a phone the picture opens at this year, scrolls under its labels, and a
   set_time_limit(8m)
   tab = open_calm_forest()
   brush(tab, 3, 3)
-  pause_in(tab, 2200)
+  pause_in(tab, 2150)
   for (width, height) in [(320, 568), (390, 844), (844, 390)] {
     tab.resize(width, height)
     tab.click("Almanac")
@@ -100,12 +100,12 @@ test "on a phone the picture opens at this year, scrolls under its labels, and a
     expect is_inside(tab.bounding_box(css(".history strong")), frame)
     expect not tab.overflows_horizontally(css(".lineage b, .legend"))
 
-    tab.tap(spot("Brood IX: 3 in 2207"))
-    expect tab.texts(css(".caption")) == ["Brood IX: 3 in 2207"]
+    tab.tap(spot("Brood IX: 165 in 2156"))
+    expect tab.texts(css(".caption")) == ["Brood IX: 165 in 2156"]
 
     tab.scroll_by(css(".history"), 2000.0, 0.0)
     wait(500ms)
-    expect is_inside(tab.bounding_box(css(".years span", text: "2500")), frame)
+    expect is_inside(tab.bounding_box(css(".years span", text: "2450")), frame)
     expect tab.bounding_boxes(css(".lineage b")).all(label => is_inside(label, frame))
     tab.click("Close")
   }
@@ -116,7 +116,7 @@ test "the arrows go through the picture's marks and dots, and Tab goes on to the
   tab = open_calm_forest()
   brush(tab, 3, 3)
   tab.click("Almanac")
-  for tip in ["Your thaw in 2073", "Brood IX: 9,000 in 2088", "Brood IX: 7,164 in 2105"] {
+  for tip in ["Your thaw in 2073", "Brood IX: 9,000 in 2088", "Brood IX: 7,386 in 2105"] {
     tab.press("right")
     wait(400ms)
     expect tab.texts(css("[role=tooltip]")) == [tip]

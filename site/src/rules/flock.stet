@@ -1,12 +1,16 @@
-// The forest's birds. They eat most of a small brood, and are full long before a large one is gone.
-import ./root { Adult }
+// The forest's birds. They eat all of a remnant and most of a small brood, and are full long before
+// a large one is gone.
+import ./root { Adult, Kind }
 
 pub const cicadas_per_bird = 150
 pub const usual_birds = 40
 pub const most_birds = 64
 
-// One cicada in this many is never found, however hungry the birds are.
+// One cicada in this many is never found, however hungry the birds are, unless it's of a remnant.
 const one_hidden_in = 8
+
+// A brood is a remnant if fewer than this many of it come up, in all the groves together.
+const smallest_brood = 500
 
 // A flock gains a bird for each this many cicadas that it eats.
 const cicadas_per_chick = 300
@@ -29,7 +33,9 @@ pub fn Flock.appetite(self) -> Size {
   @birds * cicadas_per_bird
 }
 
-// How many the birds eat when this many come up.
+pub fn is_remnant(came_up: Int) -> Bool { 0 < came_up < smallest_brood }
+
+// How many the birds catch when this many come up, before they go back for the rest of a remnant.
 pub fn Flock.meal(self, came_up: Size) -> Size {
   min(@appetite(), came_up - came_up / one_hidden_in)
 }
@@ -41,7 +47,18 @@ pub fn Flock.hunt(self, adults: [Adult]) -> Feast {
   // Either the birds are full, or they've eaten at least seven in every eight.
   claim result.eaten.size == @appetite() or result.eaten.size * 8 >= adults.size * 7
 
-  take_evenly(adults, @meal(adults.size))
+  usual = take_evenly(adults, @meal(adults.size))
+
+  // All of one kind that come up in a summer are one brood.
+  doomed = Kind.all.filter(kind => is_remnant(adults.count(adult => adult.kind == kind)))
+  if doomed.is_empty() { return usual }
+  remnants = adults.filter(adult => doomed.has(adult.kind))
+  caught = usual.eaten.filter(adult => not doomed.has(adult.kind))
+  missed = usual.survivors.filter(adult => not doomed.has(adult.kind))
+
+  // The remnants are eaten first, so a larger brood is let off any that the birds have no room for.
+  rest = take_evenly(caught, min(caught.size, @appetite() - remnants.size))
+  Feast { eaten: remnants + rest.eaten, survivors: missed + rest.survivors }
 }
 
 // The birds take evenly from the whole swarm, so no grove or brood pays more than its share.

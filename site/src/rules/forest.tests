@@ -51,7 +51,7 @@ test "a thaw over one grove splits off a brood that the birds finish" {
   expect early[0] == (2003, 10_000, 6000)
 
   // In 2037 it happens to come up with the 40,000 of Brood XIX, which spares it for a generation.
-  expect early.map(summer => summer.1) == [10_000, 9000, 46_750, 6750, 1899, 534, 150, 42, 12, 3]
+  expect early.map(summer => summer.1) == [10_000, 9000, 46_750, 6750, 1899, 534, 150]
   expect forest.population() == 100_000
 }
 
@@ -73,17 +73,25 @@ test "cold soil keeps one grove down for another year" {
   expect emergences_until(edit forest, 2005) == [(2005, 10_000, 8250)]
 }
 
-// Whether Brood IX, which a thaw in 2000 splits from Brood X, still comes up in 2207.
-fn split_lasts(first: Int, groves: Int) -> Bool {
+// The last summer, up to 2207, of Brood IX, which a thaw in 2000 splits from Brood X.
+fn last_summer_of_split(first: Int, groves: Int) -> Int {
   var forest = Forest()
   for grove in first..first + groves { expect forest.thaw(grove) }
-  emergences_until(edit forest, 2207).last()?.0 == 2207
+  var last = 0
+  for year in 2000..=2207 {
+    feast = live_a_year(edit forest)
+    is_up = (feast.eaten + feast.survivors).any(adult => adult.kind == :seventeen)
+    if is_up and year % 17 == 2003 % 17 { last = year }
+  }
+
+  last
 }
 
 test "one grove's worth seldom lasts, and three usually do" {
   set_time_limit(2m)
 
   // Brood X has no cicadas in the last two groves, and few in the two before them.
-  expect List.filled_by(8, first => split_lasts(first, 1)) == [true] + List.filled(7, false)
-  expect List.filled_by(6, first => split_lasts(first, 3)) == List.filled(6, true)
+  expect List.filled_by(8, first => last_summer_of_split(first, 1))
+    == [2190, 2105, 2105, 2088, 2071, 2037, 2037, 2037]
+  expect List.filled_by(6, first => last_summer_of_split(first, 3)) == List.filled(6, 2207)
 }

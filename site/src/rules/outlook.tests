@@ -22,42 +22,42 @@ fn fates(forest: Forest) -> List<(Text, Int, Int?)> {
 test "the two broods that the beech's thaw splits off dwindle and die out" {
   forest = thawed(3, 3)
   expect fates(forest)
-    == [("IX", 9000, 2207), ("X", 51_000, none), ("XVIII", 1000, 2153), ("XIX", 39_000, none)]
+    == [("IX", 9000, 2156), ("X", 51_000, none), ("XVIII", 1000, 2088), ("XIX", 39_000, none)]
 
   outlook = Outlook.of(forest)
   expect outlook.emergences.filter(entry => entry.brood.number() == 9).map(entry => entry.size())
-    == [9000, 7164, 2016, 567, 159, 45, 12, 3]
+    == [9000, 7386, 2079, 585, 165]
   expect outlook.greatest_loss()?.brood.numeral() == "IX"
 }
 
 test "of two doomed broods of one size, the lower number is named" {
   forest = thawed(6, 6)
   expect fates(forest).filter(fate => fate.2 is not none)
-    == [("IX", 5000, 2190), ("XVIII", 5000, 2166)]
+    == [("IX", 5000, 2122), ("XVIII", 5000, 2101)]
   expect Outlook.of(forest).greatest_loss()?.brood.numeral() == "IX"
 }
 
 test "the outlook ends with the autumn of this year plus 300, in each season" {
-  var forest = thawed(2, 6)
+  var forest = thawed(5, 7)
   for season in Season.all {
-    _ = live_until(edit forest, 2073, season)
+    _ = live_until(edit forest, 2093, season)
     expect Outlook.of(forest).greatest_loss() is none
   }
 
   for season in Season.all {
-    _ = live_until(edit forest, 2074, season)
+    _ = live_until(edit forest, 2094, season)
     loss = Outlook.of(forest).greatest_loss()
-    expect loss?.brood.numeral() == "XVIII" and loss?.dies_out == 2374
+    expect loss?.brood.numeral() == "IX" and loss?.dies_out == 2394
   }
 }
 
 test "a brood that's up in the trees is living, unless the birds get every one" {
   var forest = thawed(3, 3)
-  _ = live_until(edit forest, 2190, :summer)
-  expect fates(forest)[0] == ("IX", 3, 2207)
-  _ = live_until(edit forest, 2207, :spring)
-  expect fates(forest)[0] == ("IX", 3, 2207)
-  _ = live_until(edit forest, 2207, :summer)
+  _ = live_until(edit forest, 2139, :summer)
+  expect fates(forest)[0] == ("IX", 165, 2156)
+  _ = live_until(edit forest, 2156, :spring)
+  expect fates(forest)[0] == ("IX", 165, 2156)
+  _ = live_until(edit forest, 2156, :summer)
   expect fates(forest).map(fate => fate.0) == ["X", "XIX"]
 }
 

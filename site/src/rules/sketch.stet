@@ -96,10 +96,20 @@ pub fn Sketch.live_a_year(edit self) -> List<Emergence> {
   entries.filter(entry => entry.size() > 0)
 }
 
-// How many the birds eat of each party.
+// How many the birds eat of each party. This follows `Flock.hunt`, step for step.
 fn hunt(swarm: [Party], birds: Flock) -> List<Size> {
   sizes = swarm.map(party => party.size)
-  take_evenly(sizes, birds.meal(sizes.sum()))
+  usual = take_evenly(sizes, birds.meal(sizes.sum()))
+  doomed = Kind.all.filter(kind => flock.is_remnant(brood_size(swarm, kind)))
+  if doomed.is_empty() { return usual }
+  remnants = swarm.map(party => if doomed.has(party.kind) { party.size } else { 0 })
+  caught = List.filled_by(swarm.size, at => if doomed.has(swarm[at].kind) { 0 } else { usual[at] })
+  rest = take_evenly(caught, min(caught.sum(), birds.appetite() - remnants.sum()))
+  List.filled_by(swarm.size, at => remnants[at] + rest[at])
+}
+
+fn brood_size(swarm: [Party], kind: Kind) -> Int {
+  swarm.sum(party => if party.kind == kind { party.size } else { 0 })
 }
 
 // The birds take evenly from the whole swarm, in the order that it came up.

@@ -1,5 +1,6 @@
 import random
 import ./forest { SoilDegrees }
+import ./root { Adult }
 import ./weather { Weather }
 
 // Begins the next season, and returns what came up in it.
@@ -55,6 +56,31 @@ test "from any season of any history, a sketch keeps step with the forest, to th
   }
 
   expect burrows_of(sketch) == burrows_of(Sketch.of(forest))
+}
+
+// Few histories bring a remnant up beside a brood that just about fills the birds.
+test "a sketch's birds eat the same of each party as the forest's, remnant or not" (
+  small: [u8; 3],
+  large: [u16; 3],
+  small_kind: Kind,
+) {
+  large_kind = if small_kind == :seventeen { Kind.thirteen } else { :seventeen }
+  largest = each(255, 4500, 10_000)
+  var swarm = List<Party>(), adults = List<Adult>()
+  for grove in 0..3 {
+    swarm.push(Party { kind: small_kind, grove, size: small[grove] })
+    swarm.push(Party { kind: large_kind, grove, size: Int(large[grove]) % largest })
+  }
+
+  for party in swarm {
+    adult = Adult { kind: party.kind, count: party.kind.pulses, grove: party.grove, burrow: 0 }
+    adults.grow_by(party.size, adult)
+  }
+
+  eaten = Flock().hunt(adults).eaten
+  expect hunt(swarm, Flock()) == swarm.map(
+    party => eaten.count(adult => (adult.kind, adult.grove) == (party.kind, party.grove))
+  )
 }
 
 test "a new forest's roots have the seventeen-year kind first" {
