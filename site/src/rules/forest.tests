@@ -95,3 +95,40 @@ test "one grove's worth seldom lasts, and three usually do" {
     == [2190, 2105, 2105, 2088, 2071, 2037, 2037, 2037]
   expect List.filled_by(6, first => last_summer_of_split(first, 3)) == List.filled(6, 2207)
 }
+
+// A forest whose only cicadas are these, in the first few groves, and all due this summer.
+fn forest_of(sizes: [Int], flock: Flock = Flock()) -> Forest {
+  roots = List.filled_by(grove_count, grove => {
+    var root = Root.new(grove, burrows_per_root)
+    _ = root.settle(List.filled(sizes.get(grove) else 0, Kind.thirteen))
+    for _ in first_spring..2000 { root.pulse() }
+    root
+  })
+
+  Forest { roots, flock, year: 2000 }
+}
+
+test "a remnant lays nothing, and a brood that's one larger does, over all the groves together" {
+  (sizes, eaten, young) =
+    each(([499, 0], 499, 0), ([250, 249], 499, 0), ([500, 0], 438, 186), ([250, 250], 438, 186))
+  var forest = forest_of(sizes)
+  expect live_a_year(edit forest).eaten.size == eaten and forest.population() == young
+}
+
+test "those that cold soil keeps down don't save a remnant, and aren't harmed" {
+  var forest = forest_of([300, 700]), soil = warm
+  soil[1] = 17
+  feast = live_a_year(edit forest, soil)
+  expect (feast.eaten.size, feast.survivors.size) == (300, 0)
+  expect forest.population() == 700 == forest.roots[1].population()
+  expect emergences_until(edit forest, 2001) == [(2001, 700, 613)]
+}
+
+// Seven in eight of 320 would be too few to raise a chick.
+test "a remnant feeds the flock's chicks" {
+  var flock = Flock()
+  flock.breed(6000)
+  var forest = forest_of([320], flock: flock)
+  _ = live_a_year(edit forest)
+  expect (flock.birds, forest.flock.birds) == (55, 51)
+}

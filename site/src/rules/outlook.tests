@@ -95,6 +95,14 @@ pub fn expect_comes_true(outlook: Outlook, take forest: Forest) {
   }
 }
 
+// These bring one up beside a brood that fills the birds, in 2088 and in 2309.
+test "the outlook comes true when the birds have to make room for a remnant" {
+  set_time_limit(2m)
+  (first, last) = each((3, 3), (2, 6))
+  forest = thawed(first, last)
+  expect_comes_true(Outlook.of(forest), forest)
+}
+
 test "from any season of any history, a forest that's left alone does what the outlook said" (
   seed: u16,
   seasons: u8,
