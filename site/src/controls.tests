@@ -98,11 +98,15 @@ test "the help asks before it starts a new forest, and keeping this one changes 
   expect tab.count(css("dialog")) == 0
 }
 
-test "the help explains the outlook and taking back, and lists the U key" {
+test "the help explains remnants, the outlook and taking back, and lists the U key" {
   set_time_limit(8m)
   tab = open_forest()
   wait(200ms)
   tab.click("How it works")
+  expect tab.has_text(
+    css(".help"),
+    "If fewer than 500 of a brood come up in a summer, the birds eat",
+  )
   expect tab.has_text(css(".help"), "what the next 300 years will bring")
   expect tab.has_text(css(".help"), "“Take back” returns to the new year")
   expect tab.has_text(css(".shortcuts"), "Take back your latest thaw")

@@ -29,7 +29,8 @@ pub view Help(on.close) {
     <p>
       "Drag across the trees, and they wake in midwinter. Their cicadas count one pulse too many, and "
       "come up a year early. The birds usually finish off one grove's worth, but three or four groves "
-      "can found a brood that lasts. Thaw the others later, and the broods join again."
+      "can found a brood that lasts. Thaw the others later, and the broods join again. If fewer than "
+      "500 of a brood come up in a summer, the birds eat every one, and it lays no eggs."
     </p>
     <p>
       "The line under the chart is the outlook: what the next 300 years will bring if there are no "
