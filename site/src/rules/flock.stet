@@ -47,6 +47,22 @@ pub fn Flock.hunt(self, adults: [Adult]) -> Feast {
   // Either the birds are full, or they've eaten at least seven in every eight.
   claim result.eaten.size == @appetite() or result.eaten.size * 8 >= adults.size * 7
 
+  // Nobody of a remnant survives.
+  claim every kind: Kind {
+    if count_of(adults, kind) < 500 { count_of(result.survivors, kind) == 0 }
+  }
+
+  // A larger brood loses its even share of the usual meal, or else all that there's room for beside
+  // a remnant. So a remnant never costs it more.
+  claim every kind: Kind {
+    others = adults.size - count_of(adults, kind)
+    room = @appetite() - (if others < 500 { others } else { 0 })
+    meal = min(@appetite(), adults.size - adults.size / 8)
+    if count_of(adults, kind) >= 500 {
+      count_of(result.eaten, kind) == min(even_share(adults, meal, kind, adults.size), room)
+    }
+  }
+
   usual = take_evenly(adults, @meal(adults.size))
 
   // All of one kind that come up in a summer are one brood.
@@ -58,7 +74,41 @@ pub fn Flock.hunt(self, adults: [Adult]) -> Feast {
 
   // The remnants are eaten first, so a larger brood is let off any that the birds have no room for.
   rest = take_evenly(caught, min(caught.size, @appetite() - remnants.size))
+  prove every kind: Kind { doomed.has(kind) == (0 < count_of(adults, kind) < 500) }
+  prove every kind: Kind {
+    count_of(usual.eaten, kind) + count_of(usual.survivors, kind) == count_of(adults, kind)
+  }
+
+  prove every kind: Kind {
+    count_of(remnants, kind) == (if doomed.has(kind) { count_of(adults, kind) } else { 0 })
+  }
+
+  prove every kind: Kind {
+    count_of(caught, kind) == (if doomed.has(kind) { 0 } else { count_of(usual.eaten, kind) })
+  }
+
+  prove every kind: Kind {
+    count_of(missed, kind) == (if doomed.has(kind) { 0 } else { count_of(usual.survivors, kind) })
+  }
+
+  prove every kind: Kind {
+    count_of(rest.eaten, kind) + count_of(rest.survivors, kind) == count_of(caught, kind)
+  }
+
   Feast { eaten: remnants + rest.eaten, survivors: missed + rest.survivors }
+}
+
+pub spec fn count_of(adults: [Adult], kind: Kind) -> Int {
+  adults.count(adult => adult.kind == kind)
+}
+
+// How many of one kind are eaten among the first few, if a meal is spaced evenly along the swarm.
+spec fn even_share(adults: [Adult], meal: Int, kind: Kind, first: Int) -> Int {
+  require 0 <= first <= adults.size
+
+  range_list(0, first).count(
+    at => adults[at].kind == kind and meal * (at + 1) / adults.size > meal * at / adults.size
+  )
 }
 
 // The birds take evenly from the whole swarm, so no grove or brood pays more than its share.
@@ -66,10 +116,14 @@ fn take_evenly(adults: [Adult], meal: Size) -> Feast {
   require meal <= adults.size
   claim result.eaten.size == meal
   claim is_permutation(result.eaten + result.survivors, adults)
+  claim every kind: Kind {
+    count_of(result.eaten, kind) == even_share(adults, meal, kind, adults.size)
+  }
 
   var eaten = List<Adult>(), survivors = List<Adult>(), hunger = 0
   for at, adult in adults {
     invariant 0 <= hunger < max(adults.size, 1) and eaten.size * adults.size + hunger == meal * at
+    invariant every kind: Kind { count_of(eaten, kind) == even_share(adults, meal, kind, at) }
 
     hunger += meal
     if hunger >= adults.size {

@@ -160,6 +160,13 @@ pub fn Forest.begin_summer(edit self, soil: SoilDegrees) -> Feast {
 
   claim @eggs == eggs.lay(result.survivors)
 
+  // No remnant leaves an egg. Only those that came up are counted.
+  claim every kind: Kind {
+    if flock.count_of(result.eaten + result.survivors, kind) < 500 {
+      every laid in @eggs { laid.of_kind(kind) == 0 }
+    }
+  }
+
   var adults = List<Adult>()
   for grove in 0..grove_count {
     invariant root.has_no_twins(adults) and every adult in adults { adult.grove < grove }

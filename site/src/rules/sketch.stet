@@ -73,6 +73,11 @@ pub fn Sketch.live_a_year(edit self) -> List<Emergence> {
   // The birds are no hungrier in the outlook than they are in the forest.
   claim result.sum(entry => entry.eaten) <= (old @flock.birds) * 150
 
+  // Nor do they leave any of a remnant.
+  claim every entry in result {
+    if entry.size() < 500 { entry.eaten == entry.size() }
+  }
+
   @year += 1
   swarm = @emerge()
   losses = hunt(swarm, @flock)
@@ -87,6 +92,13 @@ pub fn Sketch.live_a_year(edit self) -> List<Emergence> {
 
   var survivors: [[Size; grove_count]; 2] = [[0; grove_count]; 2]
   for at, party in swarm {
+    invariant entries[0].eaten + entries[1].eaten == losses[..at].sum()
+    invariant every kind: Kind {
+      entry = entries[Int(kind)]
+      entry.skins.sum() == head_count(swarm[..at], kind)
+        and (head_count(swarm, kind) >= 500 or entry.eaten == entry.skins.sum())
+    }
+
     entries[Int(party.kind)].skins[party.grove] += party.size
     entries[Int(party.kind)].eaten += losses[at]
     survivors[Int(party.kind)][party.grove] += party.size - losses[at]
@@ -98,9 +110,19 @@ pub fn Sketch.live_a_year(edit self) -> List<Emergence> {
 
 // How many the birds eat of each party. This follows `Flock.hunt`, step for step.
 fn hunt(swarm: [Party], birds: Flock) -> List<Size> {
+  claim result.size == swarm.size and result.sum() <= birds.appetite()
+  claim every at, party in swarm {
+    if head_count(swarm, party.kind) < 500 { result[at] == party.size }
+  }
+
   sizes = swarm.map(party => party.size)
   usual = take_evenly(sizes, birds.meal(sizes.sum()))
-  doomed = Kind.all.filter(kind => flock.is_remnant(brood_size(swarm, kind)))
+  doomed = Kind.all.filter(kind => flock.is_remnant(swarm.sum(party => if party.kind == kind {
+    party.size
+  } else {
+    0
+  })))
+
   if doomed.is_empty() { return usual }
   remnants = swarm.map(party => if doomed.has(party.kind) { party.size } else { 0 })
   caught = List.filled_by(swarm.size, at => if doomed.has(swarm[at].kind) { 0 } else { usual[at] })
@@ -108,7 +130,7 @@ fn hunt(swarm: [Party], birds: Flock) -> List<Size> {
   List.filled_by(swarm.size, at => remnants[at] + rest[at])
 }
 
-fn brood_size(swarm: [Party], kind: Kind) -> Int {
+spec fn head_count(swarm: [Party], kind: Kind) -> Int {
   swarm.sum(party => if party.kind == kind { party.size } else { 0 })
 }
 
@@ -116,17 +138,21 @@ fn brood_size(swarm: [Party], kind: Kind) -> Int {
 fn take_evenly(sizes: [Size], meal: Size) -> List<Size> {
   require meal <= sizes.sum()
   claim result.size == sizes.size and result.sum() == meal
+  claim every at, size in sizes { result[at] <= size }
 
   whole = sizes.sum()
   var taken = List<Size>(), hunger = 0
   for at, size in sizes {
     invariant 0 <= hunger < max(whole, 1)
       and taken.sum() * whole + hunger == meal * sizes[..at].sum()
+    invariant every earlier in 0..at { taken[earlier] <= sizes[earlier] }
 
     hunger += meal * size
     taken.push(if size == 0 { 0 } else { hunger / whole })
     hunger -= taken[at] * whole
   }
+
+  prove taken.sum() * whole + hunger == meal * whole
 
   taken
 }
