@@ -74,6 +74,8 @@ pub fn Flock.hunt(self, adults: [Adult]) -> Feast {
 
   // The remnants are eaten first, so a larger brood is let off any that the birds have no room for.
   rest = take_evenly(caught, min(caught.size, @appetite() - remnants.size))
+
+  // These steps follow each kind's head count through the lists above.
   prove every kind: Kind { doomed.has(kind) == (0 < count_of(adults, kind) < 500) }
   prove every kind: Kind {
     count_of(usual.eaten, kind) + count_of(usual.survivors, kind) == count_of(adults, kind)

@@ -117,11 +117,9 @@ fn hunt(swarm: [Party], birds: Flock) -> List<Size> {
 
   sizes = swarm.map(party => party.size)
   usual = take_evenly(sizes, birds.meal(sizes.sum()))
-  doomed = Kind.all.filter(kind => flock.is_remnant(swarm.sum(party => if party.kind == kind {
-    party.size
-  } else {
-    0
-  })))
+  doomed = Kind.all.filter(
+    kind => flock.is_remnant(swarm.filter(party => party.kind == kind).sum(party => party.size))
+  )
 
   if doomed.is_empty() { return usual }
   remnants = swarm.map(party => if doomed.has(party.kind) { party.size } else { 0 })
@@ -131,7 +129,7 @@ fn hunt(swarm: [Party], birds: Flock) -> List<Size> {
 }
 
 spec fn head_count(swarm: [Party], kind: Kind) -> Int {
-  swarm.sum(party => if party.kind == kind { party.size } else { 0 })
+  swarm.filter(party => party.kind == kind).sum(party => party.size)
 }
 
 // The birds take evenly from the whole swarm, in the order that it came up.
