@@ -161,3 +161,23 @@ test "the year begins afresh under the switch as it stood at the press, whatever
   expect becomes_true(10s, () => tab.has_text(css(".news"), "2191: Brood X"))
   expect tab.has_text(css(".news"), "Cold soil") == is_cold
 }
+
+// Random numbers are the same on every run, and these bring a freak thaw in 2204.
+test "a stroke on a grove that a freak thaw has just woken is taken back to its own winter" {
+  set_time_limit(8m)
+  tab = open_forest()
+  wait(200ms)
+  thaw_next_winter(tab, 0, 2)
+  pause_in(tab, 2204)
+  tab.press("3")
+  expect becomes_true(1s, () => tab.has_text(css(".news"), "2204: A freak thaw"))
+  tab.press("1")
+  brush(tab, 8, 8)
+  news = tab.texts(css(".news"))
+  for year in [2204, 2073] {
+    press_u(tab)
+    expect year_shown(tab) == year
+  }
+
+  expect news == ["2204: Those trees are already awake."] and tab.is_disabled("Take back")
+}

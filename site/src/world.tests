@@ -262,3 +262,56 @@ test "a freak thaw that gave way to a stroke comes once that's taken back, if th
     expect upsets.is_empty() and not world.timeline.forest.has_thawed.has(true)
   }
 }
+
+// With three groves thawed in 2073, just after a freak thaw has woken Walnut, Sweetgum and Linden.
+fn after_freak_thaw_of_2111() -> World {
+  var world = World.new(1)
+  world.timeline.set_wild(true)
+  stroke(edit world, 0, 2)
+  run_until(edit world, 2110.0, :centuries)
+  run_until(edit world, 2111.05, :years)
+  expect world.timeline.forest.has_thawed == List.filled_by(10, grove => grove >= 7)
+  world
+}
+
+// The date that each press of "Take back" leads to, until there's nothing left to take back.
+fn take_all_back(edit world: World) -> List<F64> {
+  var dates = List<F64>()
+  while world.timeline.can_take_back() {
+    world.take_back()
+    dates.push(world.timeline.now())
+  }
+
+  dates
+}
+
+test "a stroke on trees that are already awake changes nothing, but its winter is gone back to" {
+  var world = after_freak_thaw_of_2111()
+  before = copy world.timeline
+  stroke(edit world, 8, 8)
+  news_of_stroke = copy world.news
+  expect world.timeline.forest.roots == before.forest.roots
+  expect world.timeline.upsets.filter(upset => upset.year == 2111)
+    == [Upset { year: 2111, cause: :freak_thaw }]
+
+  run_until(edit world, each(2111.0, 2130.0), :centuries)
+  expect take_all_back(edit world) == [2111.0, 2073.0]
+  expect news_of_stroke == "2111: Those trees are already awake."
+}
+
+test "a winter that had only a freak thaw isn't gone back to" {
+  var world = after_freak_thaw_of_2111()
+  expect take_all_back(edit world) == [2073.0]
+}
+
+test "a winter counts once, and the news keeps to its thaw, if only some of its strokes thaw" {
+  var world = after_freak_thaw_of_2111()
+  stroke(edit world, 8, 8)
+  for grove in [0, 8] {
+    stroke(edit world, grove, grove)
+    expect world.news
+      == "2111: Your thaw wakes 1 grove, and 10,000 cicadas count a year that never was."
+  }
+
+  expect take_all_back(edit world) == [2111.0, 2073.0]
+}
