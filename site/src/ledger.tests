@@ -74,6 +74,11 @@ fn Ledger.thaw(edit self, is_brushing: Bool) {
   is_wild = @waiting.is_empty() and not is_brushing
   groves =
     (if is_wild { @weather.thawed } else { @waiting }).filter(grove => not @thawed.has(grove))
+  if not @waiting.is_empty() and @brushed_winters.last()?.year != @year {
+    @brushed_winters.push(@opening else panic("a stroke came before any winter"))
+    @brushed_winters = @brushed_winters[max(@brushed_winters.size - 10, 0)..]
+  }
+
   @waiting.clear()
   @weather.thawed.clear()
   if groves.is_empty() { return }
@@ -83,11 +88,6 @@ fn Ledger.thaw(edit self, is_brushing: Bool) {
 
   @thawed.extend(groves)
   @upsets.add(Upset { year: @year, cause: if is_wild { :freak_thaw } else { :brush } })
-  if not is_wild and @brushed.is_empty() {
-    @brushed_winters.push(@opening else panic("a thaw came before any winter"))
-    @brushed_winters = @brushed_winters[max(@brushed_winters.size - 10, 0)..]
-  }
-
   if not is_wild { @brushed.extend(groves) }
   told = if is_wild { groves } else { @brushed }
   already_due = @due_at_new_year.filter(group => told.has(group.grove)).sum(group => group.size)

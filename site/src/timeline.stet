@@ -108,6 +108,17 @@ pub type Timeline {
   claim if not @brushed.is_empty() {
     @ways_back.last() is some(latest) and identical(some(latest), @true_new_year)
   }
+
+  // Whatever uses up a stroke leaves a way back to its winter, so no press passes over that winter.
+  claim every method {
+    if not (old @marked).is_empty() {
+      if @marked.is_empty() {
+        @ways_back.last()?.forest.year == stroke_year(old @forest)
+      } else {
+        stroke_year(@forest) == stroke_year(old @forest)
+      }
+    }
+  }
   claim @ways_back.size <= 10
   claim every method except [advance, pass_next_moment, begin_winter, take_back] {
     identical(@true_new_year, old @true_new_year)
@@ -121,6 +132,8 @@ pub fn Timeline.new(seed: Int) -> Timeline {
   spec first = NewYear { forest, cohorts: [], almanac: [], upsets: [] }
   var timeline = Timeline { forest, true_new_year: proof_only(some(first)), seed }
   while timeline.forest.year < opening_year or timeline.phase < spring_begins {
+    invariant timeline.marked.is_empty()
+
     _ = timeline.pass_next_moment()
   }
 
@@ -202,6 +215,14 @@ pub fn Timeline.take_back(edit self) -> Bool {
 pub fn Timeline.advance(edit self, seconds: F64, pace: Pace) -> List<Event> {
   var events = List<Event>(), seconds_left = seconds
   loop {
+    invariant if not (old @marked).is_empty() {
+      if @marked.is_empty() {
+        @ways_back.last()?.forest.year == stroke_year(old @forest)
+      } else {
+        stroke_year(@forest) == stroke_year(old @forest)
+      }
+    }
+
     if @is_midwinter() { events.append(@thaw_what_is_waiting()) }
     speed = @years_per_second(pace)
     years_to_go = @next_moment() - @phase
@@ -246,6 +267,8 @@ fn Timeline.next_moment(self) -> F64 {
 }
 
 fn Timeline.pass_next_moment(edit self) -> List<Event> {
+  proved require @marked.is_empty() or not @is_midwinter()
+
   was_midwinter = @is_midwinter()
   @phase = @next_moment()
   match @forest.season {
@@ -331,7 +354,7 @@ fn Timeline.cicadas_due(self) -> Int {
 }
 
 fn Timeline.begin_spring(edit self) -> List<Event> {
-  proved require @forest.season == :winter
+  proved require @forest.season == :winter and @marked.is_empty()
 
   @forest.begin_spring()
   @cohorts = broods.census(@forest)
@@ -398,6 +421,11 @@ fn Timeline.begin_winter(edit self) {
     some(NewYear { forest: @forest, cohorts: @cohorts, almanac: @almanac, upsets: @upsets })
   )
   @weather = weather_of(@forest.year, @seed, @is_wild)
+}
+
+// The year of the winter that a stroke falls in, if it's made now.
+spec fn stroke_year(forest: Forest) -> Int {
+  if forest.season == :winter { forest.year } else { forest.year + 1 }
 }
 
 // Whether a year that has just begun has the weather that its seed and the switch give it.

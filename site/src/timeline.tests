@@ -187,6 +187,27 @@ test "only the latest ten winters can be taken back" {
   expect timeline.upsets == [Upset { year: 2073, cause: :brush }]
 }
 
+type Strokes = List<Grove> where it.size <= 3
+
+// Each winter has had a freak thaw, and its strokes are counted from the first grove that woke.
+test "the presses lead through the latest ten winters that were brushed, whatever that thawed" (
+  winters: [Strokes; 14],
+) {
+  set_time_limit(8m)
+  var timeline = Timeline.new(1), brushed = List<Int>(), returned_to = List<Int>()
+  timeline.set_wild(true)
+  for strokes in winters {
+    while timeline.weather.thawed.is_empty() { _ = timeline.pass_next_moment() }
+    awake = timeline.weather.thawed[0]
+    _ = timeline.advance(0.2, :years)
+    for offset in strokes { stroke(edit timeline, (awake + offset) % 10) }
+    if not strokes.is_empty() { brushed.push(timeline.forest.year) }
+  }
+
+  while timeline.take_back() { returned_to.push(timeline.forest.year) }
+  expect returned_to == brushed.reversed()[..min(brushed.size, 10)]
+}
+
 test "a freak thaw can't be taken back, and nor can a stroke that thawed nothing after it" {
   var timeline = before_freak_thaw()
   grove = timeline.weather.thawed[0]
