@@ -17,6 +17,7 @@ fn Group.pulses_left(self) -> Int {
 // An event, with a swarm boiled down to its numbers.
 type Report =
   | thawed(List<Grove>, FalseSpring)
+  | already_awake(Int)
   | sap_rose
   | held_back(Int)
   | emerged(year: Int, came_up: Int, eaten: Int, appetite: Int)
@@ -25,6 +26,7 @@ type Report =
 fn report(event: Event) -> Report {
   match event {
     :thawed(groves, so_far) => :thawed(groves, so_far)
+    :already_awake(year) => :already_awake(year)
     :sap_rose => :sap_rose
     :held_back(cicadas) => :held_back(cicadas)
     :emerged(year, feast, appetite) =>
@@ -77,6 +79,10 @@ fn Ledger.thaw(edit self, is_brushing: Bool) {
   if not @waiting.is_empty() and @brushed_winters.last()?.year != @year {
     @brushed_winters.push(@opening else panic("a stroke came before any winter"))
     @brushed_winters = @brushed_winters[max(@brushed_winters.size - 10, 0)..]
+  }
+
+  if not @waiting.is_empty() and groves.is_empty() and @brushed.is_empty() {
+    @reports.push(:already_awake(@year))
   }
 
   @waiting.clear()
@@ -360,6 +366,21 @@ test "six centuries of wild weather and a few strokes agree with the ledger" {
       at => reports[at] is :emerged(_, _, _, _) and reports[at + 1] is :held_back(_),
     )
     .has(true)
+}
+
+// The freak thaw wakes the elm and not the oak.
+test "whichever strokes follow a freak thaw, the forest and its news agree with the ledger" {
+  seed = stormy_seed()
+  var timeline = Timeline.new(seed), ledger = Ledger.new(seed)
+  ledger.play(edit timeline, :flip_weather)
+  while timeline.now() < 2101.85 { ledger.run_frame(edit timeline, :centuries) }
+  while timeline.now() < 2102.05 { ledger.run_frame(edit timeline, :years) }
+  for grove in [each(0, 4), each(0, 4), each(0, 4)] {
+    ledger.play(edit timeline, :tap(grove))
+    ledger.run_frame(edit timeline, :paused)
+  }
+
+  for _ in 0..2 { ledger.play(edit timeline, :take_back) }
 }
 
 // Each round brushes a winter that's some way into the stormy year or near it.

@@ -9,6 +9,7 @@ pub fn taken_back(year: Int) -> Text { "{year}: Your thaw is taken back." }
 pub fn of(events: [Event], timeline: Timeline) -> Text? {
   sentences = events.filter_map(event => match event {
     :thawed(_, so_far) => some(thaw(so_far))
+    :already_awake(year) => "{year}: Those trees are already awake."
     :emerged(year, _, appetite) => emergence(year, appetite, timeline)
     :held_back(cicadas) => "Cold soil keeps {cicadas.with_commas()} down for another year."
     :sap_rose | :hatched => none

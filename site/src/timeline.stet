@@ -41,10 +41,12 @@ const most_take_backs = 10
 // `already_due` is how many of the cicadas were due this summer before their grove thawed.
 pub data FalseSpring { year: Int, groves: Size, cicadas: Int, already_due: Int, is_wild: Bool }
 
-// `held_back` is for cicadas that were due, but whose soil stayed cold. `appetite` is the most that
-// the birds could have eaten.
+// `already_awake` is for a stroke in a winter whose strokes have thawed nothing. `held_back` is for
+// cicadas that were due, but whose soil stayed cold. `appetite` is the most that the birds could
+// have eaten.
 pub type Event =
   | thawed(groves: List<Grove>, so_far: FalseSpring)
+  | already_awake(year: Int)
   | sap_rose
   | held_back(cicadas: Int)
   | emerged(year: Int, feast: Feast, appetite: Size)
@@ -99,14 +101,22 @@ pub type Timeline {
       upsets: @upsets,
     }))
   }
-  claim if @forest.has_thawed.has(true) and @brushed.is_empty() { @this_new_year is not none }
   claim if @this_new_year is not none {
     identical(@this_new_year, @true_new_year) and @brushed.is_empty()
   }
+  claim @true_new_year is some(new_year) and new_year.forest.year == @forest.year
 
   // Once a winter has been brushed, the way back leads to its new year, before any freak thaw too.
-  claim if not @brushed.is_empty() {
+  // Until then, no way back leads to this year, so a winter counts once.
+  claim if not @brushed.is_empty() or (@forest.has_thawed.has(true) and @this_new_year is none) {
     @ways_back.last() is some(latest) and identical(some(latest), @true_new_year)
+  } else {
+    every new_year in @ways_back { new_year.forest.year < @forest.year }
+  }
+  claim every later in 0..@ways_back.size {
+    every earlier in 0..later {
+      @ways_back[earlier].forest.year < @ways_back[later].forest.year
+    }
   }
 
   // Whatever uses up a stroke leaves a way back to its winter, so no press passes over that winter.
@@ -293,8 +303,9 @@ fn Timeline.thaw_what_is_waiting(edit self) -> List<Event> {
     }
   }
 
-  // A winter's first stroke to thaw a grove adds a way back, and nothing else does.
-  claim if (old @brushed).is_empty() and not @brushed.is_empty() {
+  // A winter's first stroke adds a way back, and nothing else does.
+  claim if not (old @marked).is_empty() { identical(@ways_back.last(), @true_new_year) }
+  claim if not (old @marked).is_empty() and (old @ways_back).last()?.forest.year != @forest.year {
     identical(
       @ways_back[..@ways_back.size - 1],
       (old @ways_back)[max((old @ways_back).size - 9, 0)..],
@@ -319,6 +330,11 @@ fn Timeline.thaw_what_is_waiting(edit self) -> List<Event> {
     }
   }
 
+  if not marked.is_empty() and @this_new_year.take() is some(new_year) {
+    @ways_back.push(new_year)
+    if @ways_back.size > most_take_backs { _ = @ways_back.remove(0) }
+  }
+
   var thawed = List<Grove>()
   for at, grove in waiting {
     invariant if thawed.is_empty() { identical(@forest, old @forest) } else { at > 0 }
@@ -326,7 +342,10 @@ fn Timeline.thaw_what_is_waiting(edit self) -> List<Event> {
     if @forest.thaw(grove) { thawed.push(grove) }
   }
 
-  if thawed.is_empty() { return [] }
+  if thawed.is_empty() {
+    is_in_vain = not marked.is_empty() and @brushed.is_empty()
+    return if is_in_vain { [:already_awake(@forest.year)] } else { [] }
+  }
 
   // The cohorts are still as they were before the thaw.
   were_due = @cohorts
@@ -338,8 +357,6 @@ fn Timeline.thaw_what_is_waiting(edit self) -> List<Event> {
   if not is_wild {
     @brushed.extend(thawed)
     @brushed_already_due += were_due
-    if @this_new_year.take() is some(new_year) { @ways_back.push(new_year) }
-    if @ways_back.size > most_take_backs { _ = @ways_back.remove(0) }
   }
 
   groves = if is_wild { thawed } else { @brushed }

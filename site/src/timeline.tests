@@ -208,12 +208,13 @@ test "the presses lead through the latest ten winters that were brushed, whateve
   expect returned_to == brushed.reversed()[..min(brushed.size, 10)]
 }
 
-test "a freak thaw can't be taken back, and nor can a stroke that thawed nothing after it" {
+test "a freak thaw can't be taken back, but a stroke that thawed nothing after it can" {
   var timeline = before_freak_thaw()
   grove = timeline.weather.thawed[0]
   _ = timeline.advance(0.2, :years)
-  stroke(edit timeline, grove)
   expect timeline.forest.has_thawed[grove] and not timeline.take_back()
+  stroke(edit timeline, grove)
+  expect timeline.take_back() and not timeline.forest.has_thawed[grove]
 }
 
 test "nothing is taken back while a stroke is held or waiting, and a skip ends when it is" {

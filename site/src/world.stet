@@ -44,8 +44,9 @@ pub fn World.step(edit self, seconds: F64, pace: Pace) {
   for event in events { @show(event) }
   if news.of(events, @timeline) is some(latest) { @news = latest }
 
-  // A true spring is all that can happen without changing the outlook.
-  if @timeline.forest.year != year_before or events.any(event => event is not :sap_rose) {
+  // Only a true spring, or a stroke that thaws nothing, can happen without changing the outlook.
+  if @timeline.forest.year != year_before
+      or events.any(event => event is not :sap_rose | :already_awake(_)) {
     @outlook = Outlook.of(@timeline.forest)
   }
 
@@ -85,7 +86,7 @@ fn World.blur_seasons(edit self, years: F64, seconds: F64) {
 }
 
 fn World.show(edit self, event: Event) {
-  @edition += 1
+  if event is not :already_awake(_) { @edition += 1 }
   match event {
     :thawed(thawed, _) => {
       for grove in thawed { @groves[grove].begin_thaw() }
@@ -94,7 +95,7 @@ fn World.show(edit self, event: Event) {
       for edit grove in @groves { grove.begin_spring() }
     }
     :emerged(year, feast, appetite) => @swarms.push(Swarm.new(year, feast, appetite))
-    :held_back(_) | :hatched => {}
+    :already_awake(_) | :held_back(_) | :hatched => {}
   }
 }
 

@@ -39,7 +39,7 @@ pub view Help(on.close) {
       "come and a cross where a brood dies out."
     </p>
     <p>
-      "“Take back” returns to the new year of the latest winter that you thawed in, and pauses, so "
+      "“Take back” returns to the new year of the latest winter that you brushed in, and pauses, so "
       "you can try another stroke. Everything since then is lost, even centuries, and there's no "
       "redo. Each press goes back one more such winter, up to ten."
     </p>
