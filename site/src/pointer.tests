@@ -1,14 +1,7 @@
-import test_tabs { BrowserTab, css, wait }
+import test_tabs { BoundingBox, BrowserTab, css, wait }
 import ./looking { open_calm_forest, outlook_shown }
 
 with test_tabs
-
-// Clicks at a pixel of the window.
-fn click_at(tab: BrowserTab, x: F64, y: F64) {
-  tab.point_at(css("canvas"), x, y)
-  tab.pointer_down()
-  tab.pointer_up()
-}
 
 // Waits for as long as a stroke would take to hurry the year on.
 fn is_untouched(tab: BrowserTab) -> Bool {
@@ -27,12 +20,12 @@ test "a click on the words thaws nothing, and one on the oak's trunk does" {
   set_time_limit(8m)
   tab = open_on_desktop()
   for words in ["h1", ".date strong", ".news", ".hint", "figcaption", ".prospects"] {
-    box = tab.bounding_box(css(words))
-    click_at(tab, box.x + box.width / 2.0, box.y + box.height / 2.0)
+    (x, y) = middle(tab.bounding_box(css(words)))
+    make(tab, :click, x, y)
     expect (words, is_untouched(tab)) == (words, true)
   }
 
-  click_at(tab, 102.0, 300.0)
+  make(tab, :click, 102.0, 300.0)
   wait(1s)
   expect tab.has_text(css(".news"), "2073: Your thaw wakes 1 grove")
   expect outlook_shown(tab) == "2 of 3. Brood IX dies out in 2190."
@@ -50,4 +43,101 @@ test "a double click on a button that closes a dialog thaws nothing" {
   for label in ["How it works", "Start a new forest"] { tab.click(label) }
   tab.double_click("Start over")
   expect is_untouched(tab) and tab.count(css("dialog")) == 0
+}
+
+type Gesture = click | tap | mouse_drag | finger_drag
+
+// A drag ends among the trunks.
+fn make(tab: BrowserTab, gesture: Gesture, x: F64, y: F64) {
+  canvas = css("canvas")
+  if gesture is :tap | :finger_drag {
+    tab.finger_down(canvas, x, y)
+    if gesture == :finger_drag { tab.finger_move(canvas, 200.0, 300.0) }
+    tab.finger_up()
+  } else {
+    tab.point_at(canvas, x, y)
+    tab.pointer_down()
+    if gesture == :mouse_drag { tab.point_at(canvas, 200.0, 300.0) }
+    tab.pointer_up()
+  }
+}
+
+fn middle(box: BoundingBox) -> (F64, F64) { (box.x + box.width / 2.0, box.y + box.height / 2.0) }
+
+test "no press that begins on any part of a panel thaws anything" {
+  set_time_limit(8m)
+  (width, height) = each((1280, 760), (390, 844))
+  tab = open_calm_forest()
+  tab.resize(width, height)
+  wait(100ms)
+  controls = tab.bounding_boxes(css("button, label, .forecast li"))
+
+  // A finger that's near a control is taken to mean it.
+  spots = tab.bounding_boxes(css(".masthead *, .dock *")).map(middle).filter(((x, y)) => {
+    fingertip = BoundingBox { x: x - 4.0, y: y - 4.0, width: 8.0, height: 8.0 }
+    not controls.any(control => control.overlaps(fingertip))
+  })
+
+  expect spots.size >= 12
+  for gesture in Gesture.all {
+    for (x, y) in spots { make(tab, gesture, x, y) }
+    expect (gesture, is_untouched(tab)) == (gesture, true)
+  }
+}
+
+test "any press on the sky, the ruler or the soil thaws, even between the panels' words" {
+  set_time_limit(8m)
+  gesture = each(Gesture.all)
+  tab = open_on_desktop()
+  for (x, y) in [(400.0, 25.0), middle(tab.bounding_box(css(".ruler strong"))), (200.0, 635.0)] {
+    make(tab, gesture, x, y)
+    wait(700ms)
+    expect tab.has_text(css(".news"), "2073: Your thaw wakes")
+    tab.press("u")
+    wait(200ms)
+    expect tab.is_visible("2073: Your thaw is taken back.")
+  }
+}
+
+test "a stroke crosses the words, and a pinch that has a finger on them only zooms" {
+  set_time_limit(8m)
+  (tab, canvas) = (open_on_desktop(), css("canvas"))
+  (x, y) = middle(tab.bounding_box(css(".prospects")))
+  tab.finger_down(canvas, x, y)
+  tab.finger_down(canvas, x, 350.0, 2)
+  tab.finger_move(canvas, x, 200.0, 2)
+  for finger in [1, 2] { tab.finger_up(finger) }
+  expect is_untouched(tab) and tab.is_enabled("Show all")
+
+  tab.press("0")
+  tab.point_at(canvas, 102.0, 300.0)
+  tab.pointer_down()
+  tab.point_at(canvas, x, y)
+  tab.pointer_up()
+  wait(1s)
+  expect tab.has_text(css(".news"), "2073: Your thaw wakes 9 groves")
+}
+
+fn double_tap(tab: BrowserTab, label: Str) {
+  tab.focus(label)
+  (x, y) = middle(tab.bounding_box(label))
+  for _ in 0..2 {
+    tab.finger_down(css("html"), x, y)
+    tab.finger_up()
+    wait(150ms)
+  }
+}
+
+// On a phone, what's under a dialog's button may be one of the dock's.
+test "whatever closes a dialog, the second click or tap does nothing to what was under it" {
+  set_time_limit(8m)
+  ((width, height), is_finger) = (each((1280, 760), (390, 844), (390, 664)), each(false, true))
+  tab = open_calm_forest()
+  tab.resize(width, height)
+  for labels in [["Almanac", "Close"], ["How it works", "Close"]] {
+    tab.click(labels[0])
+    if is_finger { double_tap(tab, labels[1]) } else { tab.double_click(labels[1]) }
+    expect is_untouched(tab) and tab.count(css("dialog")) == 0
+    expect tab.texts(css("[aria-pressed=true]")) == ["Pause"] and not tab.is_checked("Wild weather")
+  }
 }
