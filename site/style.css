@@ -4,9 +4,10 @@
 :root { --font-size: 14px; --font-heading: "Iowan Old Style", Palatino, Georgia, serif; }
 html, body { margin: 0; height: 100%; overflow: hidden; background: #0e0c14; }
 canvas { position: fixed; inset: 0; width: 100%; height: 100%; touch-action: none; cursor: crosshair; }
+canvas.behind-panel { cursor: default; }
 main > .alert { position: fixed; margin: 1rem; }
 
-/* The panels lie over the picture, and only their controls keep the pointer from it. */
+/* The panels lie over the picture, and only their controls keep the pointer from it. No stroke begins on any part of one, so each part is no larger than it looks. */
 .masthead, .dock { position: fixed; inset-inline: 0; color: #fbf1e0; pointer-events: none; user-select: none; }
 .masthead p, .dock p { margin: 0; }
 .masthead button, .dock button, .dock label { pointer-events: auto; }
@@ -21,6 +22,7 @@ main > .alert { position: fixed; margin: 1rem; }
   background: linear-gradient(#0a0f2299, transparent);
   text-shadow: 0 1px 6px #0a0f22aa;
 }
+.masthead hgroup { justify-self: start; }
 .masthead h1 { margin: 0; font-size: 1.3rem; font-style: italic; font-weight: 400; color: inherit; }
 .date { position: relative; font-family: var(--font-heading); }
 .date strong { font-size: 2rem; font-weight: 400; line-height: 1.1; font-variant-numeric: lining-nums tabular-nums; }
@@ -40,7 +42,7 @@ main > .alert { position: fixed; margin: 1rem; }
 }
 .time { display: grid; gap: 0.5rem; }
 .time .row { justify-content: space-between; }
-.story { align-self: center; text-align: center; text-wrap: balance; }
+.story { place-self: center; text-align: center; text-wrap: balance; }
 .news { font: 1.1rem/1.3 var(--font-heading); }
 .dock .hint { margin-top: 0.3rem; color: #d9b98a; }
 .dock .counts { display: flex; flex-wrap: wrap; justify-content: center; gap: 0 1rem; margin-top: 0.3rem; }

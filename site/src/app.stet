@@ -5,6 +5,7 @@ import graphics
 import widgets/dialog
 import widgets/tooltips
 import ./controls
+import ./double_clicks
 import ./keys
 import ./painter { Painter }
 import ./panels/dock { Dock }
@@ -68,12 +69,14 @@ fn animate(edit world: World, canvas: HTMLCanvasElement) {
 }
 
 view Page() {
-  <main class="dark" on.keydown={keys.press(event)}>
+  <main class="dark" on.pointerup={double_clicks.note(event)} on.keydown={keys.press(event)}>
     <canvas
       role="img"
       aria-label="A forest in cutaway, with a hundred thousand young cicadas among its roots."
+      class.behind-panel={pointer.is_over_panel}
       on.mount={@screen = element}
       on.pointerdown={pointer.press(event)}
+      on.mousedown={pointer.press_mouse(event)}
       on.pointermove={pointer.move(event)}
       on.pointerup={pointer.lift(event)}
       on.pointercancel={pointer.cancel(event)}

@@ -72,7 +72,7 @@ test "no press that begins on any part of a panel thaws anything" {
   wait(100ms)
   controls = tab.bounding_boxes(css("button, label, .forecast li"))
 
-  // A finger that's near a control is taken to mean it.
+  // The controls take their own presses.
   spots = tab.bounding_boxes(css(".masthead *, .dock *")).map(middle).filter(((x, y)) => {
     fingertip = BoundingBox { x: x - 4.0, y: y - 4.0, width: 8.0, height: 8.0 }
     not controls.any(control => control.overlaps(fingertip))
@@ -121,11 +121,10 @@ test "a stroke crosses the words, and a pinch that has a finger on them only zoo
 fn double_tap(tab: BrowserTab, label: Str) {
   tab.focus(label)
   (x, y) = middle(tab.bounding_box(label))
-  for _ in 0..2 {
-    tab.finger_down(css("html"), x, y)
-    tab.finger_up()
-    wait(150ms)
-  }
+  tab.tap(label)
+  wait(150ms)
+  tab.finger_down(css("html"), x + 3.0, y)
+  tab.finger_up()
 }
 
 // On a phone, what's under a dialog's button may be one of the dock's.
@@ -140,4 +139,16 @@ test "whatever closes a dialog, the second click or tap does nothing to what was
     expect is_untouched(tab) and tab.count(css("dialog")) == 0
     expect tab.texts(css("[aria-pressed=true]")) == ["Pause"] and not tab.is_checked("Wild weather")
   }
+}
+
+test "a moment after a dialog has closed, a press where its button was thaws again" {
+  set_time_limit(8m)
+  tab = open_on_desktop()
+  for label in ["How it works", "Start a new forest"] { tab.click(label) }
+  (x, y) = middle(tab.bounding_box("Start over"))
+  tab.click("Start over")
+  wait(700ms)
+  make(tab, each(Gesture.click, :tap), x, y)
+  wait(1s)
+  expect tab.has_text(css(".news"), "2073: Your thaw wakes 1 grove")
 }
