@@ -1,6 +1,8 @@
 import random
-import test_tabs { BoundingBox, BrowserTab, css, wait }
-import ../looking { brush, open_calm_forest, open_forest, thaw_next_winter, tips_shown }
+import test_tabs { BoundingBox, BrowserTab, css, role, wait }
+import ../looking {
+  brush, open_calm_forest, open_forest, pause_in, thaw_next_winter, tips_shown, year_shown,
+}
 
 with test_tabs
 
@@ -119,4 +121,34 @@ test "a bar that two broods share is shaded for both" {
   for first in [6, 7, 8] { thaw_next_winter(tab, first, 9) }
   (shade, bar) = (tab.bounding_boxes(css(".eaten"))[3], tab.bounding_boxes(css(".bar"))[3])
   expect (shade.height / bar.height).is_near((F64(2475 + 5775) / 10_000.0).sqrt(), 0.01)
+}
+
+fn open_tips(tab: BrowserTab) -> List<Text> { tab.texts(role(:tooltip)) }
+
+test "the tooltip of a bar that has the focus learns that its brood will die out" {
+  set_time_limit(8m)
+  tab = open_calm_forest()
+  brush(tab, 5, 7)
+  pause_in(tab, 2092)
+  tab.press("3")
+  tab.focus("Wild weather")
+  while tab.count(css("[aria-label^='Brood IX']:focus")) == 0 { tab.press("tab") }
+  wait(400ms)
+  expect open_tips(tab) == ["Brood IX: 14,017 in 2105. The birds will eat 8,100. Lasts."]
+  while year_shown(tab) < 2094 { wait(100ms) }
+  expect open_tips(tab) == ["Brood IX: 14,017 in 2105. The birds will eat 8,100. Dies out in 2394."]
+}
+
+test "the tooltip under a resting pointer learns of the hatchlings that join its bar" {
+  set_time_limit(8m)
+  tab = open_calm_forest()
+  pause_in(tab, 2076)
+  tab.press("3")
+  while not tab.is_visible("summer") { wait(100ms) }
+  tab.hover(css(".forecast li"))
+  wait(400ms)
+  of_x = "Brood X: 60,000 in 2089. The birds will eat 3,600. Lasts."
+  expect open_tips(tab) == [of_x]
+  while not tab.is_visible("autumn") { wait(100ms) }
+  expect open_tips(tab) == ["{of_x} Brood XIX: 40,000 in 2089. The birds will eat 2,400. Lasts."]
 }
