@@ -152,3 +152,48 @@ test "the tooltip under a resting pointer learns of the hatchlings that join its
   while not tab.is_visible("autumn") { wait(100ms) }
   expect open_tips(tab) == ["{of_x} Brood XIX: 40,000 in 2089. The birds will eat 2,400. Lasts."]
 }
+
+// The keys change the speed, thaw and take back, so bars change, move, go and come back.
+test "whatever happens to the forest, a bar that has the focus has its own words in a tooltip" {
+  set_time_limit(8m)
+  var rng = random.new(each(1, 2, 3))
+  tab = open_calm_forest()
+  focused = css(".forecast li:focus")
+  keys = ["1", "3", "4", "[", "]", "t", "t", "u", "n"]
+  for _ in 0..20 {
+    if tab.count(focused) == 0 {
+      tab.focus("Wild weather")
+      for _ in 0..tab.count(css(".forecast li")) { tab.press("tab") }
+      wait(400ms)
+    }
+
+    tab.press(keys[rng.below(keys.size)])
+    for _ in 0..5 {
+      wait(100ms)
+      label = if tab.count(focused) == 0 { none } else { tab.attribute(focused, "aria-label") }
+      expect open_tips(tab).join(" | ") == (label else "")
+    }
+  }
+}
+
+test "a bar's tooltip stays under the pointer through a key or a click, until Escape or it leaves" {
+  set_time_limit(8m)
+  tab = open_calm_forest()
+  bar = css(".forecast li:last-child")
+  for ending in ["escape", "the pointer moves", "the bar moves"] {
+    tab.point_at(css("canvas"), 1.0, 1.0)
+    tab.hover(bar)
+    wait(400ms)
+    tab.press("1")
+    tab.click(bar)
+    expect open_tips(tab) == ["Brood XIX: 40,000 in 2076. The birds will eat 6,000. Lasts."]
+    match ending {
+      "escape" => tab.press("escape")
+      "the pointer moves" => tab.point_at(css("canvas"), 1.0, 1.0)
+      else => pause_in(tab, 2075)
+    }
+
+    wait(400ms)
+    expect (ending, open_tips(tab)) == (ending, [])
+  }
+}
