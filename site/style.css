@@ -66,6 +66,7 @@ main > .alert { position: fixed; margin: 1rem; }
 }
 .forecast li, .plinth, .bar { display: flex; flex-direction: column; justify-content: end; }
 .forecast li { grid-row: 1; margin: 0 2px; pointer-events: auto; }
+.tip { pointer-events: none; }
 .plinth, .bar, .eaten, .appetite { height: calc(var(--height) * var(--tallest)); min-height: 2px; }
 .bar { position: relative; }
 .eaten { position: absolute; inset: auto 0 0; background: repeating-linear-gradient(135deg, #0b0910b8 0 2px, #0b091040 2px 4px); }

@@ -217,13 +217,13 @@ test "whatever has a tooltip can have the focus, and a bar keeps it as the years
   set_time_limit(8m)
   tab = open_forest()
   wait(200ms)
-  expect tab.count(css("[data-tip]")) >= 2
-  expect tab.count(css("[data-tip]:not(button, [tabindex='0'])")) == 0
+  expect tab.count(css("[data-tip], .forecast li")) >= 2
+  expect tab.count(css(":is([data-tip], .forecast li):not(button, [tabindex='0'])")) == 0
 
   tab.focus(css(".forecast li:last-child"))
   wait(15s)
   expect year_shown(tab) > 2072
-  expect tab.attribute(css(":focus"), "data-tip")
+  expect tab.attribute(css(":focus"), "aria-label")
     == "Brood XIX: 40,000 in 2076. The birds will eat 6,000. Lasts."
 }
 

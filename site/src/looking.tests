@@ -107,10 +107,10 @@ pub fn outlook_shown(tab: BrowserTab) -> Text {
     else panic("the line begins with other words")
 }
 
-// The chart's tooltips, from left to right.
+// What the chart's bars say in their tooltips, from left to right.
 pub fn tips_shown(tab: BrowserTab) -> List<Text> {
   List.filled_by(
     tab.count(css(".forecast li")),
-    at => tab.attribute(css(".forecast li:nth-child({at + 1})"), "data-tip") else "",
+    at => tab.attribute(css(".forecast li:nth-child({at + 1})"), "aria-label") else "",
   )
 }

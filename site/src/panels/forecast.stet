@@ -2,6 +2,7 @@
 import ../prospects { Prospect }
 import ../readings
 import ./swatch { Swatch }
+import ./tipped { TippedItem }
 
 const years_ahead = 17
 const tallest = 100_000
@@ -51,13 +52,7 @@ view Summer(summer: Int, ahead: Int, due: List<Prospect>) {
   distances = due.map(entry => (entry.brood.summer - summer).abs())
   years_to_nearest = distances.filter(years => years > 0).min() else years_ahead
 
-  <li
-    style.grid-column="{ahead + 1}"
-    tabindex="0"
-    aria-label={description}
-    data-tip={description}
-    data-tip-side="top"
-  >
+  <TippedItem tip={description} style.grid-column="{ahead + 1}">
     <span class="numerals">
       for entry in broods key entry.brood {
         numeral = entry.brood.numeral()
@@ -73,5 +68,5 @@ view Summer(summer: Int, ahead: Int, due: List<Prospect>) {
         <span class="eaten" style.--height="{height_of(broods.sum(entry => entry.eaten))}"></span>
       </span>
     </span>
-  </li>
+  </TippedItem>
 }

@@ -52,7 +52,7 @@ test "after three strokes, all seven numerals can be read, and each bar has its 
       "Brood X: 52,000 in 2089. The birds will eat 9,084. Lasts.",
     ] {
       tab.press("tab")
-      expect tab.attribute(css(":focus"), "data-tip") == tip
+      expect open_tips(tab) == [tip]
     }
   }
 }
