@@ -197,3 +197,23 @@ test "a bar's tooltip stays under the pointer through a key or a click, until Es
     expect (ending, open_tips(tab)) == (ending, [])
   }
 }
+
+// Whether enough of a brood's part of a bar is under the shading for that to be seen.
+fn bears(part: BoundingBox, shade: BoundingBox) -> Bool {
+  width = min(part.x + part.width, shade.x + shade.width) - max(part.x, shade.x)
+  height = min(part.y + part.height, shade.y + shade.height) - max(part.y, shade.y)
+  width > 1.9 and height > 1.9
+}
+
+test "both broods of 2089 are partly shaded, up to the birds' line" {
+  set_time_limit(8m)
+  tab = open_calm_forest()
+  pause_in(tab, 2080)
+  expect tab.texts(css(".numerals > span")) == ["X", "XIX"]
+  expect tab.is_visible("The birds can eat 6,000") and is_shaded_to(tab, [6000], 6000)
+  (bar, shade) = (tab.bounding_box(css(".bar")), tab.bounding_box(css(".eaten")))
+  expect (shade.height / bar.height).is_near((6000.0 / 100_000.0).sqrt(), 0.01)
+  for part in tab.bounding_boxes(css(".bar .swatch")) {
+    expect bears(part, shade) and part.y < shade.y - 2.0
+  }
+}
