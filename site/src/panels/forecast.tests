@@ -217,3 +217,20 @@ test "both broods of 2089 are partly shaded, up to the birds' line" {
     expect bears(part, shade) and part.y < shade.y - 2.0
   }
 }
+
+test "whatever the strokes and the window, every brood in a bar bears some of its shading" {
+  set_time_limit(8m)
+  var rng = random.new(each(1, 2)), shared_bars = 0
+  tab = open_calm_forest()
+  for _ in 0..8 {
+    thaw_next_winter(tab, rng.below(10), rng.below(10))
+    for (width, height) in [(240, 900), (1280, 760), (824, 496)] {
+      tab.resize(width, height)
+      (parts, shades) = (tab.bounding_boxes(css(".bar .swatch")), tab.bounding_boxes(css(".eaten")))
+      expect parts.filter(part => not shades.any(shade => bears(part, shade))) == []
+      shared_bars += parts.size - shades.size
+    }
+  }
+
+  expect shared_bars > 0
+}
