@@ -64,13 +64,15 @@ main > .alert { position: fixed; margin: 1rem; }
   padding: 0;
   border-bottom: 1px solid #fbf1e055;
 }
-.forecast li, .plinth, .bar { display: flex; flex-direction: column; justify-content: end; }
+.forecast li, .plinth { display: flex; flex-direction: column; justify-content: end; }
 .forecast li { grid-row: 1; margin: 0 2px; pointer-events: auto; }
 .tip { pointer-events: none; }
 .plinth, .bar, .eaten, .appetite { height: calc(var(--height) * var(--tallest)); min-height: 2px; }
-.bar { position: relative; }
+
+/* Broods that share a bar stand side by side, so that its shading crosses each, however small. */
+.bar { position: relative; display: flex; }
+.bar .swatch { width: 0; min-width: 30%; height: auto; margin: 0; border-radius: 1px; }
 .eaten { position: absolute; inset: auto 0 0; background: repeating-linear-gradient(135deg, #0b0910b8 0 2px, #0b091040 2px 4px); }
-.forecast .swatch { width: auto; height: 0; margin: 0; border-radius: 1px; }
 
 /* forecast.stet counts on each column being at least 1.25em wide. */
 .numerals {
