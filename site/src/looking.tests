@@ -3,12 +3,12 @@ import test_tabs { BrowserTab, TestColor, css, open_blank_tab, wait }
 import ./scene/calendar
 import ./scene/land
 
-// In a window of this size, each of the world's units is four pixels.
-pub fn open_forest(has_touch_screen: Bool = false) -> BrowserTab {
+// In a window of the usual size, each of the world's units is four pixels.
+pub fn open_forest(has_touch_screen: Bool = false, width: Int = 824, height: Int = 496) -> BrowserTab {
   tab = open_blank_tab()
   if has_touch_screen { tab.add_touch_screen() }
   tab.add_gpu()
-  tab.resize(824, 496)
+  tab.resize(width, height)
   tab.set_frame_rate(10)
   tab.visit("/")
   tab.set_gpu_drawing(false)

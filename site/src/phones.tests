@@ -1,0 +1,99 @@
+import shading { vec2 }
+import test_tabs { BoundingBox, BrowserTab, css, wait }
+import ./looking { is_mint, is_orange, look_after, open_forest, pause_in }
+import ./scene/calendar
+import ./scene/land
+import ./viewport { Viewport }
+
+with test_tabs
+
+// Opens a forest with wild weather off, and pauses it in the spring of 2072.
+fn open_on_phone(width: Int, height: Int) -> BrowserTab {
+  tab = open_forest(has_touch_screen: true, width: width, height: height)
+  wait(200ms)
+  for label in ["Wild weather", "Pause"] { tab.tap(label) }
+  tab
+}
+
+// The least that has to be clear: a tenth of the height and half the width, from where nymphs
+// begin.
+fn band_of(view: Viewport) -> BoundingBox {
+  BoundingBox {
+    x: view.width / 4.0,
+    y: view.pixel_of(vec2(0, 4)).1,
+    width: view.width / 2.0,
+    height: view.height / 10.0,
+  }
+}
+
+// A panel's box has all of its words, its controls and its dimming.
+fn is_clear(tab: BrowserTab, box: BoundingBox) -> Bool {
+  not tab.bounding_boxes(css(".masthead, .dock, .dock *, .ruler > *"))
+    .any(part => part.overlaps(box))
+}
+
+fn is_date_clear(tab: BrowserTab) -> Bool {
+  dock = tab.bounding_boxes(css(".dock, .dock *"))
+  tab.bounding_boxes(css(".date > *")).all(word => not dock.any(part => part.overlaps(word)))
+}
+
+test "a phone opens on stripes and a band of cicadas, and a thaw's news leaves the date clear" {
+  set_time_limit(8m)
+  (width, height) =
+    each((390, 844), (390, 664), (360, 640), (320, 568), (641, 360), (640, 360), (568, 320))
+  (tab, canvas) = (open_on_phone(width, height), css("canvas"))
+  view = Viewport.new(F64(width), F64(height))
+  band = band_of(view)
+  expect is_clear(tab, band) and is_date_clear(tab)
+  expect tab.texts(css(".date > *")) == ["2072", "spring"]
+
+  look_after(tab, 2s)
+  colors = List.filled_by(
+    60,
+    k => tab.color_at(
+      canvas,
+      band.x + band.width * F64(k) / 60.0,
+      band.y + band.height * F64(k % 6) / 5.0,
+    ),
+  )
+  expect colors.count(color => is_orange(color) or is_mint(color)) >= 10
+  expect [2004, 2021, 2038, 2055].count(year => {
+    (x, y) = view.pixel_of(calendar.place_on_stripe(3, calendar.year_y(year), 0))
+    [-1.0, 0.0, 1.0].any(dx => is_orange(tab.color_at(canvas, x + dx, y)))
+      and is_clear(tab, BoundingBox { x, y, width: 1.0, height: 1.0 })
+  }) == 4
+
+  // The ash is just out of a tall window's first view.
+  pause_in(tab, 2076)
+  while tab.texts(css(".counts strong")) != ["Ash"] { tab.press("]") }
+  tab.press("t")
+  wait(1s)
+  expect tab.has_text(css(".news"), "5,000 of them were already due") and is_date_clear(tab)
+}
+
+fn is_within(inner: BoundingBox, outer: BoundingBox) -> Bool {
+  outer.x <= inner.x + 0.5 and inner.x + inner.width <= outer.x + outer.width + 0.5
+}
+
+// Whether all of the almanac's columns are in view, with nothing in them cut off.
+fn is_table_whole(tab: BrowserTab) -> Bool {
+  frame = tab.bounding_box(css("dialog"))
+  tab.bounding_boxes(css("dialog th")).all(heading => is_within(heading, frame))
+    and not tab.overflows_horizontally(
+      css("dialog, dialog :has(table), dialog :is(th, th button, td)")
+    )
+}
+
+test "on a phone, the almanac shows all five figures of an entry" {
+  set_time_limit(8m)
+  tab = open_on_phone(390, 844)
+  pause_in(tab, 2130)
+  for (width, height) in [(390, 844), (320, 568)] {
+    tab.resize(width, height)
+    tab.tap("Almanac")
+    expect tab.texts(css("dialog th")) == ["Year", "Brood", "Came up", "Eaten", "Lived"]
+    expect tab.texts(css("dialog tbody td"))[..5] == ["2128", "XIX", "40,004", "6,000", "85%"]
+    expect is_table_whole(tab)
+    tab.press("escape")
+  }
+}
