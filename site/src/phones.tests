@@ -1,6 +1,6 @@
 import shading { vec2 }
 import test_tabs { BoundingBox, BrowserTab, css, wait }
-import ./looking { is_mint, is_orange, look_after, open_forest, pause_in }
+import ./looking { is_mint, is_orange, look_after, open_forest, pause_in, thaw_next_winter }
 import ./scene/calendar
 import ./scene/land
 import ./viewport { Viewport }
@@ -95,5 +95,65 @@ test "on a phone, the almanac shows all five figures of an entry" {
     expect tab.texts(css("dialog tbody td"))[..5] == ["2128", "XIX", "40,004", "6,000", "85%"]
     expect is_table_whole(tab)
     tab.press("escape")
+  }
+}
+
+// These are on both sides of each size at which style.css changes the layout.
+const widths = [320, 385, 386, 567, 568, 640, 641, 820, 821, 1000, 1001, 1100, 1101, 1400]
+const heights = [320, 389, 390, 479, 480, 520, 521, 568, 600, 601, 819, 820, 1080]
+
+test "every window from a phone's up opens with its trunks and a band of its roots clear" {
+  set_time_limit(8m)
+  tab = open_forest(has_touch_screen: each(false, true))
+  wait(200ms)
+  tab.press("1")
+  var hidden = List<(Int, Int)>()
+  for width in widths {
+    for height in heights {
+      if max(width, height) < 568 { continue }
+      tab.resize(width, height)
+      view = Viewport.new(F64(width), F64(height))
+      band = band_of(view)
+      (from, to) =
+        (view.place_at(band.x, band.y), view.place_at(band.x + band.width, band.y + band.height))
+      is_in_roots = from.x > -95 and to.x < 95 and to.y < 40
+      top = view.pixel_of(vec2(0, calendar.year_y(99))).1
+      with_trunks = BoundingBox { ..band, y: top, height: band.y + band.height - top }
+      if not is_in_roots or not is_clear(tab, with_trunks) { hidden.push((width, height)) }
+    }
+  }
+
+  expect hidden == []
+}
+
+// The last two windows are far too small for this news, and stand in for news of any length.
+test "long news and a crowded chart never cover the date" {
+  set_time_limit(8m)
+  tab = open_forest(has_touch_screen: true)
+  wait(200ms)
+  for first in [6, 7, 8, 0] { thaw_next_winter(tab, first, 9) }
+  expect tab.has_text(css(".news"), "already due")
+  for (width, height) in [(320, 568), (568, 320), (641, 320), (821, 390), (240, 400), (568, 160)] {
+    tab.resize(width, height)
+    expect (width, height, is_date_clear(tab)) == (width, height, true)
+  }
+}
+
+// Brood XXVIII has the widest numeral.
+test "in any window, however it's sorted, the almanac's table is whole" {
+  set_time_limit(8m)
+  tab = open_forest(has_touch_screen: each(false, true))
+  wait(200ms)
+  for _ in 0..4 { thaw_next_winter(tab, 7, 9) }
+  pause_in(tab, 2090)
+  tab.click("Almanac")
+  for heading in ["Came up", "Year"] {
+    expect tab.has_text(css("dialog tbody"), "XXVIII")
+    for width in [320, 390, 480, 481, 640, 641, 720, 1280] {
+      tab.resize(width, 568)
+      expect (width, is_table_whole(tab)) == (width, true)
+    }
+
+    tab.click(heading)
   }
 }
