@@ -136,6 +136,17 @@ main > .alert { position: fixed; margin: 1rem; }
 dialog.almanac { width: 48rem; max-width: calc(100vw - 1.5rem); }
 dialog.help { width: 38rem; max-width: calc(100vw - 1.5rem); }
 
+/* The table's columns share whatever width there is, so none has to be scrolled to. */
+.almanac table { width: 100%; min-width: 0; }
+
+@media (max-width: 640px) {
+  dialog.almanac { padding-inline: 0.75rem; }
+  .almanac :is(th, td) { padding-inline: 0.2rem; font-size: 0.8rem; }
+  .almanac th:nth-child(2) { width: 21%; }
+  .almanac th:nth-child(3) { width: 26%; }
+  .almanac th button { flex-direction: column; align-items: end; gap: 0; margin: 0; padding: 0; }
+}
+
 /* In a narrow window the story gets a row of its own, and the tools lose their words. */
 @media (max-width: 1100px) {
   .dock { grid-template-columns: auto minmax(0, 26rem); justify-content: space-between; }
