@@ -3,17 +3,17 @@
 
 :root { --font-size: 14px; --font-heading: "Iowan Old Style", Palatino, Georgia, serif; }
 html, body { margin: 0; height: 100%; overflow: hidden; background: #0e0c14; }
+main { position: fixed; inset: 0; display: flex; flex-direction: column; }
 canvas { position: fixed; inset: 0; width: 100%; height: 100%; touch-action: none; cursor: crosshair; }
 canvas.behind-panel { cursor: default; }
 main > .alert { position: fixed; margin: 1rem; }
 
 /* The panels lie over the picture, and only their controls keep the pointer from it. No stroke begins on any part of one, so each part is no larger than it looks. */
-.masthead, .dock { position: fixed; inset-inline: 0; color: #fbf1e0; pointer-events: none; user-select: none; }
+.masthead, .dock { position: relative; color: #fbf1e0; pointer-events: none; user-select: none; }
 .masthead p, .dock p { margin: 0; }
 .masthead button, .dock button, .dock label { pointer-events: auto; }
 
 .masthead {
-  top: 0;
   display: grid;
   grid-template-columns: 1fr auto 1fr;
   align-items: start;
@@ -31,8 +31,10 @@ main > .alert { position: fixed; margin: 1rem; }
 .tools { display: flex; justify-self: end; gap: 0.3rem; text-shadow: none; }
 .tools > div { position: static; }
 
+/* The dock only has the height that the masthead leaves, and if that's too little the news gives way. */
 .dock {
-  bottom: 0;
+  min-height: 0;
+  margin-top: auto;
   display: grid;
   grid-template-columns: auto 1fr auto;
   align-items: end;
@@ -41,9 +43,10 @@ main > .alert { position: fixed; margin: 1rem; }
   background: linear-gradient(transparent, #0b0910dd 45%);
 }
 .time { display: grid; gap: 0.5rem; }
+.time .fold { display: none; }
 .time .row { justify-content: space-between; }
-.story { place-self: center; text-align: center; text-wrap: balance; }
-.news { font: 1.1rem/1.3 var(--font-heading); }
+.story { display: flex; flex-direction: column; place-self: center; min-height: 0; max-height: 100%; text-align: center; text-wrap: balance; }
+.news { overflow: hidden; font: 1.1rem/1.3 var(--font-heading); }
 .dock .hint { margin-top: 0.3rem; color: #d9b98a; }
 .dock .counts { display: flex; flex-wrap: wrap; justify-content: center; gap: 0 1rem; margin-top: 0.3rem; }
 .swatch { display: inline-block; width: 0.7em; height: 0.7em; margin-right: 0.4em; border-radius: 2px; }
@@ -156,21 +159,29 @@ dialog.help { width: 38rem; max-width: calc(100vw - 1.5rem); }
 }
 
 @media (max-width: 640px) {
-  .masthead { grid-template-columns: 1fr auto; padding-inline: 0.9rem; }
+  .masthead { padding-inline: 0.9rem; }
   .masthead h1 { font-size: 1.1rem; }
-  .date { grid-row: 2; justify-self: start; }
   .tools > div { display: none; }
-  .dock { grid-template-columns: 100%; padding-inline: 0.9rem; background: linear-gradient(transparent, #0b0910dd 15%); }
-  .time { grid-row: 3; }
-  .time .row { --gap: 0.3rem; }
+  .dock { grid-template-columns: 100%; gap: 0; padding: 0.6rem 0.9rem; background: linear-gradient(transparent, #0b0910dd 1.5rem); }
+  .time { grid-row: 3; grid-template-columns: 1fr auto; gap: 0.3rem 0; margin-top: 0.4rem; }
+  .time .row { --gap: 0.3rem; grid-column: 1 / -1; }
   .time .row button { padding-inline: 0.4rem; }
   .time .segmented { display: flex; }
   .time .segmented button { flex: 1; padding-inline: 0.4rem; }
-  .news { font-size: 1rem; }
+  .story, .time :is(button, label) { font-size: 0.85rem; }
+  .news { font-size: 0.95rem; }
+  .dock .hint { line-height: 1.25; }
+  .future { margin-top: 0.4rem; }
   .forecast { --tallest: 2.8rem; }
 }
 
-@media (max-height: 520px) and (min-width: 641px) {
+@media (max-width: 567px) {
+  .masthead { grid-template-columns: 1fr auto; }
+  .date { grid-row: 2; justify-self: start; }
+}
+
+/* In a short window, the controls, the story and the chart share a row. */
+@media (min-width: 821px) and (max-height: 520px), (min-width: 821px) and (max-width: 1100px) and (max-height: 600px) {
   .dock { grid-template-columns: auto 1fr 15rem; gap: 1rem; padding-block: 0.8rem 0.4rem; }
   .story { grid-column: 2; font-size: 0.85rem; }
   .news { font-size: 0.95rem; }
@@ -180,14 +191,29 @@ dialog.help { width: 38rem; max-width: calc(100vw - 1.5rem); }
   .forecast { --tallest: 3rem; }
 }
 
-/* In a short window that's also narrow, the controls stack up to leave the news some width. */
-@media (max-height: 520px) and (min-width: 641px) and (max-width: 820px) {
-  .dock { grid-template-columns: min-content 1fr 15rem; padding-inline: 0.9rem; }
-  .time .segmented { display: grid; grid-template-columns: auto auto; }
-  .news { font-size: 0.85rem; }
+/* If it's narrow too, or shorter still, the controls are all in one line, under the story and the chart. */
+@media (min-width: 568px) and (max-width: 820px) and (max-height: 600px), (min-width: 568px) and (max-height: 389px) {
+  .masthead { padding-block: 0.4rem; }
+  .dock { grid-template-columns: minmax(0, 1fr) auto; gap: 0.3rem 0; padding: 0.4rem 0.6rem 0.3rem; background: linear-gradient(transparent, #0b0910dd 1.5rem); }
+  .time { grid-area: 2 / 1 / auto / -1; display: flex; justify-self: center; align-items: center; gap: 0; margin: 0; }
+  .time .row { --gap: 0.3rem; flex-wrap: nowrap; margin-left: 0.3rem; }
+  .time :is(.segmented, .row) button { padding-inline: 0.4rem; }
+  .story, .time :is(button, label) { font-size: 0.8rem; }
+  .story { grid-column: 1; }
+  .news { font-size: 0.9rem; }
+  .dock :is(.hint, .counts) { margin-top: 0.1rem; line-height: 1.25; }
+  .future { grid-row: 1; width: min(45vw, 26rem); margin: 0 0 0 1rem; }
+  .forecast { --tallest: 2.8rem; }
+}
+
+/* Where the chart and its line would cover the roots, they fold away behind a button. */
+@media (max-height: 389px), (max-width: 820px) and (max-height: 479px), (max-width: 640px) and (max-height: 819px) {
+  .time .fold { display: inline-flex; align-self: center; margin-left: 0.3rem; }
+  .fold[aria-expanded=true] { color: #1c1420; background: #fbf1e0; }
+  .future.folded { display: none; }
 }
 
 /* Where its words would crowd the news or the chart, "Take back" is just its arrow. */
-@media (max-width: 385px), (min-width: 641px) and (max-width: 1000px) {
+@media (max-width: 385px), (min-width: 641px) and (max-width: 1000px), (min-width: 568px) and (max-width: 640px) and (max-height: 600px) {
   .time button span { position: absolute; clip-path: inset(50%); white-space: nowrap; width: 1px; overflow: hidden; }
 }

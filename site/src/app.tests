@@ -6,7 +6,7 @@ import ./scene/roots
 import ./scene/trees
 import ./looking {
   brightness, color_at, colors_around, is_blue, is_green, is_mint, is_orange, is_red, look_after,
-  open_forest, pause_in, point_at, stripe, thaw_next_winter, tips_shown, year_shown,
+  open_forest, pause_in, point_at, stripe, thaw_next_winter, tips_shown, unfold_chart, year_shown,
 }
 
 with test_tabs
@@ -335,6 +335,8 @@ test "the panels fit on a phone, whichever way it's held" {
   set_time_limit(8m)
   (width, height) = each((390, 800), (800, 390))
   tab = open_forest()
+  wait(200ms)
+  unfold_chart(tab)
   tab.resize(width, height)
   wait(300ms)
   for part in [".tools", ".date", ".time", ".story", ".forecast", ".prospects"] {
@@ -353,10 +355,11 @@ test "in a short, wide window the news is between the controls and the chart" {
 }
 
 // These sizes are on both sides of each one at which style.css changes the layout.
-test "in any window, the dock's parts fit and keep apart, and share a row if it's short" {
+test "in any window, the dock's parts fit and keep apart, and share a row if it's short and wide" {
   set_time_limit(8m)
   tab = open_forest()
   wait(200ms)
+  unfold_chart(tab)
   for width in [640, 641, 820, 821, 1100, 1101, 1920] {
     for height in [400, 520, 521, 1080] {
       tab.resize(width, height)
@@ -369,7 +372,7 @@ test "in any window, the dock's parts fit and keep apart, and share a row if it'
           is_level = box.y < other.y + other.height and other.y < box.y + box.height
           is_beside = box.x >= other.x + other.width or other.x >= box.x + box.width
           expect is_beside or not is_level
-          if width > 640 and height <= 520 { expect is_level }
+          if width > 820 and height <= 520 { expect is_level }
         }
       }
     }

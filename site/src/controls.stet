@@ -86,11 +86,11 @@ pub fn replant() {
   @pace = :years
 }
 
-// The zoom is kept, unless the window has turned on its side.
+// Once the window has a size, the zoom is kept, unless it turns on its side.
 pub fn resize(width: F64, height: F64) {
   if (width, height) == (@viewport.width, @viewport.height) { return }
   has_turned = (width < height) != (@viewport.width < @viewport.height)
-  @viewport = if has_turned {
+  @viewport = if has_turned or @viewport == (Viewport {}) {
     Viewport.new(width, height)
   } else {
     Viewport { ..@viewport, width, height }

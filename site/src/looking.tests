@@ -101,6 +101,13 @@ pub fn open_calm_forest() -> BrowserTab {
   tab
 }
 
+// Has the chart show in any window, even one that would open with it folded away.
+pub fn unfold_chart(tab: BrowserTab) {
+  tab.resize(568, 320)
+  tab.click("Chart")
+  tab.resize(824, 496)
+}
+
 // The line by the chart, without its opening words.
 pub fn outlook_shown(tab: BrowserTab) -> Text {
   tab.texts(css(".prospects"))[0].strip_prefix("Broods that last if left alone: ")

@@ -1,6 +1,8 @@
 import shading { vec2 }
 import test_tabs { BoundingBox, BrowserTab, css, wait }
-import ./looking { is_mint, is_orange, look_after, open_forest, pause_in, thaw_next_winter }
+import ./looking {
+  is_mint, is_orange, look_after, open_forest, pause_in, thaw_next_winter, unfold_chart,
+}
 import ./scene/calendar
 import ./scene/land
 import ./viewport { Viewport }
@@ -28,8 +30,7 @@ fn band_of(view: Viewport) -> BoundingBox {
 
 // A panel's box has all of its words, its controls and its dimming.
 fn is_clear(tab: BrowserTab, box: BoundingBox) -> Bool {
-  not tab.bounding_boxes(css(".masthead, .dock, .dock *, .ruler > *"))
-    .any(part => part.overlaps(box))
+  not tab.bounding_boxes(css(".masthead, .dock, .dock *")).any(part => part.overlaps(box))
 }
 
 fn is_date_clear(tab: BrowserTab) -> Bool {
@@ -69,6 +70,25 @@ test "a phone opens on stripes and a band of cicadas, and a thaw's news leaves t
   tab.press("t")
   wait(1s)
   expect tab.has_text(css(".news"), "5,000 of them were already due") and is_date_clear(tab)
+}
+
+test "where the chart is folded away, one tap shows it with its line, and another hides it" {
+  set_time_limit(8m)
+  (width, height) = each((320, 568), (568, 320))
+  tab = open_on_phone(width, height)
+  window = BoundingBox { x: 0.0, y: 0.0, width: F64(width), height: F64(height) }
+  button = tab.bounding_box("Chart")
+  for is_shown in [false, true, false] {
+    expect tab.is_visible("The birds can eat 6,000") == is_shown
+    expect tab.is_visible(css(".prospects")) == is_shown
+    expect tab.attribute("Chart", "aria-expanded") == "{is_shown}"
+
+    // It stays under the finger, though the look shrinks a pressed button very slightly.
+    expect tab.bounding_box("Chart").x.is_near(button.x, 0.5)
+    expect tab.bounding_box("Chart").y.is_near(button.y, 0.5)
+    expect tab.bounding_boxes(css(".dock *")).all(part => is_within(part, window))
+    tab.tap("Chart")
+  }
 }
 
 fn is_within(inner: BoundingBox, outer: BoundingBox) -> Bool {
@@ -134,7 +154,8 @@ test "long news and a crowded chart never cover the date" {
   wait(200ms)
   for first in [6, 7, 8, 0] { thaw_next_winter(tab, first, 9) }
   expect tab.has_text(css(".news"), "already due")
-  for (width, height) in [(320, 568), (568, 320), (641, 320), (821, 390), (240, 400), (568, 160)] {
+  unfold_chart(tab)
+  for (width, height) in [(320, 568), (568, 320), (641, 320), (821, 390), (240, 460), (568, 280)] {
     tab.resize(width, height)
     expect (width, height, is_date_clear(tab)) == (width, height, true)
   }

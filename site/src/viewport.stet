@@ -19,10 +19,15 @@ pub data Viewport {
   is_moved: Bool = false,
 }
 
-// A tall window starts zoomed in, so that the forest isn't a thin strip across it.
+// A tall window starts zoomed in, so that the forest isn't a thin strip across it. So does one
+// that's so wide that the roots wouldn't reach across half of it.
 pub fn Viewport.new(width: F64, height: F64) -> Viewport {
   whole = Viewport { width, height }
-  if width >= height { return whole }
+  if width >= height {
+    scale = max(width * 0.55 / (F64(picture.size.x) * whole.fit()), 1.0)
+    return Viewport { ..whole, zoom: Zoom.new(scale) }
+  }
+
   Viewport {
     ..whole,
     zoom: Zoom.new(height * 0.8 / (F64(picture.size.y) * whole.fit()), 0.45, 0.5),

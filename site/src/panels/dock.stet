@@ -12,8 +12,11 @@ import ./swatch { Swatch }
 const most_cohorts_shown = 3
 
 pub view Dock(year: Int) {
+  // This only matters in a small window, where style.css shows the button that changes it.
+  var is_chart_folded = true
+
   <footer class="dock">
-    <TimeControls/>
+    <TimeControls is_chart_folded={edit @is_chart_folded}/>
     <div class="story">
       <p class="news" aria-live={if readings.is_rushing { "off" } else { "polite" }}>
         {readings.news}
@@ -30,7 +33,7 @@ pub view Dock(year: Int) {
         }
       }
     </div>
-    <div class="future">
+    <div class="future" class.folded={@is_chart_folded}>
       <Forecast year={year}/>
       if not readings.is_extinct {
         <p class="prospects">
@@ -43,7 +46,7 @@ pub view Dock(year: Int) {
   </footer>
 }
 
-view TimeControls() {
+view TimeControls(edit is_chart_folded: Bool) {
   <div class="time">
     <div class="segmented" role="group" aria-label="Speed">
       for pace in Pace.all {
@@ -52,6 +55,14 @@ view TimeControls() {
         </button>
       }
     </div>
+    <button
+      class="small icon fold"
+      aria-label="Chart"
+      aria-expanded={not @is_chart_folded}
+      on.click={@is_chart_folded = not @is_chart_folded}
+    >
+      <Icon name={icons.chart_column}/>
+    </button>
     <div class="row">
       <button class="small" disabled={readings.is_extinct} on.click={controls.skip_to_next_brood()}>
         <Icon name={icons.skip_forward}/>"Next brood"

@@ -1,6 +1,6 @@
 import test_tabs { css, wait }
 import ../looking {
-  brush, open_calm_forest, open_forest, outlook_shown, pause_in, thaw_next_winter,
+  brush, open_calm_forest, open_forest, outlook_shown, pause_in, thaw_next_winter, unfold_chart,
 }
 
 with test_tabs
@@ -33,9 +33,10 @@ test "with a crowded chart, the dock's parts fit the window, and the buttons sha
   set_time_limit(8m)
   tab = open_forest(has_touch_screen: each(false, true))
   wait(200ms)
+  unfold_chart(tab)
   for first in [6, 7, 8] { thaw_next_winter(tab, first, 9) }
   for (width, height) in [
-    (320, 568), (385, 700), (386, 700), (640, 360), (641, 360), (844, 390), (1000, 400),
+    (320, 568), (385, 700), (386, 700), (568, 320), (640, 360), (641, 360), (844, 390), (1000, 400),
     (1001, 400), (1280, 760),
   ] {
     tab.resize(width, height)

@@ -1,7 +1,8 @@
 import random
 import test_tabs { BoundingBox, BrowserTab, css, role, wait }
 import ../looking {
-  brush, open_calm_forest, open_forest, pause_in, thaw_next_winter, tips_shown, year_shown,
+  brush, open_calm_forest, open_forest, pause_in, thaw_next_winter, tips_shown, unfold_chart,
+  year_shown,
 }
 
 with test_tabs
@@ -59,7 +60,8 @@ test "after three strokes, all seven numerals can be read, and each bar has its 
 
 // The chart is at its narrowest or its widest in these, for each of the dock's layouts.
 const windows = [
-  (240, 600), (320, 568), (640, 900), (641, 400), (641, 521), (1100, 760), (1101, 760),
+  (240, 600), (320, 568), (640, 900), (568, 320), (641, 400), (641, 521), (641, 601), (821, 400),
+  (1100, 760), (1101, 760),
 ]
 
 test "whatever the strokes and the window, every brood has a numeral that's clear of all else" {
@@ -67,6 +69,7 @@ test "whatever the strokes and the window, every brood has a numeral that's clea
   var rng = random.new(each(1, 2, 3))
   tab = open_forest()
   wait(200ms)
+  unfold_chart(tab)
   for _ in 0..14 {
     (from, to) = (rng.below(10), rng.below(10))
     thaw_next_winter(tab, from, to)
