@@ -4,7 +4,11 @@ import ./scene/calendar
 import ./scene/land
 
 // In a window of the usual size, each of the world's units is four pixels.
-pub fn open_forest(has_touch_screen: Bool = false, width: Int = 824, height: Int = 496) -> BrowserTab {
+pub fn open_forest(
+  has_touch_screen: Bool = false,
+  width: Int = 824,
+  height: Int = 496,
+) -> BrowserTab {
   tab = open_blank_tab()
   if has_touch_screen { tab.add_touch_screen() }
   tab.add_gpu()

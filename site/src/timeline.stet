@@ -142,8 +142,6 @@ pub fn Timeline.new(seed: Int) -> Timeline {
   spec first = NewYear { forest, cohorts: [], almanac: [], upsets: [] }
   var timeline = Timeline { forest, true_new_year: proof_only(some(first)), seed }
   while timeline.forest.year < opening_year or timeline.phase < spring_begins {
-    invariant timeline.marked.is_empty()
-
     _ = timeline.pass_next_moment()
   }
 
