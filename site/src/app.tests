@@ -1,13 +1,13 @@
-import test_tabs { BrowserTab, TestColor, css, open_tab, wait }
+import test_tabs { BrowserTab, css, open_tab, wait }
+import ./looking {
+  brightness, color_at, colors_around, is_blue, is_green, is_mint, is_orange, is_red, look_after,
+  open_forest, pause_in, point_at, stripe, thaw_next_winter, tips_shown, unfold_chart, year_shown,
+}
 import ./rules/broods { Brood }
 import ./rules/root { Kind }
 import ./scene/land
 import ./scene/roots
 import ./scene/trees
-import ./looking {
-  brightness, color_at, colors_around, is_blue, is_green, is_mint, is_orange, is_red, look_after,
-  open_forest, pause_in, point_at, stripe, thaw_next_winter, tips_shown, unfold_chart, year_shown,
-}
 
 with test_tabs
 

@@ -1,5 +1,5 @@
-import ./prospects { stroke }
-import ./world { World, run_until }
+import ./testing/running { run_until, stroke }
+import ./world { World }
 
 fn chronicle_of(world: World) -> Chronicle {
   timeline = world.timeline

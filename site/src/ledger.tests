@@ -6,6 +6,7 @@ import ./rules/flock { Feast }
 import ./rules/forest { Season }
 import ./rules/root { Grove, Kind }
 import ./rules/weather { Weather }
+import ./testing/running { first_seed_where }
 import ./timeline { Event, FalseSpring, Pace, Timeline }
 
 data Group { grove: Grove, kind: Kind, count: Int, size: Int }
@@ -251,6 +252,10 @@ fn Ledger.run_frame(edit self, edit timeline: Timeline, pace: Pace) {
       .sorted()
 }
 
+fn Ledger.follow_until(edit self, edit timeline: Timeline, date: F64, pace: Pace) {
+  while timeline.now() < date { @run_frame(edit timeline, pace) }
+}
+
 // Counts the burrows themselves, since the timeline's cohorts are only a copy.
 fn Ledger.check_burrows(self, timeline: Timeline) {
   expect timeline.forest.population() == @groups.sum(group => group.size)
@@ -313,22 +318,19 @@ test "whatever the viewer does, the forest and its news agree with a plain ledge
 }
 
 // A seed that gives both a freak thaw and a cold summer in 2102, when Brood XIX is due.
-fn stormy_seed() -> Int {
-  var seed = 0
-  while not weather.wild(seed, 2102).thawed.has(4) or not weather.wild(seed, 2102).chilled.has(6) {
-    seed += 1
-  }
-
-  seed
+fn seed_of_stormy_2102() -> Int {
+  first_seed_where(
+    seed => weather.wild(seed, 2102).thawed.has(4) and weather.wild(seed, 2102).chilled.has(6)
+  )
 }
 
 test "wherever in a stormy year the switch is flipped, the forest agrees with the ledger" (
   frames_between_flips: [u8; 3],
 ) {
   set_time_limit(8m)
-  seed = stormy_seed()
+  seed = seed_of_stormy_2102()
   var timeline = Timeline.new(seed), ledger = Ledger.new(seed)
-  while timeline.now() < 2101.7 { ledger.run_frame(edit timeline, :centuries) }
+  ledger.follow_until(edit timeline, 2101.7, :centuries)
   for frames in frames_between_flips {
     ledger.play(edit timeline, :flip_weather)
     ledger.play(edit timeline, :watch(:years, frames))
@@ -370,11 +372,11 @@ test "six centuries of wild weather and a few strokes agree with the ledger" {
 
 // The freak thaw wakes the elm and not the oak.
 test "whichever strokes follow a freak thaw, the forest and its news agree with the ledger" {
-  seed = stormy_seed()
+  seed = seed_of_stormy_2102()
   var timeline = Timeline.new(seed), ledger = Ledger.new(seed)
   ledger.play(edit timeline, :flip_weather)
-  while timeline.now() < 2101.85 { ledger.run_frame(edit timeline, :centuries) }
-  while timeline.now() < 2102.05 { ledger.run_frame(edit timeline, :years) }
+  ledger.follow_until(edit timeline, 2101.85, :centuries)
+  ledger.follow_until(edit timeline, 2102.05, :years)
   for grove in [each(0, 4), each(0, 4), each(0, 4)] {
     ledger.play(edit timeline, :tap(grove))
     ledger.run_frame(edit timeline, :paused)
@@ -388,10 +390,10 @@ test "however strokes are taken back around a stormy year, the forest agrees wit
   rounds: [(Grove, u8, Bool, Bool); 4],
 ) {
   set_time_limit(8m)
-  seed = stormy_seed()
+  seed = seed_of_stormy_2102()
   var timeline = Timeline.new(seed), ledger = Ledger.new(seed)
   ledger.play(edit timeline, :flip_weather)
-  while timeline.now() < 2101.85 { ledger.run_frame(edit timeline, :centuries) }
+  ledger.follow_until(edit timeline, 2101.85, :centuries)
   for (grove, frames, flips, is_taken_back) in rounds {
     moves: List<Move> = [
       :watch(:years, frames / 4),

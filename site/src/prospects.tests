@@ -1,32 +1,18 @@
 import ./rules/almanac { Upset }
-import ./rules/root { Grove }
+import ./testing/running { outlook_of, run_until, stroke, tips_of }
 import ./timeline { Pace }
-import ./world { World, run_until }
-
-pub fn line(world: World) -> Text {
-  summary(world.outlook).join(" ").replace("Broods that last if left alone: ", "")
-}
-
-pub fn tooltips(world: World) -> List<Text> {
-  underground(world.timeline.cohorts, world.outlook).map(prospect => prospect.describe())
-}
-
-// Brushes these groves, and lets the year hurry on to their thaw.
-pub fn stroke(edit world: World, first: Grove, last: Grove) {
-  for grove in first..=last { world.timeline.mark(grove) }
-  while not world.timeline.marked.is_empty() { world.step(0.05, :paused) }
-}
+import ./world { World }
 
 test "the line follows the years, as a brood's end comes into view" {
   var world = World.new(1)
   stroke(edit world, 5, 7)
   run_until(edit world, 2092.0, :centuries)
   while world.timeline.forest.year < 2094 {
-    expect line(world) == "4 of 4."
+    expect outlook_of(world) == "4 of 4."
     world.step(0.05, :years)
   }
 
-  expect line(world) == "3 of 4. Brood IX dies out in 2394."
+  expect outlook_of(world) == "3 of 4. Brood IX dies out in 2394."
 }
 
 // Seed 1 has a cold summer in 2102, over the beech, the elm and the cherry.
@@ -35,8 +21,8 @@ test "a cold summer only enters the outlook once it has begun, even if its frost
   world.timeline.set_wild(true)
   run_until(edit world, 2101.0, :centuries)
   run_until(edit world, 2102.3, :years)
-  expect world.air(0.1).groves[4].chill > 0 and line(world) == "2 of 2."
-  expect tooltips(world) == [
+  expect world.air(0.1).groves[4].chill > 0 and outlook_of(world) == "2 of 2."
+  expect tips_of(world) == [
     "Brood XIX: 40,004 in 2102. The birds will eat 6,000. Lasts.",
     "Brood X: 59,996 in 2106. The birds will eat 6,000. Lasts.",
   ]
@@ -44,8 +30,8 @@ test "a cold summer only enters the outlook once it has begun, even if its frost
   run_until(edit world, 2102.4, :years)
   expect world.timeline.upsets.last() == Upset { year: 2102, cause: :cold_summer }
   expect not world.timeline.can_take_back()
-  expect line(world) == "2 of 3. Brood XX dies out in 2142."
-  expect tooltips(world).has("Brood X: 59,996 in 2106. The birds will eat 8,100. Lasts.")
+  expect outlook_of(world) == "2 of 3. Brood XX dies out in 2142."
+  expect tips_of(world).has("Brood X: 59,996 in 2106. The birds will eat 8,100. Lasts.")
 }
 
 test "on every frame the outlook is up to date, and the forest is as if nobody had looked ahead" {
@@ -63,7 +49,7 @@ test "on every frame the outlook is up to date, and the forest is as if nobody h
     world.step(0.013, pace)
     _ = blind.advance(0.013, pace)
     expect world.outlook == Outlook.of(blind.forest)
-    expect tooltips(world).size == broods.forecast(blind.cohorts).size
+    expect tips_of(world).size == broods.forecast(blind.cohorts).size
   }
 
   expect world.timeline.forest.year > 2300 and world.timeline.almanac == blind.almanac

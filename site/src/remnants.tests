@@ -1,13 +1,12 @@
 import test_tabs { css, wait }
 import ./looking { brush, open_calm_forest, outlook_shown, pause_in, tips_shown }
-import ./prospects { line, stroke, tooltips }
 import ./scene/calendar
-import ./world { World, run_until }
+import ./testing/running { outlook_of, run_until, stroke, tips_of }
+import ./world { World }
 
 // Lives through this year's summer, and returns its news.
 fn news_of(edit world: World, year: Int) -> Text {
-  run_until(edit world, F64(year) - 0.5, :centuries)
-  while world.timeline.now() < F64(year) + 0.4 { world.step(0.01, :centuries) }
+  run_until(edit world, F64(year) + 0.4, :centuries)
   world.news
 }
 
@@ -56,7 +55,7 @@ test "a remnant is shaded to its top, comes up, is eaten whole and is recorded" 
 test "a brood loses seven in eight until it's a remnant, which still sheds its skins" {
   var world = World.new(1)
   stroke(edit world, 0, 0)
-  expect line(world) == "2 of 3. Brood IX dies out in 2190."
+  expect outlook_of(world) == "2 of 3. Brood IX dies out in 2190."
   expect news_of(edit world, 2173)
     == "2173: Brood IX comes up, 717 strong. The birds eat 628 of them."
   expect news_of(edit world, 2190)
@@ -76,7 +75,7 @@ test "two remnants are both eaten, though together they're more than 500" {
       .map(entry => entry.size())
     == [417, 300]
   run_until(edit world, 2140.0, :years)
-  expect line(world) == "2 of 3. Brood XIX dies out in 2154."
+  expect outlook_of(world) == "2 of 3. Brood XIX dies out in 2154."
 }
 
 test "a brood that comes up beside a remnant loses only its usual share" with test_tabs {
@@ -101,8 +100,8 @@ test "a brood that comes up beside a remnant loses only its usual share" with te
 test "a forest that never has a remnant is as it was" {
   var world = World.new(1)
   stroke(edit world, 0, 2)
-  expect line(world) == "3 of 3."
-  expect tooltips(world).has("Brood X: 30,000 in 2089. The birds will eat 3,535. Lasts.")
+  expect outlook_of(world) == "3 of 3."
+  expect tips_of(world).has("Brood X: 30,000 in 2089. The birds will eat 3,535. Lasts.")
   expect world.outlook.emergences.all(entry => entry.size() >= 500)
 }
 
@@ -116,5 +115,5 @@ test "birds that a larger brood fills still finish off a remnant, and eat no mor
       .map(entry => (entry.size(), entry.eaten))
     == [(9000, 5718), (282, 282)]
   expect world.swarms.last()?.appetite == 6000
-  expect line(world) == "2 of 3. Brood IX dies out in 2156."
+  expect outlook_of(world) == "2 of 3. Brood IX dies out in 2156."
 }

@@ -6,6 +6,7 @@ import ./scene/air { Air }
 import ./scene/nymphs { Burrow }
 import ./scene/roots { Rootlet }
 import ./scene/trees
+import ./testing/running { run_until }
 import ./timeline { Pace }
 import ./world { World }
 
@@ -73,7 +74,7 @@ fn watch_until(edit world: World, date: F64, pace: Pace) -> List<List<Int>> {
 // Brood X has come up and hatched by now, and nobody else is due until 2075.
 fn world_in_autumn() -> World {
   var world = World.new(1)
-  while world.timeline.now() < 2072.99 { world.step(0.02, :years) }
+  run_until(edit world, 2072.99, :years)
   world
 }
 
@@ -94,7 +95,7 @@ test "a thaw's pulse is seen in its own grove, and in no other" {
 test "a thaw at the end of winter doesn't hide the spring that follows it" {
   pace = each(Pace.seasons, Pace.years)
   var world = world_in_autumn()
-  while world.timeline.now() < 2073.18 { world.step(0.02, pace) }
+  run_until(edit world, 2073.18, pace)
   world.timeline.mark(3)
   expect watch_until(edit world, 2074.19, pace)
     == List.filled_by(10, grove => List.filled(3, if grove == 3 { 2 } else { 1 }))

@@ -1,9 +1,6 @@
 import ./rules/root { Kind }
-
-pub fn run_for(edit timeline: Timeline, seconds: Int, pace: Pace) -> List<Event> {
-  var events = List<Event>()
-  for _ in 0..seconds * 20 { events.append(timeline.advance(0.05, pace)) }
-  events
+import ./testing/running {
+  events_in, first_seed_where, run_for, run_until, run_until_freak_thaw_is_due, stroke,
 }
 
 fn pulses(timeline: Timeline) -> List<Int> { timeline.forest.roots.map(root => Int(root.pulses)) }
@@ -11,7 +8,7 @@ fn pulses(timeline: Timeline) -> List<Int> { timeline.forest.roots.map(root => I
 test "the viewer arrives to a hundred thousand nymphs, and Brood X comes up at once" {
   var timeline = Timeline.new(1)
   expect timeline.cohorts.sum(cohort => cohort.size) == 100_000
-  _ = run_for(edit timeline, 2, :years)
+  run_for(edit timeline, 2s, :years)
   latest = timeline.almanac.last() else panic("nothing came up")
   expect (latest.brood.name(), latest.brood.summer) == ("Brood X", 2072)
   expect latest.skins == [10_000, 10_000, 10_000, 9000, 7000, 6000, 5000, 3000, 0, 0]
@@ -36,14 +33,14 @@ test "a root has one pulse a year, however the seconds are cut up" (gaps: [u8; 3
 
 test "a century takes under ten seconds, and a pause stops time" {
   var timeline = Timeline.new(1)
-  expect run_for(edit timeline, 5, :paused).is_empty() and timeline.now() == 2072.28
-  _ = run_for(edit timeline, 10, :centuries)
+  expect events_in(edit timeline, 5s, :paused).is_empty() and timeline.now() == 2072.28
+  run_for(edit timeline, 10s, :centuries)
   expect timeline.forest.year == 2192
 }
 
 test "time lingers while a brood is up" {
   var timeline = Timeline.new(1)
-  _ = run_for(edit timeline, 10, :years)
+  run_for(edit timeline, 10s, :years)
   expect (timeline.forest.year, timeline.forest.season) == (2072, :summer)
 }
 
@@ -53,7 +50,7 @@ test "a long stroke is one thaw in one winter, at any pace" (pace: Pace) {
   timeline.is_brushing = true
   for grove in [2, 3, 2, 4] {
     timeline.mark(grove)
-    _ = run_for(edit timeline, 1, pace)
+    run_for(edit timeline, 1s, pace)
   }
 
   expect (timeline.forest.year, timeline.phase) == (2073, midwinter)
@@ -63,7 +60,7 @@ test "a long stroke is one thaw in one winter, at any pace" (pace: Pace) {
 test "a tap in summer thaws its grove in the next winter" {
   var timeline = Timeline.new(1)
   timeline.mark(7)
-  events = run_for(edit timeline, 1, :paused)
+  events = events_in(edit timeline, 1s, :paused)
   expect events.last() == Event.thawed([7], FalseSpring {
     year: 2073,
     groves: 1,
@@ -76,29 +73,23 @@ test "a tap in summer thaws its grove in the next winter" {
 test "skipping stops in the spring of the next brood" {
   var timeline = Timeline.new(1)
   timeline.is_skipping = true
-  _ = run_for(edit timeline, 1, :years)
+  run_for(edit timeline, 1s, :years)
   expect (timeline.forest.year, timeline.forest.season) == (2076, :spring)
 }
 
 test "only wild weather thaws groves by itself" (is_wild: Bool) {
   var timeline = Timeline.new(1)
   timeline.set_wild(is_wild)
-  events = run_for(edit timeline, 20, :centuries)
+  events = events_in(edit timeline, 20s, :centuries)
   expect events.any(event => event is :thawed(_, _)) == is_wild
-}
-
-// Runs until the start of a year that has a freak thaw on the way.
-fn before_freak_thaw() -> Timeline {
-  var timeline = Timeline.new(1)
-  timeline.set_wild(true)
-  while timeline.weather.thawed.is_empty() { _ = timeline.pass_next_moment() }
-  timeline
 }
 
 test "a freak thaw gives way to a stroke, and isn't counted with one that follows it" (
   is_brush_first: Bool,
 ) {
-  var timeline = before_freak_thaw()
+  var timeline = Timeline.new(1)
+  timeline.set_wild(true)
+  run_until_freak_thaw_is_due(edit timeline)
   wild = copy timeline.weather.thawed
   grove = if wild.has(0) { 9 } else { 0 }
   if not is_brush_first { _ = timeline.advance(0.2, :years) }
@@ -108,18 +99,11 @@ test "a freak thaw gives way to a stroke, and isn't counted with one that follow
   expect timeline.forest.has_thawed[wild[0]] == not is_brush_first
 }
 
-// A seed that would give wild weather both in 2089 and in 2090.
-fn stormy_seed() -> Int {
-  var seed = 0
-  while weather.wild(seed, 2089) == weather.calm or weather.wild(seed, 2090) == weather.calm {
-    seed += 1
-  }
-
-  seed
-}
-
+// The seed would give wild weather in both 2089 and 2090.
 test "wild weather begins in 2090, and not a year sooner" {
-  var timeline = Timeline.new(stormy_seed())
+  var timeline = Timeline.new(
+    first_seed_where(seed => [2089, 2090].all(year => weather.wild(seed, year) != weather.calm))
+  )
   timeline.set_wild(true)
   while timeline.forest.year < 2090 {
     expect timeline.weather == weather.calm
@@ -131,7 +115,7 @@ test "wild weather begins in 2090, and not a year sooner" {
 
 test "the almanac has every emergence of the last five hundred years" {
   var timeline = Timeline.new(1)
-  while timeline.forest.year < 2600 { _ = timeline.pass_next_moment() }
+  run_until(edit timeline, 2600.0, :centuries)
 
   // The last to come up was Brood X in 2599, so the record goes back to 2100.
   summers = List.filled_by(500, k => 2100 + k)
@@ -142,34 +126,25 @@ test "the almanac has every emergence of the last five hundred years" {
   }
 }
 
-fn run_to_new_year(edit timeline: Timeline, year: Int) {
-  while timeline.forest.year < year { _ = timeline.advance(0.003, :centuries) }
-}
-
-fn stroke(edit timeline: Timeline, grove: Grove) {
-  timeline.mark(grove)
-  while not timeline.marked.is_empty() { _ = timeline.advance(0.05, :paused) }
-}
-
 // Seed 1 has a freak thaw in 2111, which either gives way to the stroke or comes before it.
 test "after a take back, the forest goes on as if that winter's strokes had never been made" {
   set_time_limit(8m)
   (phase, until) = (each(0.0, 0.1), each(2111, 2120, 2800))
   var timeline = Timeline.new(1)
   timeline.set_wild(true)
-  stroke(edit timeline, 3)
-  run_to_new_year(edit timeline, 2111)
+  stroke(edit timeline, 3, 3)
+  run_until(edit timeline, 2111.0, :centuries)
   var unbrushed = copy timeline
 
   _ = timeline.advance(phase / 0.4, :years)
   expect timeline.forest.has_thawed.has(true) == (phase > midwinter)
-  stroke(edit timeline, 0)
-  stroke(edit timeline, 9)
-  run_to_new_year(edit timeline, until)
+  stroke(edit timeline, 0, 0)
+  stroke(edit timeline, 9, 9)
+  run_until(edit timeline, F64(until), :centuries)
   expect timeline.take_back() and timeline.now() == 2111.0
 
-  run_to_new_year(edit timeline, 2400)
-  run_to_new_year(edit unbrushed, 2400)
+  run_until(edit timeline, 2400.0, :centuries)
+  run_until(edit unbrushed, 2400.0, :centuries)
   expect timeline.forest.roots == unbrushed.forest.roots
   expect timeline.forest.flock == unbrushed.forest.flock
   expect timeline.almanac == unbrushed.almanac and timeline.upsets == unbrushed.upsets
@@ -178,8 +153,8 @@ test "after a take back, the forest goes on as if that winter's strokes had neve
 test "only the latest ten winters can be taken back" {
   var timeline = Timeline.new(1), years = List<Int>()
   for year in 2073..=2083 {
-    run_to_new_year(edit timeline, year)
-    stroke(edit timeline, 0)
+    run_until(edit timeline, F64(year), :centuries)
+    stroke(edit timeline, 0, 0)
   }
 
   while timeline.take_back() { years.push(timeline.forest.year) }
@@ -197,10 +172,13 @@ test "the presses lead through the latest ten winters that were brushed, whateve
   var timeline = Timeline.new(1), brushed = List<Int>(), returned_to = List<Int>()
   timeline.set_wild(true)
   for strokes in winters {
-    while timeline.weather.thawed.is_empty() { _ = timeline.pass_next_moment() }
+    run_until_freak_thaw_is_due(edit timeline)
     awake = timeline.weather.thawed[0]
     _ = timeline.advance(0.2, :years)
-    for offset in strokes { stroke(edit timeline, (awake + offset) % 10) }
+    for grove in strokes.map(offset => (awake + offset) % 10) {
+      stroke(edit timeline, grove, grove)
+    }
+
     if not strokes.is_empty() { brushed.push(timeline.forest.year) }
   }
 
@@ -209,18 +187,20 @@ test "the presses lead through the latest ten winters that were brushed, whateve
 }
 
 test "a freak thaw can't be taken back, but a stroke that thawed nothing after it can" {
-  var timeline = before_freak_thaw()
+  var timeline = Timeline.new(1)
+  timeline.set_wild(true)
+  run_until_freak_thaw_is_due(edit timeline)
   grove = timeline.weather.thawed[0]
   _ = timeline.advance(0.2, :years)
   expect timeline.forest.has_thawed[grove] and not timeline.take_back()
-  stroke(edit timeline, grove)
+  stroke(edit timeline, grove, grove)
   expect timeline.take_back() and not timeline.forest.has_thawed[grove]
 }
 
 test "nothing is taken back while a stroke is held or waiting, and a skip ends when it is" {
   var timeline = Timeline.new(1)
   timeline.is_brushing = true
-  stroke(edit timeline, 3)
+  stroke(edit timeline, 3, 3)
   expect not timeline.take_back()
 
   timeline.is_brushing = false
@@ -230,5 +210,5 @@ test "nothing is taken back while a stroke is held or waiting, and a skip ends w
   _ = timeline.advance(0.0, :paused)
   timeline.is_skipping = true
   expect timeline.take_back()
-  expect run_for(edit timeline, 1, :paused).is_empty() and timeline.now() == 2073.0
+  expect events_in(edit timeline, 1s, :paused).is_empty() and timeline.now() == 2073.0
 }

@@ -1,5 +1,4 @@
 import shading { vec2 }
-import ./prospects { line, stroke, tooltips }
 import ./rules/almanac { Upset }
 import ./scene/calendar
 import ./scene/land
@@ -7,10 +6,7 @@ import ./scene/nymphs
 import ./scene/snow { Flake }
 import ./scene/soil
 import ./scene/swarm { Show }
-
-fn run_for(edit world: World, tenths: Int, pace: Pace) {
-  for _ in 0..tenths { world.step(0.1, pace) }
-}
+import ./testing/running { outlook_of, run_for, run_until, stroke, tips_of }
 
 // How many of the latest swarm would be drawn at this point in its show.
 fn cicadas_drawn(world: World, progress: F32) -> Int {
@@ -31,17 +27,17 @@ fn nymphs_drawn(world: World) -> Int {
 test "each nymph is drawn once, and the hatchlings arrive through the autumn" {
   var world = World.new(1)
   expect nymphs_drawn(world) == 100_000
-  run_for(edit world, 20, :years)
+  run_for(edit world, 2s, :years)
   expect nymphs_drawn(world) == 40_000
-  while world.timeline.phase < 0.8 { world.step(0.02, :years) }
+  run_until(edit world, 2072.8, :years)
   expect 40_000 < nymphs_drawn(world) < 90_000
-  while world.timeline.forest.year == 2072 { world.step(0.02, :years) }
+  run_until(edit world, 2073.0, :years)
   expect nymphs_drawn(world) == 100_000
 }
 
 test "the cicadas that vanish in the hunt are the ones that the rules say were eaten" {
   var world = World.new(1)
-  run_for(edit world, 20, :years)
+  run_for(edit world, 2s, :years)
   expect cicadas_drawn(world, 0.3) == 60_000
   expect cicadas_drawn(world, 0.7) == 54_000
   expect cicadas_drawn(world, 1) == 0
@@ -49,7 +45,7 @@ test "the cicadas that vanish in the hunt are the ones that the rules say were e
 
 test "the seasons hold still while the centuries go by, and swarms don't pile up" {
   var world = World.new(1)
-  run_for(edit world, 5, :centuries)
+  run_for(edit world, 500ms, :centuries)
   steady = world.air(0.1).season
   for _ in 0..100 {
     world.step(0.1, :centuries)
@@ -85,7 +81,7 @@ test "switching wild weather off clears the frost and rain, unless summer has be
   expect chilled_groves(world) == [3, 4, 5]
 
   world.timeline.set_wild(false)
-  run_for(edit world, 5, :paused)
+  run_for(edit world, 500ms, :paused)
   expect chilled_groves(world) == chilled
 }
 
@@ -97,19 +93,15 @@ test "a thaw lasts while the brush is held, and then the frost comes back" {
   var world = World.new(1)
   world.timeline.is_brushing = true
   world.timeline.mark(2)
-  run_for(edit world, 50, :years)
+  run_for(edit world, 5s, :years)
   expect world.groves.map(grove => grove.thaw) == [0, 0, 1, 0, 0, 0, 0, 0, 0, 0]
 
   world.timeline.is_brushing = false
-  run_for(edit world, 16, :years)
+  run_for(edit world, 1600ms, :years)
   expect world.groves[2].thaw == 0 and world.timeline.forest.season == :winter
 }
 
 fn birds_drawn(world: World) -> Int { world.birds.count(bird => bird.sprite() is not none) }
-
-pub fn run_until(edit world: World, date: F64, pace: Pace) {
-  while world.timeline.now() < date { world.step(0.05, pace) }
-}
 
 test "as many birds are drawn as the flock has, while it swells and shrinks" {
   var world = World.new(1), counts = List<(Int, Int)>()
@@ -221,19 +213,19 @@ test "a thaw can be taken back even if one frame went through its whole year" {
   world.step(0.15, :centuries)
   expect world.timeline.forest.year == 2074
   world.take_back()
-  expect world.timeline.now() == 2073.0 and line(world) == "2 of 2."
+  expect world.timeline.now() == 2073.0 and outlook_of(world) == "2 of 2."
 }
 
 test "another stroke can be tried in the same winter" {
   var world = World.new(1)
   stroke(edit world, 6, 6)
-  expect line(world) == "2 of 4. Brood IX dies out in 2122."
+  expect outlook_of(world) == "2 of 4. Brood IX dies out in 2122."
   world.take_back()
   stroke(edit world, 2, 6)
   expect world.timeline.forest.year == 2073
-    and line(world) == "3 of 4. Brood XVIII dies out in 2309."
+    and outlook_of(world) == "3 of 4. Brood XVIII dies out in 2309."
   world.take_back()
-  expect tooltips(world) == [
+  expect tips_of(world) == [
     "Brood XIX: 40,000 in 2076. The birds will eat 6,000. Lasts.",
     "Brood X: 60,000 in 2089. The birds will eat 3,600. Lasts.",
   ]
