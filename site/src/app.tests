@@ -1,13 +1,20 @@
 import test_tabs { BrowserTab, css, open_tab, wait }
-import ./looking {
-  brightness, color_at, colors_around, is_blue, is_green, is_mint, is_orange, is_red, look_after,
-  open_forest, pause_in, point_at, stripe, thaw_next_winter, tips_shown, unfold_chart, year_shown,
-}
 import ./rules/broods { Brood }
 import ./rules/root { Kind }
 import ./scene/land
 import ./scene/roots
 import ./scene/trees
+import ./testing/boxes {
+  are_apart, are_level, is_clear_of, is_inside, middle_y, right_edge, window_box,
+}
+import ./testing/browsing {
+  open_forest, pause_in, point_at, point_at_trunk, start_over, thaw_next_winter, tips_shown,
+  unfold_chart, year_shown,
+}
+import ./testing/looking {
+  brightness, color_at, colors_around, is_blue, is_green, is_mint, is_orange, is_red, look_after,
+  stripe,
+}
 
 with test_tabs
 
@@ -20,7 +27,7 @@ test "a browser with no GPU is told so" {
 test "a blue sky is over dark soil, and grass gives way to snow" {
   set_time_limit(8m)
   tab = open_forest()
-  look_after(tab, 300ms)
+  look_after(tab, 100ms)
   (sky, grass, soil) =
     (color_at(tab, -100.0, -58.0), color_at(tab, 0.0, 0.3), color_at(tab, 0.0, 50.0))
   expect sky.b > sky.r + 30
@@ -34,7 +41,7 @@ test "a blue sky is over dark soil, and grass gives way to snow" {
 test "the maple is green in summer, red in autumn and bare in winter" {
   set_time_limit(8m)
   tab = open_forest()
-  look_after(tab, 1500ms)
+  look_after(tab, 1300ms)
   expect colors_around(tab, -48.0, -42.0, 8.0).count(is_green) >= 15
   expect brightness(color_at(tab, -48.75, -25.0)) < 70 < brightness(color_at(tab, -44.0, -25.0))
 
@@ -50,7 +57,7 @@ test "the maple is green in summer, red in autumn and bare in winter" {
 test "sap runs down the roots, and each brood's nymphs wait on their own side" {
   set_time_limit(8m)
   tab = open_forest()
-  look_after(tab, 500ms)
+  look_after(tab, 300ms)
   lit = colors_around(tab, -68.0, 12.0, 6.0).sum(brightness)
   look_after(tab, 400ms)
   expect lit > colors_around(tab, -68.0, 12.0, 6.0).sum(brightness) * 5 / 4
@@ -71,7 +78,7 @@ test "sap runs down the roots, and each brood's nymphs wait on their own side" {
 test "skins stripe each trunk at the years that its broods came up" {
   set_time_limit(8m)
   tab = open_forest()
-  look_after(tab, 500ms)
+  look_after(tab, 300ms)
   expect stripe(tab, 0, 2055).count(is_orange) >= 4
   expect stripe(tab, 9, 2063).count(is_mint) >= 4
   expect (stripe(tab, 0, 2063) + stripe(tab, 8, 2055) + stripe(tab, 0, 2072)).all(
@@ -85,7 +92,7 @@ test "skins stripe each trunk at the years that its broods came up" {
 test "a brood climbs its own trunks, and then swarms over them" {
   set_time_limit(8m)
   tab = open_forest()
-  look_after(tab, 4800ms)
+  look_after(tab, 4600ms)
   expect stripe(tab, 1, 2046).count(is_orange) >= 4
   expect not stripe(tab, 9, 2046).any(is_orange)
 
@@ -110,7 +117,7 @@ fn breasts_in_grass(tab: BrowserTab) -> Int {
 test "the birds end a great summer sitting stuffed in the grass" {
   set_time_limit(8m)
   tab = open_forest()
-  look_after(tab, 2s)
+  look_after(tab, 1800ms)
   expect breasts_in_grass(tab) == 0
   look_after(tab, 9500ms)
   expect breasts_in_grass(tab) >= 10
@@ -119,7 +126,6 @@ test "the birds end a great summer sitting stuffed in the grass" {
 test "a stroke thaws the groves that it crosses, and only their cicadas change brood" {
   set_time_limit(8m)
   tab = open_forest()
-  wait(200ms)
   point_at(tab, -68.0, -20.0)
   tab.pointer_down()
   point_at(tab, -30.0, -20.0)
@@ -139,7 +145,7 @@ test "a stroke thaws the groves that it crosses, and only their cicadas change b
 test "the page tells the date, the head count and the news" {
   set_time_limit(8m)
   tab = open_forest()
-  wait(500ms)
+  wait(300ms)
   expect (year_shown(tab), tab.texts(css(".season"))[0]) == (2072, "spring")
   expect tab.is_visible("100,000 underground")
 
@@ -151,7 +157,6 @@ test "the page tells the date, the head count and the news" {
 test "the forecast and a grove's counts follow a thaw" {
   set_time_limit(8m)
   tab = open_forest()
-  wait(200ms)
   tab.click("Wild weather")
   tab.click("Pause")
   expect tab.texts(css(".numerals")) == ["X", "XIX"]
@@ -183,7 +188,6 @@ test "the forecast and a grove's counts follow a thaw" {
 test "pointing at a grove shows its counts before any thaw, along with how to make one" {
   set_time_limit(8m)
   tab = open_forest()
-  wait(200ms)
   point_at(tab, -10.0, -20.0)
   expect tab.texts(css(".counts > *")) == ["Elm", "7,000 at 17 of 17", "3,000 at 9 of 13"]
   expect tab.is_visible("Drag across some trees to give them a false spring.")
@@ -192,14 +196,13 @@ test "pointing at a grove shows its counts before any thaw, along with how to ma
 test "every grove that's aimed at shows its head count, by pointer or key, thaw or no thaw" {
   set_time_limit(8m)
   tab = open_forest()
-  wait(200ms)
   tab.press("1")
   names = [
     "Oak", "Hickory", "Maple", "Beech", "Elm", "Cherry", "Ash", "Walnut", "Sweetgum", "Linden",
   ]
   for _ in 0..2 {
     for grove in 0..10 {
-      point_at(tab, F64(land.grove_x(grove)), -20.0)
+      point_at_trunk(tab, grove)
       expect grove_shown(tab) == (names[grove], 10_000)
     }
 
@@ -223,16 +226,15 @@ fn grove_shown(tab: BrowserTab) -> (Text, Int) {
 test "the ruler's years stand level with their stripes" {
   set_time_limit(8m)
   tab = open_forest()
-  wait(200ms)
   expect tab.texts(css(".ruler span")) == ["2075", "2050", "2025", "2000"]
   mark = tab.bounding_box(css(".ruler span", text: "2050"))
-  expect (mark.y + mark.height / 2.0 - (64.0 - 13.6) * 4.0).abs() < 1.0
+  expect (middle_y(mark) - (64.0 - 13.6) * 4.0).abs() < 1.0
 }
 
 test "the almanac lists each emergence, with the latest first" {
   set_time_limit(8m)
   tab = open_forest()
-  wait(2s)
+  wait(1800ms)
   tab.click("Almanac")
   cells = tab.texts(css("dialog tbody td"))
   expect cells[..5] == ["2072", "X", "60,000", "6,000", "90%"]
@@ -244,7 +246,6 @@ test "the almanac lists each emergence, with the latest first" {
 test "the almanac sorts its broods by number" {
   set_time_limit(8m)
   tab = open_forest()
-  wait(200ms)
   for key in ["[", "t", "4"] { tab.press(key) }
   wait(2500ms)
   tab.click("Almanac")
@@ -263,7 +264,6 @@ fn cell_value(text: Str) -> Int {
 test "each of the almanac's columns sorts by value, both ways" {
   set_time_limit(8m)
   tab = open_forest()
-  wait(200ms)
   for key in ["[", "t", "4"] { tab.press(key) }
   wait(2500ms)
   tab.click("Almanac")
@@ -280,7 +280,6 @@ test "each of the almanac's columns sorts by value, both ways" {
 test "the forest outlives a GPU that's lost" {
   set_time_limit(8m)
   tab = open_forest()
-  wait(200ms)
   for key in ["1", "[", "t"] { tab.press(key) }
   wait(1s)
   tab.lose_gpu(missing_for: 1s)
@@ -292,7 +291,6 @@ test "the forest outlives a GPU that's lost" {
 test "the forest outlives a GPU that's lost and found again while the tab is hidden" {
   set_time_limit(8m)
   tab = open_forest()
-  wait(200ms)
   for key in ["1", "[", "t"] { tab.press(key) }
   wait(1s)
   tab.hide()
@@ -311,12 +309,7 @@ test "whenever the GPU is lost, the page goes on once it has another" {
   (is_hidden, is_newly_planted, losses, time_away) =
     (each(true, false), each(true, false), each(1, 2), each(500ms, 5s))
   tab = open_forest()
-  wait(200ms)
-  if is_newly_planted {
-    tab.click("How it works")
-    tab.click("Start a new forest")
-    tab.click("Start over")
-  }
+  if is_newly_planted { start_over(tab) }
 
   if is_hidden { tab.hide() }
   for _ in 0..losses {
@@ -335,45 +328,34 @@ test "the panels fit on a phone, whichever way it's held" {
   set_time_limit(8m)
   (width, height) = each((390, 800), (800, 390))
   tab = open_forest()
-  wait(200ms)
   unfold_chart(tab)
   tab.resize(width, height)
   wait(300ms)
   for part in [".tools", ".date", ".time", ".story", ".forecast", ".prospects"] {
-    box = tab.bounding_box(css(part))
-    expect box.x >= 0.0 and box.x + box.width <= F64(width) and box.y + box.height <= F64(height)
+    expect is_inside(tab.bounding_box(css(part)), window_box(width, height))
   }
 }
 
 test "in a short, wide window the news is between the controls and the chart" {
   set_time_limit(8m)
-  tab = open_forest()
-  tab.resize(1400, 400)
-  wait(300ms)
+  tab = open_forest(width: 1400, height: 400)
+  wait(100ms)
   (story, chart) = (tab.bounding_box(css(".story")), tab.bounding_box(css(".forecast")))
-  expect story.x + story.width <= chart.x
+  expect right_edge(story) <= chart.x
 }
 
 // These sizes are on both sides of each one at which style.css changes the layout.
 test "in any window, the dock's parts fit and keep apart, and share a row if it's short and wide" {
   set_time_limit(8m)
   tab = open_forest()
-  wait(200ms)
   unfold_chart(tab)
   for width in [640, 641, 820, 821, 1100, 1101, 1920] {
     for height in [400, 520, 521, 1080] {
       tab.resize(width, height)
       boxes = [".time", ".story", ".future"].map(part => tab.bounding_box(css(part)))
-      for at, box in boxes {
-        expect box.x >= 0.0
-          and box.x + box.width <= F64(width)
-          and box.y + box.height <= F64(height)
-        for other in boxes[..at] {
-          is_level = box.y < other.y + other.height and other.y < box.y + box.height
-          is_beside = box.x >= other.x + other.width or other.x >= box.x + box.width
-          expect is_beside or not is_level
-          if width > 820 and height <= 520 { expect is_level }
-        }
+      expect boxes.all(box => is_inside(box, window_box(width, height))) and are_apart(boxes)
+      if width > 820 and height <= 520 {
+        expect boxes.all(box => boxes.all(other => are_level(box, other)))
       }
     }
   }
@@ -382,7 +364,6 @@ test "in any window, the dock's parts fit and keep apart, and share a row if it'
 test "the longest news of a thaw fits the dock, which keeps to the lower half of the window" {
   set_time_limit(8m)
   tab = open_forest()
-  wait(200ms)
   pause_in(tab, 2075)
   thaw_next_winter(tab, 0, 9)
   expect tab.is_visible(
@@ -396,14 +377,13 @@ test "the longest news of a thaw fits the dock, which keeps to the lower half of
     (news, dock) = (tab.bounding_box(css(".news")), tab.bounding_box(css(".dock")))
     expect news.y >= dock.y >= F64(height) / 2.0
     expect not tab.overflows_horizontally(css(".dock, .news, .time"))
-    expect not tab.bounding_boxes(css(".time, .future")).any(box => box.overlaps(news))
+    expect is_clear_of(news, tab.bounding_boxes(css(".time, .future")))
   }
 }
 
 test "snow falls in winter, but not where there's a thaw" {
   set_time_limit(8m)
   tab = open_forest()
-  wait(200ms)
   point_at(tab, -88.0, -20.0)
   tab.pointer_down()
   point_at(tab, -10.0, -20.0)
@@ -415,7 +395,6 @@ test "snow falls in winter, but not where there's a thaw" {
 test "a cold summer's frost and rain are over the grove that's kept down" {
   set_time_limit(8m)
   tab = open_forest()
-  wait(200ms)
   while not tab.has_text(css(".news"), "Cold soil") {
     tab.press("n")
     wait(100ms)
@@ -438,7 +417,7 @@ test "a cold summer's frost and rain are over the grove that's kept down" {
   // Only these two trunks are free of the thirteen-year kind's pale skins, which look like rain.
   expect flakes_against_trunks(tab, 1, trunks: 1) >= 2
   expect flakes_against_trunks(tab, 0, trunks: 1) == 0
-  point_at(tab, F64(land.grove_x(1)), -20.0)
+  point_at_trunk(tab, 1)
   expect tab.texts(css(".counts > *")) == ["Hickory", "10,000 at 17 of 17"]
 }
 
@@ -465,7 +444,6 @@ fn lit_roots(tab: BrowserTab) -> List<Int> {
 test "a thaw lights up its own root alone, and the next spring lights up all ten" {
   set_time_limit(8m)
   tab = open_forest()
-  wait(200ms)
   point_at(tab, 30.0, -20.0)
   tab.pointer_down()
   tab.pointer_up()

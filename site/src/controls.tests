@@ -1,16 +1,14 @@
 import test_tabs { BrowserTab, becomes_true, css, role, wait }
-import ./looking {
-  color_at, is_mint, is_orange, is_red, look_after, open_forest, pause_in, point_at,
-  thaw_next_winter, year_shown,
+import ./testing/browsing {
+  brush, open_forest, pause_in, point_at, start_over, thaw_next_winter, year_shown,
 }
-import ./scene/land
+import ./testing/looking { color_at, is_mint, is_orange, is_red, look_after }
 
 with test_tabs
 
 test "the buttons pause, skip to the next brood, and speed through the years" {
   set_time_limit(8m)
   tab = open_forest()
-  wait(200ms)
   tab.click("Wild weather")
   tab.click("Pause")
   wait(3s)
@@ -30,7 +28,6 @@ test "a pinch zooms in until the nymphs' red eyes show, and neither it nor a pan
   set_time_limit(8m)
   tab = open_forest()
   canvas = css("canvas")
-  wait(200ms)
   tab.click("Pause")
   tab.finger_down(canvas, 750.0, 340.0)
   tab.finger_down(canvas, 758.0, 340.0, 2)
@@ -55,15 +52,12 @@ test "a pinch zooms in until the nymphs' red eyes show, and neither it nor a pan
 test "the keys aim, thaw and zoom, and a new forest undoes it all" {
   set_time_limit(8m)
   tab = open_forest()
-  wait(200ms)
   for key in ["1", "[", "[", "t", "]", "t", "+"] { tab.press(key) }
   wait(1s)
   expect tab.has_text(css(".news"), "Your thaw wakes 2 groves") and not tab.is_disabled("Show all")
   expect tab.texts(css(".counts strong")) == ["Elm"]
 
-  tab.click("How it works")
-  tab.click("Start a new forest")
-  tab.click("Start over")
+  start_over(tab)
   wait(500ms)
   expect year_shown(tab) == 2072 and tab.texts(css(".numerals")) == ["X", "XIX"]
 }
@@ -71,7 +65,6 @@ test "the keys aim, thaw and zoom, and a new forest undoes it all" {
 test "the help asks before it starts a new forest, and keeping this one changes nothing" {
   set_time_limit(8m)
   tab = open_forest()
-  wait(200ms)
   thaw_next_winter(tab, 0, 2)
   wait(2s)
   tab.click("How it works")
@@ -101,7 +94,6 @@ test "the help asks before it starts a new forest, and keeping this one changes 
 test "the help explains remnants, the outlook and taking back, and lists the U key" {
   set_time_limit(8m)
   tab = open_forest()
-  wait(200ms)
   tab.click("How it works")
   expect tab.has_text(
     css(".help"),
@@ -115,7 +107,6 @@ test "the help explains remnants, the outlook and taking back, and lists the U k
 test "the keys still zoom after a button has been pressed" {
   set_time_limit(8m)
   tab = open_forest()
-  wait(200ms)
   tab.click("Pause")
   tab.press("+")
   expect not tab.is_disabled("Show all")
@@ -132,9 +123,7 @@ fn nymphs_across(tab: BrowserTab) -> Int {
 
 test "each of four presses of Zoom in shows nymphs, and the last is near enough for their eyes" {
   set_time_limit(8m)
-  tab = open_forest()
-  tab.resize(1280, 760)
-  wait(200ms)
+  tab = open_forest(width: 1280, height: 760)
   tab.click("Pause")
   wait(2s)
   home = ruler_x(tab)
@@ -157,7 +146,7 @@ test "the + key heads for the nymphs too, unless the view was moved, even before
   tab = open_forest()
 
   // By now Brood X has left its burrows.
-  wait(4s)
+  wait(3800ms)
   tab.press("+")
   if is_moved {
     for _ in 0..10 { tab.press("up") }
@@ -173,7 +162,6 @@ test "the + key heads for the nymphs too, unless the view was moved, even before
 test "the keys work wherever Tab has left the focus" {
   set_time_limit(8m)
   tab = open_forest()
-  wait(200ms)
   home = ruler_x(tab)
   for _ in 0..20 {
     tab.press("tab")
@@ -206,7 +194,6 @@ fn tips_by_keyboard(tab: BrowserTab) -> Set<Text> {
 test "Tab tells when each brood in the chart is due, and how large it is" {
   set_time_limit(8m)
   tab = open_forest()
-  wait(200ms)
   tab.press("1")
   tips = tips_by_keyboard(tab)
   expect tips.has("Brood X: 60,000 in 2072. The birds will eat 6,000. Lasts.")
@@ -216,7 +203,6 @@ test "Tab tells when each brood in the chart is due, and how large it is" {
 test "whatever has a tooltip can have the focus, and a bar keeps it as the years go by" {
   set_time_limit(8m)
   tab = open_forest()
-  wait(200ms)
   expect tab.count(css("[data-tip], .forecast li")) >= 2
   expect tab.count(css(":is([data-tip], .forecast li):not(button, [tabindex='0'])")) == 0
 
@@ -232,14 +218,12 @@ const ruinous_strokes = [(4, 8), (4, 5), (4, 5), (5, 8), (4, 5), (6, 7), (1, 6),
 
 fn open_shattered_forest() -> BrowserTab {
   tab = open_forest()
-  wait(200ms)
   tab.click("Wild weather")
   for (first, last) in ruinous_strokes {
-    point_at(tab, F64(land.grove_x(first)), -20.0)
-    tab.pointer_down()
-    point_at(tab, F64(land.grove_x(last)), -20.0)
-    tab.pointer_up()
-    wait(3200ms)
+    brush(tab, first, last)
+
+    // By then the thaw's winter is over, so the next stroke falls in another.
+    wait(2200ms)
   }
 
   tab
@@ -309,7 +293,6 @@ test "on every frame, the page either has a next brood or offers a new forest, a
 test "the next brood can be skipped to while every cicada is up in the trees" {
   set_time_limit(8m)
   tab = open_forest()
-  wait(200ms)
   for _ in 0..2 {
     tab.click("Next brood")
     wait(1500ms)
@@ -323,7 +306,6 @@ test "the next brood can be skipped to while every cicada is up in the trees" {
 test "the wheel zooms, and pointing at a grove lights it" {
   set_time_limit(8m)
   tab = open_forest()
-  wait(200ms)
   tab.click("Pause")
   look_after(tab, 200ms)
   unlit = color_at(tab, 33.0, -26.0)
@@ -354,7 +336,6 @@ fn is_cold_summer(news: Str) -> Bool { news.contains("Cold soil") }
 test "wild weather comes by itself, and stops when it's switched off" {
   set_time_limit(8m)
   tab = open_forest()
-  wait(200ms)
   expect tab.is_checked("Wild weather")
   tab.click("Centuries")
   wild = news_for(tab, 250)
@@ -372,7 +353,6 @@ test "the switch cancels this year's cold summer, even if it's back on before th
   set_time_limit(8m)
   flips = each(0, 1, 2)
   tab = open_forest()
-  wait(200ms)
   pause_in(tab, 2191)
   for _ in 0..flips { tab.click("Wild weather") }
   tab.click("Years")
@@ -385,7 +365,6 @@ test "a stroke holds the year at midwinter, and lets go however it ends" {
   is_interrupted = each(true, false)
   tab = open_forest()
   canvas = css("canvas")
-  wait(200ms)
   if is_interrupted {
     tab.finger_down(canvas, 140.0, 150.0)
     tab.finger_move(canvas, 220.0, 150.0)

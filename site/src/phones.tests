@@ -1,10 +1,12 @@
 import shading { vec2 }
 import test_tabs { BoundingBox, BrowserTab, css, wait }
-import ./looking {
-  is_mint, is_orange, look_after, open_forest, pause_in, thaw_next_winter, unfold_chart,
-}
 import ./scene/calendar
 import ./scene/land
+import ./testing/boxes {
+  bottom_edge, is_between_sides, is_clear_of, is_inside, right_edge, window_box,
+}
+import ./testing/browsing { open_forest, pause_in, thaw_next_winter, unfold_chart }
+import ./testing/looking { is_mint, is_orange, look_after }
 import ./viewport { Viewport }
 
 with test_tabs
@@ -12,7 +14,6 @@ with test_tabs
 // Opens a forest with wild weather off, and pauses it in the spring of 2072.
 fn open_on_phone(width: Int, height: Int) -> BrowserTab {
   tab = open_forest(has_touch_screen: true, width: width, height: height)
-  wait(200ms)
   for label in ["Wild weather", "Pause"] { tab.tap(label) }
   tab
 }
@@ -30,12 +31,12 @@ fn band_of(view: Viewport) -> BoundingBox {
 
 // A panel's box has all of its words, its controls and its dimming.
 fn is_clear(tab: BrowserTab, box: BoundingBox) -> Bool {
-  not tab.bounding_boxes(css(".masthead, .dock, .dock *")).any(part => part.overlaps(box))
+  is_clear_of(box, tab.bounding_boxes(css(".masthead, .dock, .dock *")))
 }
 
 fn is_date_clear(tab: BrowserTab) -> Bool {
   dock = tab.bounding_boxes(css(".dock, .dock *"))
-  tab.bounding_boxes(css(".date > *")).all(word => not dock.any(part => part.overlaps(word)))
+  tab.bounding_boxes(css(".date > *")).all(word => is_clear_of(word, dock))
 }
 
 test "a phone opens on stripes and a band of cicadas, and a thaw's news leaves the date clear" {
@@ -76,7 +77,6 @@ test "where the chart is folded away, one tap shows it with its line, and anothe
   set_time_limit(8m)
   (width, height) = each((320, 568), (568, 320))
   tab = open_on_phone(width, height)
-  window = BoundingBox { x: 0.0, y: 0.0, width: F64(width), height: F64(height) }
   button = tab.bounding_box("Chart")
   for is_shown in [false, true, false] {
     expect tab.is_visible("The birds can eat 6,000") == is_shown
@@ -86,22 +86,19 @@ test "where the chart is folded away, one tap shows it with its line, and anothe
     // It stays under the finger, though the look shrinks a pressed button very slightly.
     expect tab.bounding_box("Chart").x.is_near(button.x, 0.5)
     expect tab.bounding_box("Chart").y.is_near(button.y, 0.5)
-    expect tab.bounding_boxes(css(".dock *")).all(part => is_within(part, window))
+    expect tab.bounding_boxes(css(".dock *"))
+      .all(part => is_inside(part, window_box(width, height)))
     tab.tap("Chart")
   }
-}
-
-fn is_within(inner: BoundingBox, outer: BoundingBox) -> Bool {
-  outer.x <= inner.x + 0.5 and inner.x + inner.width <= outer.x + outer.width + 0.5
 }
 
 // Whether all of the almanac's columns are in view, with nothing in them cut off.
 fn is_table_whole(tab: BrowserTab) -> Bool {
   frame = tab.bounding_box(css("dialog"))
   columns = tab.bounding_boxes(css("dialog th"))
-  columns.all(column => is_within(column, frame))
+  columns.all(column => is_between_sides(column, frame))
     and tab.bounding_boxes(css("dialog th span"))
-      .all(label => columns.any(column => is_within(label, column)))
+      .all(label => columns.any(column => is_between_sides(label, column)))
     and not tab.overflows_horizontally(css("dialog, dialog :is(:has(table), th span, td)"))
 }
 
@@ -126,7 +123,6 @@ const heights = [320, 389, 390, 479, 480, 520, 521, 568, 600, 601, 819, 820, 108
 test "every window from a phone's up opens with its trunks and a band of its roots clear" {
   set_time_limit(8m)
   tab = open_forest(has_touch_screen: each(false, true))
-  wait(200ms)
   tab.press("1")
   var hidden = List<(Int, Int)>()
   for width in widths {
@@ -136,10 +132,10 @@ test "every window from a phone's up opens with its trunks and a band of its roo
       view = Viewport.new(F64(width), F64(height))
       band = band_of(view)
       (from, to) =
-        (view.place_at(band.x, band.y), view.place_at(band.x + band.width, band.y + band.height))
+        (view.place_at(band.x, band.y), view.place_at(right_edge(band), bottom_edge(band)))
       is_in_roots = from.x > -95 and to.x < 95 and to.y < 40
       top = view.pixel_of(vec2(0, calendar.year_y(99))).1
-      with_trunks = BoundingBox { ..band, y: top, height: band.y + band.height - top }
+      with_trunks = BoundingBox { ..band, y: top, height: bottom_edge(band) - top }
       if not is_in_roots or not is_clear(tab, with_trunks) { hidden.push((width, height)) }
     }
   }
@@ -151,7 +147,6 @@ test "every window from a phone's up opens with its trunks and a band of its roo
 test "long news and a crowded chart never cover the date" {
   set_time_limit(8m)
   tab = open_forest(has_touch_screen: true)
-  wait(200ms)
   for first in [6, 7, 8, 0] { thaw_next_winter(tab, first, 9) }
   expect tab.has_text(css(".news"), "already due")
   unfold_chart(tab)
@@ -165,7 +160,6 @@ test "long news and a crowded chart never cover the date" {
 test "in any window, however it's sorted, the almanac's table is whole" {
   set_time_limit(8m)
   tab = open_forest(has_touch_screen: each(false, true))
-  wait(200ms)
   for _ in 0..4 { thaw_next_winter(tab, 7, 9) }
   pause_in(tab, 2090)
   tab.click("Almanac")

@@ -1,5 +1,6 @@
 import test_tabs { BoundingBox, BrowserTab, css, wait }
-import ./looking { open_calm_forest, outlook_shown }
+import ./testing/boxes { is_clear_of, middle_of }
+import ./testing/browsing { open_calm_forest, outlook_shown }
 
 with test_tabs
 
@@ -9,18 +10,11 @@ fn is_untouched(tab: BrowserTab) -> Bool {
   tab.texts(css(".date > *")) == ["2072", "spring"] and tab.is_disabled("Take back")
 }
 
-fn open_on_desktop() -> BrowserTab {
-  tab = open_calm_forest()
-  tab.resize(1280, 760)
-  wait(100ms)
-  tab
-}
-
 test "a click on the words thaws nothing, and one on the oak's trunk does" {
   set_time_limit(8m)
-  tab = open_on_desktop()
+  tab = open_calm_forest(width: 1280, height: 760)
   for words in ["h1", ".date strong", ".news", ".hint", "figcaption", ".prospects"] {
-    (x, y) = middle(tab.bounding_box(css(words)))
+    (x, y) = middle_of(tab.bounding_box(css(words)))
     make(tab, :click, x, y)
     expect (words, is_untouched(tab)) == (words, true)
   }
@@ -33,7 +27,7 @@ test "a click on the words thaws nothing, and one on the oak's trunk does" {
 
 test "a double click on a button that closes a dialog thaws nothing" {
   set_time_limit(8m)
-  tab = open_on_desktop()
+  tab = open_calm_forest(width: 1280, height: 760)
   for opener in ["Almanac", "How it works"] {
     tab.click(opener)
     tab.double_click("Close")
@@ -62,8 +56,6 @@ fn make(tab: BrowserTab, gesture: Gesture, x: F64, y: F64) {
   }
 }
 
-fn middle(box: BoundingBox) -> (F64, F64) { (box.x + box.width / 2.0, box.y + box.height / 2.0) }
-
 test "no press that begins on any part of a panel thaws anything" {
   set_time_limit(8m)
   (width, height) = each((1280, 760), (390, 844))
@@ -73,9 +65,9 @@ test "no press that begins on any part of a panel thaws anything" {
   controls = tab.bounding_boxes(css("button, label, .forecast li"))
 
   // The controls take their own presses.
-  spots = tab.bounding_boxes(css(".masthead *, .dock *")).map(middle).filter(((x, y)) => {
+  spots = tab.bounding_boxes(css(".masthead *, .dock *")).map(middle_of).filter(((x, y)) => {
     fingertip = BoundingBox { x: x - 4.0, y: y - 4.0, width: 8.0, height: 8.0 }
-    not controls.any(control => control.overlaps(fingertip))
+    is_clear_of(fingertip, controls)
   })
 
   expect spots.size >= 12
@@ -88,8 +80,8 @@ test "no press that begins on any part of a panel thaws anything" {
 test "any press on the sky, the ruler or the soil thaws, even between the panels' words" {
   set_time_limit(8m)
   gesture = each(Gesture.all)
-  tab = open_on_desktop()
-  for (x, y) in [(400.0, 25.0), middle(tab.bounding_box(css(".ruler strong"))), (200.0, 635.0)] {
+  tab = open_calm_forest(width: 1280, height: 760)
+  for (x, y) in [(400.0, 25.0), middle_of(tab.bounding_box(css(".ruler strong"))), (200.0, 635.0)] {
     make(tab, gesture, x, y)
     wait(700ms)
     expect tab.has_text(css(".news"), "2073: Your thaw wakes")
@@ -101,8 +93,8 @@ test "any press on the sky, the ruler or the soil thaws, even between the panels
 
 test "a stroke crosses the words, and a pinch that has a finger on them only zooms" {
   set_time_limit(8m)
-  (tab, canvas) = (open_on_desktop(), css("canvas"))
-  (x, y) = middle(tab.bounding_box(css(".prospects")))
+  (tab, canvas) = (open_calm_forest(width: 1280, height: 760), css("canvas"))
+  (x, y) = middle_of(tab.bounding_box(css(".prospects")))
   tab.finger_down(canvas, x, y)
   tab.finger_down(canvas, x, 350.0, 2)
   tab.finger_move(canvas, x, 200.0, 2)
@@ -120,7 +112,7 @@ test "a stroke crosses the words, and a pinch that has a finger on them only zoo
 
 fn double_tap(tab: BrowserTab, label: Str) {
   tab.focus(label)
-  (x, y) = middle(tab.bounding_box(label))
+  (x, y) = middle_of(tab.bounding_box(label))
   tab.tap(label)
   wait(150ms)
   tab.finger_down(css("html"), x + 3.0, y)
@@ -143,9 +135,9 @@ test "whatever closes a dialog, the second click or tap does nothing to what was
 
 test "a moment after a dialog has closed, a press where its button was thaws again" {
   set_time_limit(8m)
-  tab = open_on_desktop()
+  tab = open_calm_forest(width: 1280, height: 760)
   for label in ["How it works", "Start a new forest"] { tab.click(label) }
-  (x, y) = middle(tab.bounding_box("Start over"))
+  (x, y) = middle_of(tab.bounding_box("Start over"))
   tab.click("Start over")
   wait(700ms)
   make(tab, each(Gesture.click, :tap), x, y)

@@ -1,6 +1,7 @@
 import test_tabs { css, wait }
-import ./looking { brush, open_calm_forest, outlook_shown, pause_in, tips_shown }
 import ./scene/calendar
+import ./testing/boxes { middle_x }
+import ./testing/browsing { brush, open_calm_forest, outlook_shown, pause_in, tips_shown }
 import ./testing/running { outlook_of, run_until, stroke, tips_of }
 import ./world { World }
 
@@ -27,7 +28,7 @@ test "the ash's thaw dooms two broods within three summers each" with test_tabs 
   ) == ["Brood IX: 5,000 in 2088", "Brood IX: 1,407 in 2105", "Brood IX: 396 in 2122"]
   (cross, last) =
     (tab.bounding_box(css("{row} .cross")), tab.bounding_boxes(css("{row} .hollow"))[2])
-  expect (cross.x + cross.width / 2.0).is_near(last.x + last.width / 2.0, 0.5)
+  expect middle_x(cross).is_near(middle_x(last), 0.5)
 }
 
 test "a remnant is shaded to its top, comes up, is eaten whole and is recorded" with test_tabs {

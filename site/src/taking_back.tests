@@ -1,7 +1,10 @@
 import test_tabs { BrowserTab, becomes_true, css, wait }
-import ./looking {
-  brightness, brush, colors_around, is_blue, is_mint, is_orange, look_after, open_calm_forest,
-  open_forest, outlook_shown, pause_in, point_at, stripe, thaw_next_winter, tips_shown, year_shown,
+import ./testing/browsing {
+  brush, open_calm_forest, open_forest, outlook_shown, pause_in, point_at, start_over,
+  thaw_next_winter, tips_shown, year_shown,
+}
+import ./testing/looking {
+  brightness, colors_around, is_blue, is_mint, is_orange, look_after, stripe,
 }
 
 with test_tabs
@@ -140,7 +143,7 @@ test "nothing is taken back while a stroke is held or waiting, or once there's a
   expect tab.has_text(css(".news"), "2074: Your thaw wakes") and tab.is_enabled("Take back")
   expect tab.texts(css("[aria-pressed=true]")) == ["Years"]
 
-  for label in ["How it works", "Start a new forest", "Start over"] { tab.click(label) }
+  start_over(tab)
   wait(500ms)
   expect tab.is_disabled("Take back") and outlook_shown(tab) == "2 of 2."
 }
@@ -151,7 +154,6 @@ test "the year begins afresh under the switch as it stood at the press, whatever
   (steps, is_cold) =
     each((["Wild weather", "Take back"], true), (["Take back", "Wild weather"], false))
   tab = open_forest()
-  wait(200ms)
   pause_in(tab, 2191)
   brush(tab, 9, 9)
   tab.click("Wild weather")
@@ -166,7 +168,6 @@ test "the year begins afresh under the switch as it stood at the press, whatever
 test "a stroke on a grove that a freak thaw has just woken is taken back to its own winter" {
   set_time_limit(8m)
   tab = open_forest()
-  wait(200ms)
   thaw_next_winter(tab, 0, 2)
   pause_in(tab, 2204)
   tab.press("3")

@@ -1,5 +1,6 @@
 import test_tabs { css, wait }
-import ../looking {
+import ../testing/boxes { are_apart, is_inside, window_box }
+import ../testing/browsing {
   brush, open_calm_forest, open_forest, outlook_shown, pause_in, thaw_next_winter, unfold_chart,
 }
 
@@ -32,7 +33,6 @@ test "the line names the brood that the beech's thaw dooms, until it has died ou
 test "with a crowded chart, the dock's parts fit the window, and the buttons share a row" {
   set_time_limit(8m)
   tab = open_forest(has_touch_screen: each(false, true))
-  wait(200ms)
   unfold_chart(tab)
   for first in [6, 7, 8] { thaw_next_winter(tab, first, 9) }
   for (width, height) in [
@@ -41,12 +41,7 @@ test "with a crowded chart, the dock's parts fit the window, and the buttons sha
   ] {
     tab.resize(width, height)
     boxes = tab.bounding_boxes(css(".time, .story, .forecast ol, .forecast figcaption, .prospects"))
-    for at, box in boxes {
-      expect box.x >= 0.0 and box.x + box.width <= F64(width)
-      expect box.y >= 0.0 and box.y + box.height <= F64(height)
-      expect not boxes[..at].any(other => other.overlaps(box))
-    }
-
+    expect boxes.all(box => is_inside(box, window_box(width, height))) and are_apart(boxes)
     expect not tab.overflows_horizontally(css(".dock, .time, .prospects"))
     expect tab.bounding_box("Take back").y.is_near(tab.bounding_box("Next brood").y, 2.0)
   }

@@ -1,23 +1,15 @@
 import random
 import test_tabs { BoundingBox, BrowserTab, css, role, wait }
-import ../looking {
+import ../testing/boxes { bottom_edge, is_clear_of, is_inside, right_edge, window_box, with_margin }
+import ../testing/browsing {
   brush, open_calm_forest, open_forest, pause_in, thaw_next_winter, tips_shown, unfold_chart,
   year_shown,
 }
 
 with test_tabs
 
-// Things that are less than a pixel apart count as touching.
-fn touches(one: BoundingBox, other: BoundingBox) -> Bool {
-  other.overlaps(BoundingBox {
-    x: one.x - 1.0,
-    y: one.y - 1.0,
-    width: one.width + 2.0,
-    height: one.height + 2.0,
-  })
-}
-
-// What's wrong with the numerals, as the browser has laid them out.
+// What's wrong with the numerals, as the browser has laid them out. Two that are less than a pixel
+// apart count as touching.
 fn clashes(tab: BrowserTab) -> List<Text> {
   numerals = css(".numerals > span")
   (names, boxes) = (tab.texts(numerals), tab.bounding_boxes(numerals))
@@ -25,8 +17,11 @@ fn clashes(tab: BrowserTab) -> List<Text> {
   line = BoundingBox { ..tab.bounding_box(css(".appetite")), height: 1.0 }
   var found = List<Text>()
   for at, box in boxes {
-    if boxes[..at].any(other => touches(box, other)) { found.push("{names[at]} touches a numeral") }
-    if bars.any(bar => box.overlaps(bar)) { found.push("{names[at]} is over a bar") }
+    if not is_clear_of(with_margin(box, 1.0), boxes[..at]) {
+      found.push("{names[at]} touches a numeral")
+    }
+
+    if not is_clear_of(box, bars) { found.push("{names[at]} is over a bar") }
     if box.overlaps(line) { found.push("{names[at]} is struck through") }
   }
 
@@ -36,7 +31,6 @@ fn clashes(tab: BrowserTab) -> List<Text> {
 test "after three strokes, all seven numerals can be read, and each bar has its tooltip" {
   set_time_limit(8m)
   tab = open_forest()
-  wait(200ms)
   for first in [6, 7, 8] { thaw_next_winter(tab, first, 9) }
   for (width, height) in [(1280, 760), (390, 844)] {
     tab.resize(width, height)
@@ -68,7 +62,6 @@ test "whatever the strokes and the window, every brood has a numeral that's clea
   set_time_limit(8m)
   var rng = random.new(each(1, 2, 3))
   tab = open_forest()
-  wait(200ms)
   unfold_chart(tab)
   for _ in 0..14 {
     (from, to) = (rng.below(10), rng.below(10))
@@ -80,10 +73,7 @@ test "whatever the strokes and the window, every brood has a numeral that's clea
       boxes = tab.bounding_boxes(css(".numerals > span"))
       words = tab.bounding_boxes(css(".time, .story, .forecast figcaption, .prospects"))
       expect boxes.size == tab.count(css(".forecast .swatch"))
-      for box in boxes {
-        expect box.x >= 0.0 and box.x + box.width <= F64(width) and box.y >= 0.0
-        expect not words.any(other => box.overlaps(other))
-      }
+      expect boxes.all(box => is_inside(box, window_box(width, height)) and is_clear_of(box, words))
     }
 
     tab.resize(824, 496)
@@ -97,7 +87,7 @@ fn is_shaded_to(tab: BrowserTab, eaten: [Int], appetite: Int) -> Bool {
   shades.size == eaten.size and List.filled_by(eaten.size, at => at).all(at => {
     (shade, bar) = (shades[at], bars[at])
     shade.height.is_near(line.height * (F64(eaten[at]) / F64(appetite)).sqrt(), 0.1)
-      and (shade.y + shade.height).is_near(bar.y + bar.height, 0.1)
+      and bottom_edge(shade).is_near(bottom_edge(bar), 0.1)
       and (shade.x, shade.width) == (bar.x, bar.width)
   })
 }
@@ -203,8 +193,8 @@ test "a bar's tooltip stays under the pointer through a key or a click, until Es
 
 // Whether enough of a brood's part of a bar is under the shading for that to be seen.
 fn bears(part: BoundingBox, shade: BoundingBox) -> Bool {
-  width = min(part.x + part.width, shade.x + shade.width) - max(part.x, shade.x)
-  height = min(part.y + part.height, shade.y + shade.height) - max(part.y, shade.y)
+  width = min(right_edge(part), right_edge(shade)) - max(part.x, shade.x)
+  height = min(bottom_edge(part), bottom_edge(shade)) - max(part.y, shade.y)
   width > 1.9 and height > 1.9
 }
 

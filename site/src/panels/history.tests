@@ -1,9 +1,8 @@
-import test_tabs { BoundingBox, BrowserTab, css, role, wait }
-import ../looking { brush, open_calm_forest, open_forest, pause_in, year_shown }
+import test_tabs { BrowserTab, css, role, wait }
+import ../testing/boxes { is_inside, middle_x, window_box }
+import ../testing/browsing { brush, open_calm_forest, open_forest, pause_in, year_shown }
 
 with test_tabs
-
-fn middle(box: BoundingBox) -> F64 { box.x + box.width / 2.0 }
 
 fn spot(tip: Str) -> Text { css(".history [aria-label='{tip}']") }
 
@@ -11,9 +10,10 @@ fn spot(tip: Str) -> Text { css(".history [aria-label='{tip}']") }
 fn years_of(tab: BrowserTab, selector: Str) -> List<Int> {
   (years, labels) = (tab.texts(css(".years span")), tab.bounding_boxes(css(".years span")))
   first = years[0].to_float() else panic("a year isn't a number")
-  year_width = (middle(labels[1]) - middle(labels[0])) / 50.0
-  tab.bounding_boxes(css(selector))
-    .map(box => (first + (middle(box) - middle(labels[0])) / year_width).round().to_int_clamped())
+  year_width = (middle_x(labels[1]) - middle_x(labels[0])) / 50.0
+  tab.bounding_boxes(css(selector)).map(
+    box => (first + (middle_x(box) - middle_x(labels[0])) / year_width).round().to_int_clamped()
+  )
 }
 
 // Rows are counted from 1, after the heading.
@@ -61,7 +61,6 @@ test "the picture shows the past, the thaw and how the broods that it split off 
 test "the picture marks wild weather, and holds still while the centuries go by" {
   set_time_limit(8m)
   tab = open_forest()
-  wait(200ms)
   pause_in(tab, 2225)
   tab.press("4")
   tab.click("Almanac")
@@ -76,13 +75,6 @@ test "the picture marks wild weather, and holds still while the centuries go by"
     == shown
 }
 
-fn is_inside(inner: BoundingBox, outer: BoundingBox) -> Bool {
-  outer.x <= inner.x
-    and inner.x + inner.width <= outer.x + outer.width
-    and outer.y <= inner.y
-    and inner.y + inner.height <= outer.y + outer.height
-}
-
 test "on a phone the picture opens at this year, scrolls under its labels, and answers a tap" {
   set_time_limit(8m)
   tab = open_calm_forest()
@@ -92,10 +84,7 @@ test "on a phone the picture opens at this year, scrolls under its labels, and a
     tab.resize(width, height)
     tab.click("Almanac")
     wait(200ms)
-    (window, frame) = (
-      BoundingBox { x: 0.0, y: 0.0, width: F64(width), height: F64(height) },
-      tab.bounding_box(css(".history")),
-    )
+    (window, frame) = (window_box(width, height), tab.bounding_box(css(".history")))
     expect is_inside(tab.bounding_box(role(:dialog)), window) and is_inside(frame, window)
     expect is_inside(tab.bounding_box(css(".history strong")), frame)
     expect not tab.overflows_horizontally(css(".lineage b, .legend"))
