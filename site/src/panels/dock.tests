@@ -1,7 +1,7 @@
-import test_tabs { css, wait }
-import ../testing/boxes { are_apart, is_inside, window_box }
+import test_tabs { BrowserTab, css, wait }
 import ../testing/browsing {
-  brush, open_calm_forest, open_forest, outlook_shown, pause_in, thaw_next_winter, unfold_chart,
+  brush, open_calm_forest, open_forest, outlook_shown, pause_in, point_at, point_at_trunk,
+  tips_shown,
 }
 
 with test_tabs
@@ -28,21 +28,71 @@ test "the line names the brood that the beech's thaw dooms, until it has died ou
   expect outlook_shown(tab) == "2 of 2."
 }
 
-// A touch screen's buttons are larger. These sizes are on both sides of each at which "Take back"
-// loses its words.
-test "with a crowded chart, the dock's parts fit the window, and the buttons share a row" {
+test "the forecast and a grove's counts follow a thaw" {
   set_time_limit(8m)
-  tab = open_forest(has_touch_screen: each(false, true))
-  unfold_chart(tab)
-  for first in [6, 7, 8] { thaw_next_winter(tab, first, 9) }
-  for (width, height) in [
-    (320, 568), (385, 700), (386, 700), (568, 320), (640, 360), (641, 360), (844, 390), (1000, 400),
-    (1001, 400), (1280, 760),
-  ] {
-    tab.resize(width, height)
-    boxes = tab.bounding_boxes(css(".time, .story, .forecast ol, .forecast figcaption, .prospects"))
-    expect boxes.all(box => is_inside(box, window_box(width, height))) and are_apart(boxes)
-    expect not tab.overflows_horizontally(css(".dock, .time, .prospects"))
-    expect tab.bounding_box("Take back").y.is_near(tab.bounding_box("Next brood").y, 2.0)
+  tab = open_forest()
+  tab.click("Wild weather")
+  tab.click("Pause")
+  expect tab.texts(css(".numerals")) == ["X", "XIX"]
+  expect tab.is_visible("The birds can eat 6,000")
+
+  // Brood X is ten times the birds' appetite, and heights go by the square root.
+  (bar, line) =
+    (tab.bounding_box(css(".forecast li:first-child .bar")), tab.bounding_box(css(".appetite")))
+  expect 2.9 < bar.height / line.height < 3.3
+  expect tab.is_visible("Drag across some trees to give them a false spring.")
+
+  point_at(tab, -10.0, -20.0)
+  tab.pointer_down()
+  tab.pointer_up()
+  wait(2s)
+  expect tab.is_visible(
+    "2073: Your thaw wakes 1 grove, and 10,000 cicadas count a year that never was."
+  )
+  expect tab.texts(css(".counts > *")) == ["Elm", "7,000 at 1 of 17", "3,000 at 10 of 13"]
+  expect tab.is_visible("The birds can eat 8,250")
+  expect tips_shown(tab) == [
+    "Brood XVIII: 3,000 in 2075. The birds will eat 2,625. Dies out in 2101.",
+    "Brood XIX: 37,000 in 2076. The birds will eat 7,200. Lasts.",
+    "Brood IX: 7,000 in 2088. The birds will eat 5,353. Dies out in 2139.",
+    "Brood X: 53,000 in 2089. The birds will eat 4,778. Lasts.",
+  ]
+}
+
+test "pointing at a grove shows its counts before any thaw, along with how to make one" {
+  set_time_limit(8m)
+  tab = open_forest()
+  point_at(tab, -10.0, -20.0)
+  expect tab.texts(css(".counts > *")) == ["Elm", "7,000 at 17 of 17", "3,000 at 9 of 13"]
+  expect tab.is_visible("Drag across some trees to give them a false spring.")
+}
+
+// The name of the grove whose counts are shown, and how many cicadas they add up to.
+fn grove_shown(tab: BrowserTab) -> (Text, Int) {
+  sizes =
+    tab.texts(css(".counts > span")).filter_map(text => text.cut(' ').0.replace(",", "").to_int())
+  (tab.texts(css(".counts > strong")).join(""), sizes.sum())
+}
+
+test "every grove that's aimed at shows its head count, by pointer or key, thaw or no thaw" {
+  set_time_limit(8m)
+  tab = open_forest()
+  tab.press("1")
+  names = [
+    "Oak", "Hickory", "Maple", "Beech", "Elm", "Cherry", "Ash", "Walnut", "Sweetgum", "Linden",
+  ]
+  for _ in 0..2 {
+    for grove in 0..10 {
+      point_at_trunk(tab, grove)
+      expect grove_shown(tab) == (names[grove], 10_000)
+    }
+
+    for grove in reverse 0..9 {
+      tab.press("[")
+      expect grove_shown(tab) == (names[grove], 10_000)
+    }
+
+    tab.press("t")
+    wait(1s)
   }
 }

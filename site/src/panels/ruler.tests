@@ -41,3 +41,11 @@ test "no label covers another in any year, however small the picture is" {
     expect boxes.all(box => is_inside(box, window_box(width, height))) and are_apart(boxes)
   }
 }
+
+test "the ruler's years stand level with their stripes" {
+  set_time_limit(8m)
+  tab = open_forest()
+  expect tab.texts(css(".ruler span")) == ["2075", "2050", "2025", "2000"]
+  mark = tab.bounding_box(css(".ruler span", text: "2050"))
+  expect (middle_y(mark) - (64.0 - 13.6) * 4.0).abs() < 1.0
+}

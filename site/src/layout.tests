@@ -1,9 +1,11 @@
+// How style.css lays the panels out, in windows of every size.
 import shading { vec2 }
 import test_tabs { BoundingBox, BrowserTab, css, wait }
 import ./scene/calendar
 import ./scene/land
 import ./testing/boxes {
-  bottom_edge, is_between_sides, is_clear_of, is_inside, right_edge, window_box,
+  are_apart, are_level, bottom_edge, is_between_sides, is_clear_of, is_inside, right_edge,
+  window_box,
 }
 import ./testing/browsing { open_forest, pause_in, thaw_next_winter, unfold_chart }
 import ./testing/looking { is_mint, is_orange, look_after }
@@ -171,5 +173,81 @@ test "in any window, however it's sorted, the almanac's table is whole" {
     }
 
     tab.click(heading)
+  }
+}
+
+test "the panels fit on a phone, whichever way it's held" {
+  set_time_limit(8m)
+  (width, height) = each((390, 800), (800, 390))
+  tab = open_forest()
+  unfold_chart(tab)
+  tab.resize(width, height)
+  wait(300ms)
+  for part in [".tools", ".date", ".time", ".story", ".forecast", ".prospects"] {
+    expect is_inside(tab.bounding_box(css(part)), window_box(width, height))
+  }
+}
+
+test "in a short, wide window the news is between the controls and the chart" {
+  set_time_limit(8m)
+  tab = open_forest(width: 1400, height: 400)
+  wait(100ms)
+  (story, chart) = (tab.bounding_box(css(".story")), tab.bounding_box(css(".forecast")))
+  expect right_edge(story) <= chart.x
+}
+
+// These sizes are on both sides of each one at which style.css changes the layout.
+test "in any window, the dock's parts fit and keep apart, and share a row if it's short and wide" {
+  set_time_limit(8m)
+  tab = open_forest()
+  unfold_chart(tab)
+  for width in [640, 641, 820, 821, 1100, 1101, 1920] {
+    for height in [400, 520, 521, 1080] {
+      tab.resize(width, height)
+      boxes = [".time", ".story", ".future"].map(part => tab.bounding_box(css(part)))
+      expect boxes.all(box => is_inside(box, window_box(width, height))) and are_apart(boxes)
+      if width > 820 and height <= 520 {
+        expect boxes.all(box => boxes.all(other => are_level(box, other)))
+      }
+    }
+  }
+}
+
+// A touch screen's buttons are larger. These sizes are on both sides of each at which "Take back"
+// loses its words.
+test "with a crowded chart, the dock's parts fit the window, and the buttons share a row" {
+  set_time_limit(8m)
+  tab = open_forest(has_touch_screen: each(false, true))
+  unfold_chart(tab)
+  for first in [6, 7, 8] { thaw_next_winter(tab, first, 9) }
+  for (width, height) in [
+    (320, 568), (385, 700), (386, 700), (568, 320), (640, 360), (641, 360), (844, 390), (1000, 400),
+    (1001, 400), (1280, 760),
+  ] {
+    tab.resize(width, height)
+    boxes = tab.bounding_boxes(css(".time, .story, .forecast ol, .forecast figcaption, .prospects"))
+    expect boxes.all(box => is_inside(box, window_box(width, height))) and are_apart(boxes)
+    expect not tab.overflows_horizontally(css(".dock, .time, .prospects"))
+    expect tab.bounding_box("Take back").y.is_near(tab.bounding_box("Next brood").y, 2.0)
+  }
+}
+
+test "the longest news of a thaw fits the dock, which keeps to the lower half of the window" {
+  set_time_limit(8m)
+  tab = open_forest()
+  pause_in(tab, 2075)
+  thaw_next_winter(tab, 0, 9)
+  expect tab.is_visible(
+    "2076: Your thaw wakes 10 groves, and 100,000 cicadas count a year that never was. 40,000 of them were already due this summer, and can't come up any sooner."
+  )
+
+  for (width, height) in [
+    (390, 844), (641, 375), (820, 375), (821, 375), (641, 521), (1101, 521), (1280, 760),
+  ] {
+    tab.resize(width, height)
+    (news, dock) = (tab.bounding_box(css(".news")), tab.bounding_box(css(".dock")))
+    expect news.y >= dock.y >= F64(height) / 2.0
+    expect not tab.overflows_horizontally(css(".dock, .news, .time"))
+    expect is_clear_of(news, tab.bounding_boxes(css(".time, .future")))
   }
 }
