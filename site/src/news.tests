@@ -1,32 +1,21 @@
 import ./rules/root { Grove }
 import ./rules/weather { Weather }
-import ./testing/running { first_seed_where, run_until }
-import ./timeline { Pace }
-
-// All the news of the next few seconds, in frames of a tenth of a second.
-fn listen(edit timeline: Timeline, time: Duration, pace: Pace) -> List<Text> {
-  var heard = List<Text>()
-  for _ in 0..time / 100ms {
-    if of(timeline.advance(0.1, pace), timeline) is some(text) { heard.push(text) }
-  }
-
-  heard
-}
+import ./testing/running { first_seed_where, news_in, run_until, wild_forest_at }
 
 test "the news tells of a great brood, a thaw, and the small brood that it split off" {
   var timeline = Timeline.new(1)
   timeline.mark(3)
-  expect listen(edit timeline, 1s, :paused) == [
+  expect news_in(edit timeline, 1s, :paused) == [
     "2072: Brood X comes up, 60,000 strong. The birds are full after 6,000.",
     "2073: Your thaw wakes 1 grove, and 10,000 cicadas count a year that never was.",
   ]
-  expect listen(edit timeline, 1s, :centuries)[0]
+  expect news_in(edit timeline, 1s, :centuries)[0]
     == "2075: Brood XVIII comes up, 1,000 strong. The birds eat 875 of them."
 }
 
 test "the news tells when the two kinds meet" {
   var timeline = Timeline.new(1)
-  expect listen(edit timeline, 2s, :centuries).has(
+  expect news_in(edit timeline, 2s, :centuries).has(
     "2089: Brood X and Brood XIX come up together, 100,000 strong. The birds are full after 6,000."
   )
 }
@@ -34,7 +23,7 @@ test "the news tells when the two kinds meet" {
 test "in wild weather, each freak thaw and cold summer is told with its own numbers" {
   var timeline = Timeline.new(1)
   timeline.set_wild(true)
-  heard = listen(edit timeline, 60s, :centuries)
+  heard = news_in(edit timeline, 60s, :centuries)
   expect heard.any(text => text.contains("A freak thaw wakes"))
     and heard.any(text => text.contains("Cold soil keeps"))
   expect not heard.any(text => text.contains(" 0 groves"))
@@ -48,10 +37,10 @@ test "the news of a thaw counts only the cicadas that are under its groves" {
   // home.
   run_until(edit timeline, 2088.9, :centuries)
   timeline.mark(1)
-  expect listen(edit timeline, 1s, :paused)
+  expect news_in(edit timeline, 1s, :paused)
     == ["2089: Your thaw wakes 1 grove, and 9,000 cicadas count a year that never was."]
   timeline.mark(5)
-  expect listen(edit timeline, 1s, :paused) == [
+  expect news_in(edit timeline, 1s, :paused) == [
     "2089: Your thaw wakes 2 groves, and 19,000 cicadas count a year that never was. 10,000 of them were already due this summer, and can't come up any sooner.",
   ]
 }
@@ -70,7 +59,7 @@ test "the news of a cold summer counts those kept down, apart from those that ca
 
   due = timeline.forest.roots.map(root => root.burrows.count(burrow => burrow?.kind == :thirteen))
   expect (due[6] + due[7], due.sum()) == (12_251, 12_251 + 27_753)
-  expect listen(edit timeline, 1s, :centuries)[..2] == [
+  expect news_in(edit timeline, 1s, :centuries)[..2] == [
     "2102: Brood XIX comes up, 27,753 strong. The birds are full after 6,000. Cold soil keeps 12,251 down for another year.",
     "2103: Brood XX comes up, 12,251 strong. The birds eat 8,250 of them.",
   ]
@@ -79,7 +68,7 @@ test "the news of a cold summer counts those kept down, apart from those that ca
 test "the news says so when the birds eat a whole brood" {
   var timeline = Timeline.new(1)
   timeline.mark(8)
-  heard = listen(edit timeline, 10s, :centuries)
+  heard = news_in(edit timeline, 10s, :centuries)
 
   // One frame has both of these summers.
   expect heard.has(
@@ -87,49 +76,9 @@ test "the news says so when the birds eat a whole brood" {
   )
 }
 
-// Seed 1 has a cold summer in 2102 and a freak thaw in 2111.
-fn wild_forest_at(date: F64) -> Timeline {
-  var timeline = Timeline.new(1)
-  timeline.set_wild(true)
-  run_until(edit timeline, date, :centuries)
-  timeline
-}
-
-test "a freak thaw doesn't come once wild weather has been switched off, even if it's back on" {
-  flips = each(0, 1, 2)
-  var timeline = wild_forest_at(2111.01)
-  for _ in 0..flips { timeline.set_wild(not timeline.is_wild) }
-  heard = listen(edit timeline, 1s, :seasons)
-  expect timeline.forest.has_thawed.count(has_thawed => has_thawed)
-    == (if flips == 0 { 3 } else { 0 })
-  if flips == 0 {
-    expect heard[0].starts_with("2111: A freak thaw wakes 3 groves")
-  } else {
-    expect heard.is_empty()
-  }
-}
-
-test "switching wild weather off in spring makes the summer warm" {
-  var timeline = wild_forest_at(2102.3)
-  expect timeline.weather.chilled == [3, 4, 5]
-  timeline.set_wild(false)
-  expect listen(edit timeline, 2s, :years)
-    == ["2102: Brood XIX comes up, 40,004 strong. The birds are full after 6,000."]
-}
-
-test "a cold summer that has begun runs its course" {
-  var timeline = wild_forest_at(2102.37)
-  timeline.set_wild(false)
-  expect timeline.almanac.last()?.size() == 32_003
-  expect timeline.cohorts.filter(cohort => cohort.brood.summer == 2103).sum(cohort => cohort.size)
-    == 8001
-  expect listen(edit timeline, 20s, :years)[0]
-    == "2103: Brood XX comes up, 8,001 strong. The birds eat 7,001 of them."
-}
-
 fn news_of_stroke(edit timeline: Timeline, groves: [Grove]) -> Text {
   for grove in groves { timeline.mark(grove) }
-  listen(edit timeline, 1s, :paused).join(" ")
+  news_in(edit timeline, 1s, :paused).join(" ")
 }
 
 test "the news says when a thaw's cicadas were all due already" {
@@ -145,7 +94,8 @@ test "the news adds nothing when it's the thaw that makes them due" {
   _ = news_of_stroke(edit timeline, each(List<Grove>(), [0, 1]))
   expect news_of_stroke(edit timeline, [0, 1, 2])
     == "2088: Your thaw wakes 3 groves, and 30,000 cicadas count a year that never was."
-  expect listen(edit timeline, 6s, :years)[0].starts_with("2088: Brood IX comes up, 30,000 strong.")
+  expect news_in(edit timeline, 6s, :years)[0]
+    .starts_with("2088: Brood IX comes up, 30,000 strong.")
 }
 
 test "those that were already due add up over one winter's strokes" {
@@ -174,7 +124,7 @@ test "a freak thaw's news tells of those that were already due" {
   var timeline = Timeline.new(first_seed_where(seed => weather.wild(seed, 2102).thawed == [9]))
   run_until(edit timeline, 2101.9, :centuries)
   timeline.set_wild(true)
-  expect listen(edit timeline, 1s, :years) == [
+  expect news_in(edit timeline, 1s, :years) == [
     "2102: A freak thaw wakes 1 grove, and 10,000 cicadas count a year that never was. They were already due this summer, and can't come up any sooner.",
   ]
 

@@ -203,3 +203,14 @@ test "a thaw lights up its own root alone, and the next spring lights up all ten
   look_after(tab, 800ms)
   expect lit_roots(tab) == [0, 1, 2, 3, 4, 5, 6, 7, 8, 9]
 }
+
+test "pointing at a grove lights it" {
+  set_time_limit(8m)
+  tab = open_forest()
+  tab.click("Pause")
+  look_after(tab, 200ms)
+  unlit = color_at(tab, 33.0, -26.0)
+  point_at(tab, 30.0, -20.0)
+  look_after(tab, 500ms)
+  expect color_at(tab, 33.0, -26.0).r > unlit.r + 8
+}

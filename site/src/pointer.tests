@@ -1,6 +1,6 @@
 import test_tabs { BoundingBox, BrowserTab, css, wait }
 import ./testing/boxes { is_clear_of, middle_of }
-import ./testing/browsing { open_calm_forest, outlook_shown }
+import ./testing/browsing { open_calm_forest, open_forest, outlook_shown, year_shown }
 
 with test_tabs
 
@@ -143,4 +143,33 @@ test "a moment after a dialog has closed, a press where its button was thaws aga
   make(tab, each(Gesture.click, :tap), x, y)
   wait(1s)
   expect tab.has_text(css(".news"), "2073: Your thaw wakes 1 grove")
+}
+
+test "a stroke holds the year at midwinter, and lets go however it ends" {
+  set_time_limit(8m)
+  is_interrupted = each(true, false)
+  tab = open_forest()
+  canvas = css("canvas")
+  if is_interrupted {
+    tab.finger_down(canvas, 140.0, 150.0)
+    tab.finger_move(canvas, 220.0, 150.0)
+  } else {
+    tab.point_at(canvas, 140.0, 150.0)
+    tab.pointer_down()
+    tab.point_at(canvas, 220.0, 150.0)
+  }
+
+  wait(4s)
+  expect year_shown(tab) == 2073 and tab.is_visible("winter")
+
+  // Either a call comes in, or the mouse is let go over a panel.
+  if is_interrupted {
+    tab.cancel_touch()
+  } else {
+    tab.point_at(css(".time"), 5.0, 5.0)
+    tab.pointer_up()
+  }
+
+  wait(2500ms)
+  expect year_shown(tab) == 2073 and tab.is_visible("spring")
 }

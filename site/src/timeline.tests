@@ -1,7 +1,5 @@
 import ./rules/root { Kind }
-import ./testing/running {
-  events_in, first_seed_where, run_for, run_until, run_until_freak_thaw_is_due, stroke,
-}
+import ./testing/running { events_in, run_for, run_until, run_until_freak_thaw_is_due, stroke }
 
 fn pulses(timeline: Timeline) -> List<Int> { timeline.forest.roots.map(root => Int(root.pulses)) }
 
@@ -75,42 +73,6 @@ test "skipping stops in the spring of the next brood" {
   timeline.is_skipping = true
   run_for(edit timeline, 1s, :years)
   expect (timeline.forest.year, timeline.forest.season) == (2076, :spring)
-}
-
-test "only wild weather thaws groves by itself" (is_wild: Bool) {
-  var timeline = Timeline.new(1)
-  timeline.set_wild(is_wild)
-  events = events_in(edit timeline, 20s, :centuries)
-  expect events.any(event => event is :thawed(_, _)) == is_wild
-}
-
-test "a freak thaw gives way to a stroke, and isn't counted with one that follows it" (
-  is_brush_first: Bool,
-) {
-  var timeline = Timeline.new(1)
-  timeline.set_wild(true)
-  run_until_freak_thaw_is_due(edit timeline)
-  wild = copy timeline.weather.thawed
-  grove = if wild.has(0) { 9 } else { 0 }
-  if not is_brush_first { _ = timeline.advance(0.2, :years) }
-  timeline.mark(grove)
-  [:thawed(_, so_far)] = timeline.advance(0.2, :years) else panic("there wasn't just one thaw")
-  expect so_far.groves == 1 and not so_far.is_wild
-  expect timeline.forest.has_thawed[wild[0]] == not is_brush_first
-}
-
-// The seed would give wild weather in both 2089 and 2090.
-test "wild weather begins in 2090, and not a year sooner" {
-  var timeline = Timeline.new(
-    first_seed_where(seed => [2089, 2090].all(year => weather.wild(seed, year) != weather.calm))
-  )
-  timeline.set_wild(true)
-  while timeline.forest.year < 2090 {
-    expect timeline.weather == weather.calm
-    _ = timeline.pass_next_moment()
-  }
-
-  expect timeline.weather != weather.calm
 }
 
 test "the almanac has every emergence of the last five hundred years" {

@@ -1,3 +1,7 @@
+import test_tabs { BrowserTab, css, wait }
+import ./testing/browsing { open_calm_forest, open_forest, point_at, ruler_x }
+import ./testing/looking { is_mint, is_orange, is_red, look_after }
+
 test "a wide window shows the whole forest, and a tall one a few groves" {
   expect Viewport.new(824.0, 496.0).camera() == picture
   tall = Viewport.new(390.0, 800.0).camera()
@@ -47,4 +51,85 @@ test "a view that has been moved zooms about its middle, until the whole picture
 
   viewport.zoom_by(2.0)
   expect is_on_middle_roots(viewport)
+}
+
+test "the wheel zooms" with test_tabs {
+  set_time_limit(8m)
+  tab = open_calm_forest()
+  point_at(tab, 30.0, -20.0)
+  expect tab.is_disabled("Show all")
+  tab.scroll_by(css("canvas"), 0.0, -200.0)
+  expect not tab.is_disabled("Show all")
+}
+
+test "a pinch zooms in until the nymphs' red eyes show, and neither it nor a pan thaws anything"
+    with test_tabs {
+  set_time_limit(8m)
+  tab = open_forest()
+  canvas = css("canvas")
+  tab.click("Pause")
+  tab.finger_down(canvas, 750.0, 340.0)
+  tab.finger_down(canvas, 758.0, 340.0, 2)
+  tab.finger_move(canvas, 500.0, 340.0)
+  tab.finger_up()
+  tab.finger_up(2)
+  tab.finger_down(canvas, 400.0, 250.0)
+  tab.finger_move(canvas, 420.0, 270.0)
+  tab.finger_up()
+  look_after(tab, 2s)
+  expect tab.is_visible("spring") and not tab.is_disabled("Show all")
+  closeup = List.filled_by(400, k => tab.color_at(canvas, F64(k % 20) * 41.0, F64(k / 20) * 24.0))
+  expect closeup.any(is_red) and closeup.count(is_mint) > 20
+
+  tab.click("Show all")
+  tab.finger_down(canvas, 140.0, 150.0)
+  tab.finger_up()
+  wait(1s)
+  expect tab.has_text(css(".news"), "Your thaw wakes 1 grove")
+}
+
+// How many of a hundred places across the middle of a 1280 by 760 window have a nymph's color.
+fn nymphs_across(tab: BrowserTab) -> Int {
+  colors = List.filled_by(100, k => tab.color_at(css("canvas"), 390.0 + F64(k) * 5.0, 380.0))
+  colors.count(color => is_orange(color) or is_mint(color))
+}
+
+test "each of four presses of Zoom in shows nymphs, and the last is near enough for their eyes"
+    with test_tabs {
+  set_time_limit(8m)
+  tab = open_forest(width: 1280, height: 760)
+  tab.click("Pause")
+  wait(2s)
+  home = ruler_x(tab)
+  for _ in 0..4 {
+    tab.click("Zoom in")
+    look_after(tab, 200ms)
+    expect nymphs_across(tab) >= 10
+  }
+
+  closeup =
+    List.filled_by(400, k => tab.color_at(css("canvas"), F64(k % 20) * 64.0, F64(k / 20) * 32.0))
+  expect closeup.any(color => color.r > 200 and color.g < 70)
+  tab.click("Show all")
+  expect ruler_x(tab) == home and tab.is_disabled("Show all")
+}
+
+test "the + key heads for the nymphs too, unless the view was moved, even before a resize"
+    with test_tabs {
+  set_time_limit(8m)
+  is_moved = each(false, true)
+  tab = open_forest()
+
+  // By now Brood X has left its burrows.
+  wait(3800ms)
+  tab.press("+")
+  if is_moved {
+    for _ in 0..10 { tab.press("up") }
+  }
+
+  tab.resize(1280, 760)
+  wait(200ms)
+  for _ in 0..6 { tab.press("+") }
+  look_after(tab, 200ms)
+  expect (nymphs_across(tab) >= 10) == not is_moved
 }

@@ -72,23 +72,6 @@ test "a cold summer is shown over the groves that it chills" {
   }
 }
 
-test "switching wild weather off clears the frost and rain, unless summer has begun" {
-  (date, chilled) = each((2102.3, List<Int>()), (2102.4, [3, 4, 5]))
-  var world = World.new(1)
-  world.timeline.set_wild(true)
-  run_until(edit world, 2101.0, :centuries)
-  run_until(edit world, date, :years)
-  expect chilled_groves(world) == [3, 4, 5]
-
-  world.timeline.set_wild(false)
-  run_for(edit world, 500ms, :paused)
-  expect chilled_groves(world) == chilled
-}
-
-fn chilled_groves(world: World) -> List<Int> {
-  List.filled_by(grove_count, grove => grove).filter(grove => world.groves[grove].chill > 0)
-}
-
 test "a thaw lasts while the brush is held, and then the frost comes back" {
   var world = World.new(1)
   world.timeline.is_brushing = true

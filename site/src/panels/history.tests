@@ -1,6 +1,6 @@
 import test_tabs { BrowserTab, css, role, wait }
 import ../testing/boxes { is_inside, middle_x, window_box }
-import ../testing/browsing { brush, open_calm_forest, open_forest, pause_in, year_shown }
+import ../testing/browsing { brush, open_calm_forest, open_forest, open_tips, pause_in, year_shown }
 
 with test_tabs
 
@@ -41,7 +41,7 @@ test "the picture shows the past, the thaw and how the broods that it split off 
     expect at == 0 or widths[at] < widths[at - 1]
     tab.hover(css("{row(1)} .spot:nth-child({at + 3})"))
     wait(400ms)
-    expect tab.texts(css("[role=tooltip]")) == ["Brood IX: {size} in {2088 + at * 17}"]
+    expect open_tips(tab) == ["Brood IX: {size} in {2088 + at * 17}"]
   }
 
   expect tab.texts(css(".legend > :not(.caption)"))
@@ -108,7 +108,7 @@ test "the arrows go through the picture's marks and dots, and Tab goes on to the
   for tip in ["Your thaw in 2073", "Brood IX: 9,000 in 2088", "Brood IX: 7,386 in 2105"] {
     tab.press("right")
     wait(400ms)
-    expect tab.texts(css("[role=tooltip]")) == [tip]
+    expect open_tips(tab) == [tip]
   }
 
   tab.press("tab")

@@ -1,5 +1,5 @@
 // Helpers for the tests that open the page, use it and read its words.
-import test_tabs { BrowserTab, css, open_blank_tab, wait }
+import test_tabs { BrowserTab, css, open_blank_tab, role, wait }
 import ../scene/land
 
 // Opens a forest that's running at "Years", in the spring of 2072. Random numbers are the same on
@@ -105,3 +105,8 @@ pub fn tips_shown(tab: BrowserTab) -> List<Text> {
     at => tab.attribute(css(".forecast li:nth-child({at + 1})"), "aria-label") else "",
   )
 }
+
+// The ruler is fixed to the first trunk, so it shows where the view has gone.
+pub fn ruler_x(tab: BrowserTab) -> F64 { tab.bounding_box(css(".ruler strong")).x }
+
+pub fn open_tips(tab: BrowserTab) -> List<Text> { tab.texts(role(:tooltip)) }

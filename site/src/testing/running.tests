@@ -1,4 +1,5 @@
 // Helpers for the tests that run a Timeline or a World, with no page around it.
+import ../news
 import ../prospects
 import ../rules/root { Grove }
 import ../timeline { Event, Pace, Timeline }
@@ -41,6 +42,14 @@ pub fn run_until<T: Running>(edit subject: T, date: F64, pace: Pace) {
   }
 }
 
+// Seed 1 has a cold summer in 2102 and a freak thaw in 2111.
+pub fn wild_forest_at(date: F64) -> Timeline {
+  var timeline = Timeline.new(1)
+  timeline.set_wild(true)
+  run_until(edit timeline, date, :centuries)
+  timeline
+}
+
 // Stops at the new year, before the thaw has come.
 pub fn run_until_freak_thaw_is_due(edit timeline: Timeline) {
   while timeline.weather.thawed.is_empty() {
@@ -53,6 +62,16 @@ pub fn events_in(edit timeline: Timeline, time: Duration, pace: Pace) -> List<Ev
   var events = List<Event>()
   for _ in 0..time / frame { events.append(timeline.advance(frame.float_seconds(), pace)) }
   events
+}
+
+// All the news of the next few seconds, in frames of a tenth of a second.
+pub fn news_in(edit timeline: Timeline, time: Duration, pace: Pace) -> List<Text> {
+  var heard = List<Text>()
+  for _ in 0..time / 100ms {
+    if news.of(timeline.advance(0.1, pace), timeline) is some(text) { heard.push(text) }
+  }
+
+  heard
 }
 
 // Brushes the groves from `first` to `last`, and lets the year hurry on to their thaw.
