@@ -98,7 +98,7 @@ test "a brood that comes up beside a remnant loses only its usual share" with te
   expect tab.is_visible("2152: Brood XXX comes up, 246 strong. The birds eat every one.")
 }
 
-test "a forest that never has a remnant is as it was" {
+test "thawing the first three groves leaves three broods that last, and never a remnant" {
   var world = World.new(1)
   stroke(edit world, 0, 2)
   expect outlook_of(world) == "3 of 3."

@@ -1,4 +1,8 @@
+// "Take back": what the timeline restores, then what the world shows, and then the page.
 import test_tabs { BrowserTab, becomes_true, css, wait }
+import ./rules/almanac { Upset }
+import ./rules/root { Grove }
+import ./scene/air { Season }
 import ./testing/browsing {
   brush, open_calm_forest, open_forest, outlook_shown, pause_in, point_at, start_over,
   thaw_next_winter, tips_shown, year_shown,
@@ -6,8 +10,241 @@ import ./testing/browsing {
 import ./testing/looking {
   brightness, colors_around, is_blue, is_mint, is_orange, look_after, stripe,
 }
+import ./testing/running {
+  birds_drawn, events_in, nymphs_drawn, outlook_of, run_until, run_until_freak_thaw_is_due, stroke,
+  tips_of,
+}
+import ./timeline { Pace, Timeline, midwinter }
+import ./world { World }
 
-with test_tabs
+// Seed 1 has a freak thaw in 2111, which either gives way to the stroke or comes before it.
+test "after a take back, the forest goes on as if that winter's strokes had never been made" {
+  set_time_limit(8m)
+  (phase, until) = (each(0.0, 0.1), each(2111, 2120, 2800))
+  var timeline = Timeline.new(1)
+  timeline.set_wild(true)
+  stroke(edit timeline, 3, 3)
+  run_until(edit timeline, 2111.0, :centuries)
+  var unbrushed = copy timeline
+
+  _ = timeline.advance(phase / 0.4, :years)
+  expect timeline.forest.has_thawed.has(true) == (phase > midwinter)
+  stroke(edit timeline, 0, 0)
+  stroke(edit timeline, 9, 9)
+  run_until(edit timeline, F64(until), :centuries)
+  expect timeline.take_back() and timeline.now() == 2111.0
+
+  run_until(edit timeline, 2400.0, :centuries)
+  run_until(edit unbrushed, 2400.0, :centuries)
+  expect timeline.forest.roots == unbrushed.forest.roots
+  expect timeline.forest.flock == unbrushed.forest.flock
+  expect timeline.almanac == unbrushed.almanac and timeline.upsets == unbrushed.upsets
+}
+
+test "only the latest ten winters can be taken back" {
+  var timeline = Timeline.new(1), years = List<Int>()
+  for year in 2073..=2083 {
+    run_until(edit timeline, F64(year), :centuries)
+    stroke(edit timeline, 0, 0)
+  }
+
+  while timeline.take_back() { years.push(timeline.forest.year) }
+  expect years == [2083, 2082, 2081, 2080, 2079, 2078, 2077, 2076, 2075, 2074]
+  expect timeline.upsets == [Upset { year: 2073, cause: :brush }]
+}
+
+type Strokes = List<Grove> where it.size <= 3
+
+// Each winter has had a freak thaw, and its strokes are counted from the first grove that woke.
+test "the presses lead through the latest ten winters that were brushed, whatever that thawed" (
+  winters: [Strokes; 14],
+) {
+  set_time_limit(8m)
+  var timeline = Timeline.new(1), brushed = List<Int>(), returned_to = List<Int>()
+  timeline.set_wild(true)
+  for strokes in winters {
+    run_until_freak_thaw_is_due(edit timeline)
+    awake = timeline.weather.thawed[0]
+    _ = timeline.advance(0.2, :years)
+    for grove in strokes.map(offset => (awake + offset) % 10) {
+      stroke(edit timeline, grove, grove)
+    }
+
+    if not strokes.is_empty() { brushed.push(timeline.forest.year) }
+  }
+
+  while timeline.take_back() { returned_to.push(timeline.forest.year) }
+  expect returned_to == brushed.reversed()[..min(brushed.size, 10)]
+}
+
+test "a freak thaw can't be taken back, but a stroke that thawed nothing after it can" {
+  var timeline = Timeline.new(1)
+  timeline.set_wild(true)
+  run_until_freak_thaw_is_due(edit timeline)
+  grove = timeline.weather.thawed[0]
+  _ = timeline.advance(0.2, :years)
+  expect timeline.forest.has_thawed[grove] and not timeline.take_back()
+  stroke(edit timeline, grove, grove)
+  expect timeline.take_back() and not timeline.forest.has_thawed[grove]
+}
+
+test "nothing is taken back while a stroke is held or waiting, and a skip ends when it is" {
+  var timeline = Timeline.new(1)
+  timeline.is_brushing = true
+  stroke(edit timeline, 3, 3)
+  expect not timeline.take_back()
+
+  timeline.is_brushing = false
+  timeline.mark(4)
+  expect not timeline.take_back()
+
+  _ = timeline.advance(0.0, :paused)
+  timeline.is_skipping = true
+  expect timeline.take_back()
+  expect events_in(edit timeline, 1s, :paused).is_empty() and timeline.now() == 2073.0
+}
+
+test "whenever a thaw is taken back, nothing lingers on the screen" {
+  (date, pace) = each(
+    (2073.05, Pace.seasons),
+    (2076.21, :years),
+    (2076.65, :years),
+    (2090.0, :centuries),
+    (2102.5, :years),
+  )
+  var world = World.new(1)
+  world.timeline.set_wild(true)
+  stroke(edit world, 3, 3)
+  run_until(edit world, date - 3.0, :centuries)
+  run_until(edit world, date, pace)
+  world.take_back()
+  for _ in 0..20 {
+    air = world.air(0.1)
+    expect world.swarms.is_empty() and (world.appetite(), birds_drawn(world)) == (8250, 55)
+    expect air.season == Season.at(0) and air.season.blossom == 0
+    for grove in air.groves {
+      expect grove.thaw == 0 and grove.chill == 0
+      expect List.filled_by(90, k => grove.sap_at(F32(k) - 28)).all(sap => sap < 0.001)
+    }
+
+    world.step(0.1, :paused)
+  }
+
+  expect world.news == "2073: Your thaw is taken back." and nymphs_drawn(world) == 100_000
+}
+
+test "the birds that sat stuffed at a new year are back in the grass, and no others" {
+  (year, stuffed) = each((2073, 40), (2075, 0))
+  var world = World.new(1)
+  run_until(edit world, F64(year), :years)
+  stroke(edit world, 3, 3)
+  run_until(edit world, 2076.7, :years)
+  world.take_back()
+  sitting = world.birds.filter(bird => bird.is_stuffed)
+  expect sitting.size == stuffed and sitting.all(bird => bird.at.y > -4)
+}
+
+test "a thaw can be taken back even if one frame went through its whole year" {
+  var world = World.new(1)
+  run_until(edit world, 2072.97, :years)
+  world.timeline.mark(3)
+  world.step(0.15, :centuries)
+  expect world.timeline.forest.year == 2074
+  world.take_back()
+  expect world.timeline.now() == 2073.0 and outlook_of(world) == "2 of 2."
+}
+
+test "another stroke can be tried in the same winter" {
+  var world = World.new(1)
+  stroke(edit world, 6, 6)
+  expect outlook_of(world) == "2 of 4. Brood IX dies out in 2122."
+  world.take_back()
+  stroke(edit world, 2, 6)
+  expect world.timeline.forest.year == 2073
+    and outlook_of(world) == "3 of 4. Brood XVIII dies out in 2309."
+  world.take_back()
+  expect tips_of(world) == [
+    "Brood XIX: 40,000 in 2076. The birds will eat 6,000. Lasts.",
+    "Brood X: 60,000 in 2089. The birds will eat 3,600. Lasts.",
+  ]
+}
+
+test "a freak thaw that gave way to a stroke comes once that's taken back, if the switch is on" {
+  (was_off, is_on) = (each(false, true), each(false, true))
+  var world = World.new(1)
+  world.timeline.set_wild(true)
+  run_until(edit world, 2109.0, :centuries)
+  run_until(edit world, 2110.8, :years)
+  world.timeline.set_wild(not was_off)
+  stroke(edit world, 0, 0)
+  run_until(edit world, 2120.0, :centuries)
+  world.timeline.set_wild(is_on)
+  world.take_back()
+  expect world.news == "2111: Your thaw is taken back." and world.timeline.is_wild == is_on
+
+  run_until(edit world, 2111.1, :years)
+  upsets = world.timeline.upsets.filter(upset => upset.year == 2111)
+  if is_on {
+    expect world.news
+      == "2111: A freak thaw wakes 3 groves, and 30,000 cicadas count a year that never was."
+    expect upsets == [Upset { year: 2111, cause: :freak_thaw }]
+  } else {
+    expect upsets.is_empty() and not world.timeline.forest.has_thawed.has(true)
+  }
+}
+
+// With three groves thawed in 2073, just after a freak thaw has woken Walnut, Sweetgum and Linden.
+fn after_freak_thaw_of_2111() -> World {
+  var world = World.new(1)
+  world.timeline.set_wild(true)
+  stroke(edit world, 0, 2)
+  run_until(edit world, 2110.0, :centuries)
+  run_until(edit world, 2111.05, :years)
+  expect world.timeline.forest.has_thawed == List.filled_by(10, grove => grove >= 7)
+  world
+}
+
+// The date that each press of "Take back" leads to, until there's nothing left to take back.
+fn take_all_back(edit world: World) -> List<F64> {
+  var dates = List<F64>()
+  while world.timeline.can_take_back() {
+    world.take_back()
+    dates.push(world.timeline.now())
+  }
+
+  dates
+}
+
+test "a stroke on trees that are already awake changes nothing, but its winter is gone back to" {
+  var world = after_freak_thaw_of_2111()
+  before = copy world.timeline
+  stroke(edit world, 8, 8)
+  news_of_stroke = copy world.news
+  expect world.timeline.forest.roots == before.forest.roots
+  expect world.timeline.upsets.filter(upset => upset.year == 2111)
+    == [Upset { year: 2111, cause: :freak_thaw }]
+
+  run_until(edit world, each(2111.0, 2130.0), :centuries)
+  expect take_all_back(edit world) == [2111.0, 2073.0]
+  expect news_of_stroke == "2111: Those trees are already awake."
+}
+
+test "a winter that had only a freak thaw isn't gone back to" {
+  var world = after_freak_thaw_of_2111()
+  expect take_all_back(edit world) == [2073.0]
+}
+
+test "a winter counts once, and the news keeps to its thaw, if only some of its strokes thaw" {
+  var world = after_freak_thaw_of_2111()
+  stroke(edit world, 8, 8)
+  for grove in [0, 8] {
+    stroke(edit world, grove, grove)
+    expect world.news
+      == "2111: Your thaw wakes 1 grove, and 10,000 cicadas count a year that never was."
+  }
+
+  expect take_all_back(edit world) == [2111.0, 2073.0]
+}
 
 fn press_u(tab: BrowserTab) {
   tab.press("u")
@@ -22,7 +259,7 @@ fn table_rows(tab: BrowserTab) -> List<Text> {
   cells.chunks(5).map(row => "{row[0]} {row[1]}")
 }
 
-test "each press of U goes back a winter, until there's nothing to take back" {
+test "each press of U goes back a winter, until there's nothing to take back" with test_tabs {
   set_time_limit(8m)
   tab = open_calm_forest()
   expect tab.is_disabled("Take back")
@@ -53,7 +290,7 @@ test "each press of U goes back a winter, until there's nothing to take back" {
   expect year_shown(tab) == 2073 and tab.texts(css("[aria-pressed=true]")) == ["Seasons"]
 }
 
-test "a thaw can be taken back after six centuries" {
+test "a thaw can be taken back after six centuries" with test_tabs {
   set_time_limit(8m)
   tab = open_calm_forest()
   brush(tab, 3, 3)
@@ -77,7 +314,7 @@ test "a thaw can be taken back after six centuries" {
   expect not stripe(tab, 9, 2087).any(is_mint)
 }
 
-test "the nymphs get their old color back, and the view stays where it is" {
+test "the nymphs get their old color back, and the view stays where it is" with test_tabs {
   set_time_limit(8m)
   tab = open_calm_forest()
   brush(tab, 2, 2)
@@ -98,7 +335,8 @@ test "the nymphs get their old color back, and the view stays where it is" {
   expect tab.bounding_box(css(".ruler strong")) == view
 }
 
-test "ten presses lead back through eleven winters to the second, and a held key is one press" {
+test "ten presses lead back through eleven winters to the second, and a held key is one press"
+    with test_tabs {
   set_time_limit(8m)
   tab = open_calm_forest()
   for _ in 2073..=2083 { thaw_next_winter(tab, 0, 0) }
@@ -116,7 +354,8 @@ test "ten presses lead back through eleven winters to the second, and a held key
   expect tips_shown(tab)[1].starts_with("Brood IX: 10,000 in 2088.")
 }
 
-test "nothing is taken back while a stroke is held or waiting, or once there's a new forest" {
+test "nothing is taken back while a stroke is held or waiting, or once there's a new forest"
+    with test_tabs {
   set_time_limit(8m)
   tab = open_calm_forest()
   brush(tab, 3, 3)
@@ -149,7 +388,8 @@ test "nothing is taken back while a stroke is held or waiting, or once there's a
 }
 
 // Random numbers are the same on every run, and these keep some of Brood X down in 2191.
-test "the year begins afresh under the switch as it stood at the press, whatever the frames" {
+test "the year begins afresh under the switch as it stood at the press, whatever the frames"
+    with test_tabs {
   set_time_limit(8m)
   (steps, is_cold) =
     each((["Wild weather", "Take back"], true), (["Take back", "Wild weather"], false))
@@ -165,7 +405,8 @@ test "the year begins afresh under the switch as it stood at the press, whatever
 }
 
 // Random numbers are the same on every run, and these bring a freak thaw in 2204.
-test "a stroke on a grove that a freak thaw has just woken is taken back to its own winter" {
+test "a stroke on a grove that a freak thaw has just woken is taken back to its own winter"
+    with test_tabs {
   set_time_limit(8m)
   tab = open_forest()
   thaw_next_winter(tab, 0, 2)

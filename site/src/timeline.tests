@@ -1,5 +1,5 @@
 import ./rules/root { Kind }
-import ./testing/running { events_in, run_for, run_until, run_until_freak_thaw_is_due, stroke }
+import ./testing/running { events_in, run_for, run_until }
 
 fn pulses(timeline: Timeline) -> List<Int> { timeline.forest.roots.map(root => Int(root.pulses)) }
 
@@ -86,91 +86,4 @@ test "the almanac has every emergence of the last five hundred years" {
     expect entries.map(entry => entry.brood.summer)
       == summers.filter(summer => (summer - first_summer) % kind.pulses == 0)
   }
-}
-
-// Seed 1 has a freak thaw in 2111, which either gives way to the stroke or comes before it.
-test "after a take back, the forest goes on as if that winter's strokes had never been made" {
-  set_time_limit(8m)
-  (phase, until) = (each(0.0, 0.1), each(2111, 2120, 2800))
-  var timeline = Timeline.new(1)
-  timeline.set_wild(true)
-  stroke(edit timeline, 3, 3)
-  run_until(edit timeline, 2111.0, :centuries)
-  var unbrushed = copy timeline
-
-  _ = timeline.advance(phase / 0.4, :years)
-  expect timeline.forest.has_thawed.has(true) == (phase > midwinter)
-  stroke(edit timeline, 0, 0)
-  stroke(edit timeline, 9, 9)
-  run_until(edit timeline, F64(until), :centuries)
-  expect timeline.take_back() and timeline.now() == 2111.0
-
-  run_until(edit timeline, 2400.0, :centuries)
-  run_until(edit unbrushed, 2400.0, :centuries)
-  expect timeline.forest.roots == unbrushed.forest.roots
-  expect timeline.forest.flock == unbrushed.forest.flock
-  expect timeline.almanac == unbrushed.almanac and timeline.upsets == unbrushed.upsets
-}
-
-test "only the latest ten winters can be taken back" {
-  var timeline = Timeline.new(1), years = List<Int>()
-  for year in 2073..=2083 {
-    run_until(edit timeline, F64(year), :centuries)
-    stroke(edit timeline, 0, 0)
-  }
-
-  while timeline.take_back() { years.push(timeline.forest.year) }
-  expect years == [2083, 2082, 2081, 2080, 2079, 2078, 2077, 2076, 2075, 2074]
-  expect timeline.upsets == [Upset { year: 2073, cause: :brush }]
-}
-
-type Strokes = List<Grove> where it.size <= 3
-
-// Each winter has had a freak thaw, and its strokes are counted from the first grove that woke.
-test "the presses lead through the latest ten winters that were brushed, whatever that thawed" (
-  winters: [Strokes; 14],
-) {
-  set_time_limit(8m)
-  var timeline = Timeline.new(1), brushed = List<Int>(), returned_to = List<Int>()
-  timeline.set_wild(true)
-  for strokes in winters {
-    run_until_freak_thaw_is_due(edit timeline)
-    awake = timeline.weather.thawed[0]
-    _ = timeline.advance(0.2, :years)
-    for grove in strokes.map(offset => (awake + offset) % 10) {
-      stroke(edit timeline, grove, grove)
-    }
-
-    if not strokes.is_empty() { brushed.push(timeline.forest.year) }
-  }
-
-  while timeline.take_back() { returned_to.push(timeline.forest.year) }
-  expect returned_to == brushed.reversed()[..min(brushed.size, 10)]
-}
-
-test "a freak thaw can't be taken back, but a stroke that thawed nothing after it can" {
-  var timeline = Timeline.new(1)
-  timeline.set_wild(true)
-  run_until_freak_thaw_is_due(edit timeline)
-  grove = timeline.weather.thawed[0]
-  _ = timeline.advance(0.2, :years)
-  expect timeline.forest.has_thawed[grove] and not timeline.take_back()
-  stroke(edit timeline, grove, grove)
-  expect timeline.take_back() and not timeline.forest.has_thawed[grove]
-}
-
-test "nothing is taken back while a stroke is held or waiting, and a skip ends when it is" {
-  var timeline = Timeline.new(1)
-  timeline.is_brushing = true
-  stroke(edit timeline, 3, 3)
-  expect not timeline.take_back()
-
-  timeline.is_brushing = false
-  timeline.mark(4)
-  expect not timeline.take_back()
-
-  _ = timeline.advance(0.0, :paused)
-  timeline.is_skipping = true
-  expect timeline.take_back()
-  expect events_in(edit timeline, 1s, :paused).is_empty() and timeline.now() == 2073.0
 }

@@ -2,6 +2,7 @@
 import ../news
 import ../prospects
 import ../rules/root { Grove }
+import ../scene/nymphs
 import ../timeline { Event, Pace, Timeline }
 import ../world { World }
 
@@ -96,3 +97,12 @@ pub fn outlook_of(world: World) -> Text {
 pub fn tips_of(world: World) -> List<Text> {
   prospects.underground(world.timeline.cohorts, world.outlook).map(prospect => prospect.describe())
 }
+
+pub fn nymphs_drawn(world: World) -> Int {
+  var burrows = nymphs.dig_burrows()
+  nymphs.move_in(edit burrows, world.timeline.forest)
+  air = world.air(0.1)
+  burrows.items().count(burrow => burrow.sprite(air) is not none)
+}
+
+pub fn birds_drawn(world: World) -> Int { world.birds.count(bird => bird.sprite() is not none) }
