@@ -1,5 +1,8 @@
 import test_tabs { css, wait }
-import ./testing/browsing { open_forest, ruler_x, start_over, year_shown }
+import ./testing/browsing {
+  counts_shown, open_calm_forest, open_forest, outlook_shown, ruler_x, speed_shown, start_over,
+  year_shown,
+}
 
 with test_tabs
 
@@ -32,7 +35,7 @@ test "the keys work wherever Tab has left the focus" {
     tab.press("tab")
     for (key, label) in [("2", "Seasons"), ("1", "Pause")] {
       tab.press(key)
-      expect tab.texts(css("[aria-pressed=true]")) == [label]
+      expect speed_shown(tab) == label
     }
 
     tab.press("+")
@@ -42,4 +45,21 @@ test "the keys work wherever Tab has left the focus" {
     tab.press("0")
     expect ruler_x(tab) == home
   }
+}
+
+test "T thaws only a grove that's aimed at, and the aim stops at each end of the forest" {
+  set_time_limit(8m)
+  tab = open_calm_forest(width: 1280, height: 760)
+  tab.press("t")
+  wait(1s)
+  expect counts_shown(tab).is_empty() and tab.is_disabled("Take back")
+  expect tab.texts(css(".date > *")) == ["2072", "spring"]
+
+  for _ in 0..12 { tab.press("[") }
+  expect counts_shown(tab) == ["Oak", "10,000 at 17 of 17"]
+  for _ in 0..12 { tab.press("]") }
+  expect counts_shown(tab) == ["Linden", "10,000 at 9 of 13"]
+  tab.press("t")
+  wait(1s)
+  expect outlook_shown(tab) == "2 of 3. Brood XVIII dies out in 2140."
 }

@@ -1,6 +1,9 @@
 // Starting a new forest, from the help or once the last brood has died.
-import test_tabs { BrowserTab, css, wait }
-import ./testing/browsing { brush, open_forest, thaw_next_winter, year_shown }
+import test_tabs { BrowserTab, becomes_true, css, wait }
+import ./testing/browsing {
+  brush, open_calm_forest, open_forest, ruler_x, speed_shown, start_over, thaw_next_winter,
+  year_shown,
+}
 
 with test_tabs
 
@@ -33,11 +36,23 @@ test "the help asks before it starts a new forest, and keeping this one changes 
   expect tab.count(css("dialog")) == 0
 }
 
+test "a new forest runs at Years with nothing to take back, and keeps the switch and the view" {
+  set_time_limit(8m)
+  tab = open_calm_forest(width: 1280, height: 760)
+  brush(tab, 0, 2)
+  tab.click("Zoom in")
+  view = ruler_x(tab)
+  start_over(tab)
+  wait(500ms)
+  expect year_shown(tab) == 2072 and speed_shown(tab) == "Years" and tab.is_disabled("Take back")
+  expect not tab.is_checked("Wild weather") and tab.is_enabled("Show all") and ruler_x(tab) == view
+}
+
 // The forest recovers from almost anything. A search found these strokes, one for each winter.
 const ruinous_strokes = [(4, 8), (4, 5), (4, 5), (5, 8), (4, 5), (6, 7), (1, 6), (2, 9), (3, 9)]
 
-fn open_shattered_forest() -> BrowserTab {
-  tab = open_forest()
+fn open_shattered_forest(width: Int = 824, height: Int = 496) -> BrowserTab {
+  tab = open_forest(width: width, height: height)
   tab.click("Wild weather")
   for (first, last) in ruinous_strokes {
     brush(tab, first, last)
@@ -108,4 +123,15 @@ test "on every frame, the page either has a next brood or offers a new forest, a
   }
 
   expect (last_words else "").ends_with("The birds eat every one.")
+}
+
+test "a double click on the offer of a new forest thaws nothing in it" {
+  set_time_limit(8m)
+  tab = open_shattered_forest(width: 1280, height: 760)
+  tab.click("Centuries")
+  expect becomes_true(20s, () => tab.is_visible("Start a new forest"))
+  tab.click("Pause")
+  tab.double_click("Start a new forest")
+  wait(1s)
+  expect year_shown(tab) == 2072 and tab.is_disabled("Take back")
 }

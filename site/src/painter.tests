@@ -3,7 +3,7 @@ import test_tabs { BrowserTab, css, wait }
 import ./scene/land
 import ./scene/roots
 import ./scene/trees
-import ./testing/browsing { open_forest, point_at, point_at_trunk }
+import ./testing/browsing { counts_shown, open_forest, point_at, point_at_trunk }
 import ./testing/looking {
   brightness, color_at, colors_around, is_blue, is_green, is_mint, is_orange, is_red, look_after,
   stripe,
@@ -177,7 +177,7 @@ test "a cold summer's frost and rain are over the grove that's kept down" {
   expect flakes_against_trunks(tab, 1, trunks: 1) >= 2
   expect flakes_against_trunks(tab, 0, trunks: 1) == 0
   point_at_trunk(tab, 1)
-  expect tab.texts(css(".counts > *")) == ["Hickory", "10,000 at 17 of 17"]
+  expect counts_shown(tab) == ["Hickory", "10,000 at 17 of 17"]
 }
 
 // The groves that have sap in the thick top of their root, which is too near the trunk for nymphs.

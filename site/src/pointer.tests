@@ -1,6 +1,9 @@
 import test_tabs { BoundingBox, BrowserTab, css, wait }
 import ./testing/boxes { is_clear_of, middle_of }
-import ./testing/browsing { open_calm_forest, open_forest, outlook_shown, year_shown }
+import ./testing/browsing {
+  counts_shown, open_calm_forest, open_forest, outlook_shown, point_at_trunk, speed_shown,
+  year_shown,
+}
 
 with test_tabs
 
@@ -129,7 +132,7 @@ test "whatever closes a dialog, the second click or tap does nothing to what was
     tab.click(labels[0])
     if is_finger { double_tap(tab, labels[1]) } else { tab.double_click(labels[1]) }
     expect is_untouched(tab) and tab.count(css("dialog")) == 0
-    expect tab.texts(css("[aria-pressed=true]")) == ["Pause"] and not tab.is_checked("Wild weather")
+    expect speed_shown(tab) == "Pause" and not tab.is_checked("Wild weather")
   }
 }
 
@@ -172,4 +175,13 @@ test "a stroke holds the year at midwinter, and lets go however it ends" {
 
   wait(2500ms)
   expect year_shown(tab) == 2073 and tab.is_visible("spring")
+}
+
+test "a right click on a trunk thaws nothing" {
+  set_time_limit(8m)
+  tab = open_calm_forest(width: 1280, height: 760)
+  point_at_trunk(tab, 0)
+  tab.right_click(css("canvas"))
+  wait(400ms)
+  expect counts_shown(tab)[0] == "Oak" and is_untouched(tab)
 }

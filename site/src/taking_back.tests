@@ -4,7 +4,7 @@ import ./rules/almanac { Upset }
 import ./rules/root { Grove }
 import ./scene/air { Season }
 import ./testing/browsing {
-  brush, open_calm_forest, open_forest, outlook_shown, pause_in, point_at, start_over,
+  brush, open_calm_forest, open_forest, outlook_shown, pause_in, point_at, speed_shown, start_over,
   thaw_next_winter, tips_shown, year_shown,
 }
 import ./testing/looking {
@@ -287,7 +287,7 @@ test "each press of U goes back a winter, until there's nothing to take back" wi
   // Now the key doesn't even pause.
   tab.press("2")
   press_u(tab)
-  expect year_shown(tab) == 2073 and tab.texts(css("[aria-pressed=true]")) == ["Seasons"]
+  expect year_shown(tab) == 2073 and speed_shown(tab) == "Seasons"
 }
 
 test "a thaw can be taken back after six centuries" with test_tabs {
@@ -301,8 +301,7 @@ test "a thaw can be taken back after six centuries" with test_tabs {
   tab.click("Take back")
   look_after(tab, 100ms)
   expect (year_shown(tab), tab.texts(css(".season"))[0]) == (2073, "winter")
-  expect tab.texts(css("[aria-pressed=true]")) == ["Pause"]
-    and tab.is_visible("100,000 underground")
+  expect speed_shown(tab) == "Pause" and tab.is_visible("100,000 underground")
   expect table_rows(tab) == rows and (rows.size, rows[0], rows[9]) == (10, "2072 X", "2004 X")
   expect tips_shown(tab).map(tip => tip.cut('.').0)
     == ["Brood XIX: 40,000 in 2076", "Brood X: 60,000 in 2089"]
@@ -380,7 +379,7 @@ test "nothing is taken back while a stroke is held or waiting, or once there's a
 
   wait(1s)
   expect tab.has_text(css(".news"), "2074: Your thaw wakes") and tab.is_enabled("Take back")
-  expect tab.texts(css("[aria-pressed=true]")) == ["Years"]
+  expect speed_shown(tab) == "Years"
 
   start_over(tab)
   wait(500ms)

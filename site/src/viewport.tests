@@ -133,3 +133,19 @@ test "the + key heads for the nymphs too, unless the view was moved, even before
   look_after(tab, 200ms)
   expect (nymphs_across(tab) >= 10) == not is_moved
 }
+
+test "a window keeps its zoom when it's resized, unless it turns on its side" with test_tabs {
+  set_time_limit(8m)
+  tab = open_calm_forest(width: 1280, height: 760)
+  tab.click("Zoom in")
+  tab.resize(1000, 700)
+  wait(200ms)
+  expect tab.is_enabled("Show all")
+
+  for (width, height) in [(700, 1000), (1000, 700)] {
+    tab.resize(width, height)
+    wait(200ms)
+  }
+
+  expect tab.is_disabled("Show all")
+}

@@ -2,7 +2,7 @@
 import test_tabs { BrowserTab, becomes_true, css, wait }
 import ./rules/root { grove_count }
 import ./rules/weather
-import ./testing/browsing { open_forest, pause_in }
+import ./testing/browsing { open_forest, pause_in, start_over }
 import ./testing/running {
   events_in, first_seed_where, news_in, run_for, run_until, run_until_freak_thaw_is_due,
   wild_forest_at,
@@ -138,4 +138,16 @@ test "the switch cancels this year's cold summer, even if it's back on before th
   tab.click("Years")
   expect becomes_true(10s, () => tab.has_text(css(".news"), "2191: Brood X"))
   expect tab.has_text(css(".news"), "Cold soil") == (flips == 0)
+}
+
+test "a new forest has wild weather only if the switch is on" with test_tabs {
+  set_time_limit(8m)
+  is_on = each(true, false)
+  tab = open_forest()
+  if not is_on { tab.click("Wild weather") }
+  wait(200ms)
+  start_over(tab)
+  tab.click("Centuries")
+  heard = news_for(tab, 150)
+  expect heard.any(news => is_freak_thaw(news) or is_cold_summer(news)) == is_on
 }

@@ -1,7 +1,7 @@
-import test_tabs { BrowserTab, css, wait }
+import test_tabs { BrowserTab, becomes_true, css, wait }
 import ../testing/browsing {
-  brush, open_calm_forest, open_forest, outlook_shown, pause_in, point_at, point_at_trunk,
-  tips_shown,
+  brush, counts_shown, open_calm_forest, open_forest, outlook_shown, pause_in, point_at,
+  point_at_trunk, tips_shown,
 }
 
 with test_tabs
@@ -49,7 +49,7 @@ test "the forecast and a grove's counts follow a thaw" {
   expect tab.is_visible(
     "2073: Your thaw wakes 1 grove, and 10,000 cicadas count a year that never was."
   )
-  expect tab.texts(css(".counts > *")) == ["Elm", "7,000 at 1 of 17", "3,000 at 10 of 13"]
+  expect counts_shown(tab) == ["Elm", "7,000 at 1 of 17", "3,000 at 10 of 13"]
   expect tab.is_visible("The birds can eat 8,250")
   expect tips_shown(tab) == [
     "Brood XVIII: 3,000 in 2075. The birds will eat 2,625. Dies out in 2101.",
@@ -63,7 +63,7 @@ test "pointing at a grove shows its counts before any thaw, along with how to ma
   set_time_limit(8m)
   tab = open_forest()
   point_at(tab, -10.0, -20.0)
-  expect tab.texts(css(".counts > *")) == ["Elm", "7,000 at 17 of 17", "3,000 at 9 of 13"]
+  expect counts_shown(tab) == ["Elm", "7,000 at 17 of 17", "3,000 at 9 of 13"]
   expect tab.is_visible("Drag across some trees to give them a false spring.")
 }
 
@@ -95,4 +95,27 @@ test "every grove that's aimed at shows its head count, by pointer or key, thaw 
     tab.press("t")
     wait(1s)
   }
+}
+
+test "a grove's counts leave out those that are up in the trees" {
+  set_time_limit(8m)
+  tab = open_calm_forest(width: 1280, height: 760)
+  tab.press("3")
+  expect becomes_true(5s, () => tab.is_visible("summer"))
+  tab.press("1")
+  point_at_trunk(tab, 0)
+  expect counts_shown(tab) == ["Oak", "Nobody is counting here."]
+  point_at_trunk(tab, 4)
+  expect counts_shown(tab) == ["Elm", "3,000 at 9 of 13"]
+}
+
+test "a grove's counts give the largest three, and say if there are others" {
+  set_time_limit(8m)
+  tab = open_calm_forest(width: 1280, height: 760)
+  brush(tab, 4, 4)
+  pause_in(tab, 2090)
+  point_at_trunk(tab, 4)
+  expect tab.texts(css(".date > *")) == ["2090", "winter"]
+  expect counts_shown(tab)
+    == ["Elm", "3,708 at 1 of 17", "3,015 at 0 of 17", "2,827 at 0 of 13", "and others"]
 }

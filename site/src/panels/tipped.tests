@@ -111,3 +111,20 @@ test "a bar's tooltip stays under the pointer through a key or a click, until Es
     expect (ending, open_tips(tab)) == (ending, [])
   }
 }
+
+test "the focus and the pointer each hold a tooltip open, and Escape closes both" {
+  set_time_limit(8m)
+  tab = open_calm_forest(width: 1280, height: 760)
+  tab.focus("Wild weather")
+  tab.press("tab")
+  tab.hover(css(".forecast li:last-child"))
+  wait(400ms)
+  expect open_tips(tab) == [
+    "Brood X: 60,000 in 2072. The birds will eat 6,000. Lasts.",
+    "Brood XIX: 40,000 in 2076. The birds will eat 6,000. Lasts.",
+  ]
+
+  tab.press("escape")
+  wait(400ms)
+  expect open_tips(tab).is_empty() and tab.is_focused(css(".forecast li:first-child"))
+}

@@ -110,3 +110,9 @@ pub fn tips_shown(tab: BrowserTab) -> List<Text> {
 pub fn ruler_x(tab: BrowserTab) -> F64 { tab.bounding_box(css(".ruler strong")).x }
 
 pub fn open_tips(tab: BrowserTab) -> List<Text> { tab.texts(role(:tooltip)) }
+
+// The label of the speed that's chosen.
+pub fn speed_shown(tab: BrowserTab) -> Text { tab.texts(css("[aria-pressed=true]")).join(" and ") }
+
+// The name of the grove that's aimed at, and then each of its counts.
+pub fn counts_shown(tab: BrowserTab) -> List<Text> { tab.texts(css(".counts > *")) }
