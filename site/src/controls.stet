@@ -30,8 +30,8 @@ pub fn steer(edit world: World) {
   for order in replace(edit @orders, []) {
     match order {
       :thaw(grove) => world.timeline.mark(grove)
-      :skip => world.timeline.is_skipping = true
-      :stop_skipping => world.timeline.is_skipping = false
+      :skip => world.timeline.set_skipping(true)
+      :stop_skipping => world.timeline.set_skipping(false)
       :cancel_weather => world.timeline.set_wild(false)
       :take_back(is_wild) => {
         world.timeline.set_wild(is_wild)
@@ -41,7 +41,7 @@ pub fn steer(edit world: World) {
   }
 
   world.timeline.set_wild(@is_wild)
-  world.timeline.is_brushing = pointer.is_brushing
+  world.timeline.set_brushing(pointer.is_brushing)
   world.aimed_at = @aimed_at
 }
 

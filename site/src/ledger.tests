@@ -74,9 +74,9 @@ fn Ledger.size_under(self, groves: [Grove]) -> Int {
 }
 
 fn Ledger.thaw(edit self, is_brushing: Bool) {
-  is_wild = @waiting.is_empty() and not is_brushing
+  is_freak = @waiting.is_empty() and not is_brushing
   groves =
-    (if is_wild { @weather.thawed } else { @waiting }).filter(grove => not @thawed.has(grove))
+    (if is_freak { @weather.thawed } else { @waiting }).filter(grove => not @thawed.has(grove))
   if not @waiting.is_empty() and @brushed_winters.last()?.year != @year {
     @brushed_winters.push(@opening else panic("a stroke came before any winter"))
     @brushed_winters = @brushed_winters[max(@brushed_winters.size - 10, 0)..]
@@ -94,16 +94,16 @@ fn Ledger.thaw(edit self, is_brushing: Bool) {
   }
 
   @thawed.extend(groves)
-  @upsets.add(Upset { year: @year, cause: if is_wild { :freak_thaw } else { :brush } })
-  if not is_wild { @brushed.extend(groves) }
-  told = if is_wild { groves } else { @brushed }
+  @upsets.add(Upset { year: @year, cause: if is_freak { :freak_thaw } else { :brush } })
+  if not is_freak { @brushed.extend(groves) }
+  told = if is_freak { groves } else { @brushed }
   already_due = @due_at_new_year.filter(group => told.has(group.grove)).sum(group => group.size)
   so_far = FalseSpring {
     year: @year,
     groves: told.size,
     cicadas: @size_under(told),
     already_due,
-    is_wild,
+    is_freak,
   }
 
   @reports.push(:thawed(groves, so_far))
@@ -280,12 +280,12 @@ type Moves = List<Move> where it.size <= 16
 fn Ledger.play(edit self, edit timeline: Timeline, move: Move) {
   match move {
     :tap(grove) | :drag(grove) => {
-      timeline.is_brushing = move is :drag(_)
+      timeline.set_brushing(move is :drag(_))
       timeline.mark(grove)
       if not @waiting.has(grove) { @waiting.push(grove) }
     }
-    :lift => timeline.is_brushing = false
-    :skip => timeline.is_skipping = true
+    :lift => timeline.set_brushing(false)
+    :skip => timeline.set_skipping(true)
     :flip_weather => {
       timeline.set_wild(not timeline.is_wild)
 
@@ -360,7 +360,7 @@ test "six centuries of wild weather and a few strokes agree with the ledger" {
   // aren't full, and a cold summer that only keeps some of a brood down.
   reports = ledger.reports
   expect ledger.upsets.size > timeline.upsets.size
-  expect reports.any(told => told is :thawed(_, so_far) and so_far.is_wild)
+  expect reports.any(told => told is :thawed(_, so_far) and so_far.is_freak)
   expect reports.any(told => told is :thawed(_, so_far) and so_far.cicadas < so_far.groves * 10_000)
   expect List
     .filled_by(

@@ -19,7 +19,7 @@ pub fn of(events: [Event], timeline: Timeline) -> Text? {
 }
 
 fn thaw(spring: FalseSpring) -> Text {
-  cause = if spring.is_wild { "A freak thaw" } else { "Your thaw" }
+  cause = if spring.is_freak { "A freak thaw" } else { "Your thaw" }
   groves = spring.groves.with_noun("grove", "groves")
   count = if spring.cicadas == 1 { "cicada counts" } else { "cicadas count" }
   "{spring.year}: {cause} wakes {groves}, and {spring.cicadas.with_commas()} {count} a year that never was."

@@ -46,7 +46,7 @@ test "the news of a thaw counts only the cicadas that are under its groves" {
 }
 
 test "the news of a thaw speaks of a lone cicada in the singular" {
-  expect thaw(FalseSpring { year: 2200, groves: 1, cicadas: 1, already_due: 0, is_wild: false })
+  expect thaw(FalseSpring { year: 2200, groves: 1, cicadas: 1, already_due: 0, is_freak: false })
     == "2200: Your thaw wakes 1 grove, and 1 cicada counts a year that never was."
 }
 
@@ -139,6 +139,6 @@ test "one cicada was already due, and an empty grove's news adds nothing" {
     (2, 1, " 1 of them was already due this summer, and can't come up any sooner."),
     (0, 0, ""),
   )
-  spring = FalseSpring { year: 2200, groves: 1, cicadas, already_due: due, is_wild: false }
+  spring = FalseSpring { year: 2200, groves: 1, cicadas, already_due: due, is_freak: false }
   expect thaw(spring).ends_with("a year that never was.{ending}")
 }

@@ -90,16 +90,16 @@ test "a freak thaw can't be taken back, but a stroke that thawed nothing after i
 
 test "nothing is taken back while a stroke is held or waiting, and a skip ends when it is" {
   var timeline = Timeline.new(1)
-  timeline.is_brushing = true
+  timeline.set_brushing(true)
   stroke(edit timeline, 3, 3)
   expect not timeline.take_back()
 
-  timeline.is_brushing = false
+  timeline.set_brushing(false)
   timeline.mark(4)
   expect not timeline.take_back()
 
   _ = timeline.advance(0.0, :paused)
-  timeline.is_skipping = true
+  timeline.set_skipping(true)
   expect timeline.take_back()
   expect events_in(edit timeline, 1s, :paused).is_empty() and timeline.now() == 2073.0
 }

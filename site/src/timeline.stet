@@ -1,5 +1,5 @@
 // Turns seconds into seasons. It decides when things happen to the forest, and how fast time runs.
-import ./rules/almanac { Emergence, Upset }
+import ./rules/almanac { Cause, Emergence, Upset }
 import ./rules/broods { Cohort }
 import ./rules/flock { Feast }
 import ./rules/forest { Forest }
@@ -39,7 +39,7 @@ const most_take_backs = 10
 
 // A stroke thaws its groves one by one, and this adds up all that it has thawed so far.
 // `already_due` is how many of the cicadas were due this summer before their grove thawed.
-pub data FalseSpring { year: Int, groves: Size, cicadas: Int, already_due: Int, is_wild: Bool }
+pub data FalseSpring { year: Int, groves: Size, cicadas: Int, already_due: Int, is_freak: Bool }
 
 // `already_awake` is for a stroke in a winter whose strokes have thawed nothing. `held_back` is for
 // cicadas that were due, but whose soil stayed cold. `appetite` is the most that the birds could
@@ -55,18 +55,25 @@ pub type Event =
 // How things stood as a year began.
 type NewYear {
   forest: Forest,
-  cohorts: List<Cohort>,
-  almanac: List<Emergence>,
-  upsets: List<Upset>,
+  cohorts: List<Cohort> = [],
+  almanac: List<Emergence> = [],
+  upsets: List<Upset> = [],
 }
   claim @forest.season == :winter and not @forest.has_thawed.has(true)
 
-// `phase` is the fraction of the year that has gone by. `marked` has the groves that were brushed
-// and are waiting for midwinter, and `brushed` those that the brush has thawed this winter.
-// `brushed_already_due` counts the cicadas under those that were due without it.
-// `ways_back` has the new years of the latest winters that were brushed. A forest is slow to copy,
-// so `this_new_year` is only made once a thaw is about to change it. `true_new_year` is noted as
-// each year begins. It's only there for the claims, and isn't stored.
+// What has come to this year's winter so far. A forest is slow to copy, so the new year is only
+// copied once a thaw is about to change it. After a freak thaw it's kept here, in case a stroke
+// follows, and a stroke makes it a way back, even if it thaws nothing.
+type Winter = untouched | freak_thawed(new_year: NewYear) | brushed
+
+// Groves that have thawed, and how many of their cicadas were due this summer without that.
+data Woken { groves: List<Grove> = [], already_due: Int = 0 }
+
+// `phase` is the fraction of the year that has gone by, and `is_wild` is the weather's switch.
+// `marked` has the groves that were brushed and are waiting for midwinter, and `woken_by_brush`
+// adds up this winter's strokes for the news. `ways_back` has the new years of the latest winters
+// that were brushed. `true_new_year` is noted as each year begins. It's only there for the claims,
+// and isn't stored.
 pub type Timeline {
   pub readonly forest: Forest,
   pub readonly cohorts: List<Cohort> = [],
@@ -75,14 +82,13 @@ pub type Timeline {
   pub readonly weather: Weather = weather.calm,
   pub readonly phase: F64 = 0.0,
   pub readonly marked: List<Grove> = [],
-  pub is_brushing: Bool = false,
+  pub readonly is_brushing: Bool = false,
   pub readonly is_wild: Bool = false,
-  pub is_skipping: Bool = false,
-  brushed: List<Grove> = [],
-  brushed_already_due: Int = 0,
+  pub readonly is_skipping: Bool = false,
+  winter: Winter = :untouched,
+  woken_by_brush: Woken = Woken {},
   has_show: Bool = false,
   ways_back: List<NewYear> = [],
-  this_new_year: NewYear? = none,
   true_new_year: ProofOnly<NewYear?>,
   seed: Int,
 }
@@ -92,23 +98,21 @@ pub type Timeline {
   claim if not @is_wild { @weather.thawed.is_empty() }
   claim if not @is_wild and @forest.season is :winter | :spring { @weather.chilled.is_empty() }
 
+  // A freak thaw comes before any stroke, or not at all.
+  claim if not @weather.thawed.is_empty() { @winter is :untouched }
+
   // Nothing changes between the new year and its first thaw, so the copy that's made then is true.
   claim if @forest.season == :winter and not @forest.has_thawed.has(true) {
-    @brushed.is_empty() and identical(@true_new_year, some(NewYear {
-      forest: @forest,
-      cohorts: @cohorts,
-      almanac: @almanac,
-      upsets: @upsets,
-    }))
+    @woken_by_brush.groves.is_empty() and identical(@true_new_year, some(as_new_year(self)))
   }
-  claim if @this_new_year is not none {
-    identical(@this_new_year, @true_new_year) and @brushed.is_empty()
-  }
+  claim if @winter is :untouched { not @forest.has_thawed.has(true) }
+  claim if @winter is :freak_thawed(new_year) { identical(some(new_year), @true_new_year) }
+  claim if @winter is not :brushed { @woken_by_brush.groves.is_empty() }
   claim @true_new_year is some(new_year) and new_year.forest.year == @forest.year
 
   // Once a winter has been brushed, the way back leads to its new year, before any freak thaw too.
   // Until then, no way back leads to this year, so a winter counts once.
-  claim if not @brushed.is_empty() or (@forest.has_thawed.has(true) and @this_new_year is none) {
+  claim if @winter is :brushed {
     @ways_back.last() is some(latest) and identical(some(latest), @true_new_year)
   } else {
     every new_year in @ways_back { new_year.forest.year < @forest.year }
@@ -120,26 +124,18 @@ pub type Timeline {
   }
 
   // Whatever uses up a stroke leaves a way back to its winter, so no press passes over that winter.
-  claim every method {
-    if not (old @marked).is_empty() {
-      if @marked.is_empty() {
-        @ways_back.last()?.forest.year == stroke_year(old @forest)
-      } else {
-        stroke_year(@forest) == stroke_year(old @forest)
-      }
-    }
-  }
+  claim every method { keeps_way_back(old self, self) }
   claim @ways_back.size <= 10
   claim every method except [advance, pass_next_moment, begin_winter, take_back] {
     identical(@true_new_year, old @true_new_year)
   }
-  claim every method except [advance, thaw_what_is_waiting, take_back] {
+  claim every method except [advance, thaw_what_is_waiting, save_way_back, take_back] {
     identical(@ways_back, old @ways_back)
   }
 
 pub fn Timeline.new(seed: Int) -> Timeline {
   forest = Forest()
-  spec first = NewYear { forest, cohorts: [], almanac: [], upsets: [] }
+  spec first = NewYear { forest }
   var timeline = Timeline { forest, true_new_year: proof_only(some(first)), seed }
   while timeline.forest.year < opening_year or timeline.phase < spring_begins {
     _ = timeline.pass_next_moment()
@@ -158,6 +154,9 @@ pub fn Timeline.is_extinct(self) -> Bool { @cohorts.is_empty() and not @forest.h
 pub fn Timeline.mark(edit self, grove: Grove) {
   if not @marked.has(grove) { @marked.push(grove) }
 }
+
+pub fn Timeline.set_brushing(edit self, is_held: Bool) { @is_brushing = is_held }
+pub fn Timeline.set_skipping(edit self, is_on: Bool) { @is_skipping = is_on }
 
 // Switching off cancels whatever of this year's weather hasn't happened yet.
 pub fn Timeline.set_wild(edit self, is_on: Bool) {
@@ -187,12 +186,8 @@ pub fn Timeline.take_back(edit self) -> Bool {
   claim @is_wild == old @is_wild and @seed == old @seed
   claim if result {
     last = (old @ways_back).size - 1
-    identical((old @ways_back)[last], NewYear {
-      forest: @forest,
-      cohorts: @cohorts,
-      almanac: @almanac,
-      upsets: @upsets,
-    }) and identical(@ways_back, (old @ways_back)[..last])
+    identical((old @ways_back)[last], as_new_year(self))
+      and identical(@ways_back, (old @ways_back)[..last])
   }
 
   // Nothing of the strokes is left to thaw a grove, and the year begins as any other does.
@@ -203,9 +198,10 @@ pub fn Timeline.take_back(edit self) -> Bool {
   claim if result { has_own_weather(self) }
 
   if not @can_take_back() { return false }
+  spec latest = @ways_back.last()
   NewYear { forest, cohorts, almanac, upsets } = @ways_back.remove(@ways_back.size - 1)
   self = Timeline {
-    true_new_year: proof_only(some(NewYear { forest, cohorts, almanac, upsets })),
+    true_new_year: proof_only(latest),
     weather: weather_of(forest.year, @seed, @is_wild),
     forest,
     cohorts,
@@ -223,13 +219,7 @@ pub fn Timeline.take_back(edit self) -> Bool {
 pub fn Timeline.advance(edit self, seconds: F64, pace: Pace) -> List<Event> {
   var events = List<Event>(), seconds_left = seconds
   loop {
-    invariant if not (old @marked).is_empty() {
-      if @marked.is_empty() {
-        @ways_back.last()?.forest.year == stroke_year(old @forest)
-      } else {
-        stroke_year(@forest) == stroke_year(old @forest)
-      }
-    }
+    invariant keeps_way_back(old self, self)
 
     if @is_midwinter() { events.append(@thaw_what_is_waiting()) }
     speed = @years_per_second(pace)
@@ -313,55 +303,90 @@ fn Timeline.thaw_what_is_waiting(edit self) -> List<Event> {
   }
 
   claim every grove in old @marked {
-    if @forest.has_thawed[grove] != (old @forest.has_thawed)[grove] { not @brushed.is_empty() }
-  }
-
-  (marked, wild) = (replace(edit @marked, []), replace(edit @weather.thawed, []))
-  is_wild = marked.is_empty() and not @is_brushing
-  waiting = if is_wild { wild } else { marked }
-  if not waiting.is_empty() and not @forest.has_thawed.has(true) {
-    @this_new_year = NewYear {
-      forest: @forest,
-      cohorts: @cohorts,
-      almanac: @almanac,
-      upsets: @upsets,
+    if @forest.has_thawed[grove] != (old @forest.has_thawed)[grove] {
+      not @woken_by_brush.groves.is_empty()
     }
   }
 
-  if not marked.is_empty() and @this_new_year.take() is some(new_year) {
-    @ways_back.push(new_year)
-    if @ways_back.size > most_take_backs { _ = @ways_back.remove(0) }
+  freak_thaw = replace(edit @weather.thawed, [])
+  if not @marked.is_empty() {
+    @save_way_back()
+    marked = replace(edit @marked, [])
+    return @thaw_by_brush(marked)
   }
 
+  if @is_brushing or freak_thaw.is_empty() { [] } else { @thaw_by_weather(freak_thaw) }
+}
+
+// Only a winter's first stroke has anything to save.
+fn Timeline.save_way_back(edit self) {
+  proved require @forest.season == :winter and @weather.thawed.is_empty()
+
+  if @winter is :untouched { @ways_back.push(@copy_new_year()) }
+  match replace(edit @winter, :brushed) {
+    :freak_thawed(new_year) => @ways_back.push(new_year)
+    :untouched | :brushed => {}
+  }
+
+  if @ways_back.size > most_take_backs { _ = @ways_back.remove(0) }
+}
+
+fn Timeline.thaw_by_brush(edit self, groves: [Grove]) -> List<Event> {
+  proved require @forest.season == :winter and @winter is :brushed
+
+  woken = @wake(groves, :brush)
+  @woken_by_brush.groves.extend(woken.groves)
+  @woken_by_brush.already_due += woken.already_due
+  if @woken_by_brush.groves.is_empty() { return [:already_awake(@forest.year)] }
+  if woken.groves.is_empty() { return [] }
+  [:thawed(woken.groves, @false_spring(@woken_by_brush, is_freak: false))]
+}
+
+fn Timeline.thaw_by_weather(edit self, groves: [Grove]) -> List<Event> {
+  proved require @forest.season == :winter and @winter is :untouched and @weather.thawed.is_empty()
+
+  @winter = :freak_thawed(@copy_new_year())
+  woken = @wake(groves, :freak_thaw)
+  [:thawed(woken.groves, @false_spring(woken, is_freak: true))]
+}
+
+fn Timeline.copy_new_year(self) -> NewYear {
+  proved require @forest.season == :winter and @winter is :untouched
+
+  NewYear { forest: @forest, cohorts: @cohorts, almanac: @almanac, upsets: @upsets }
+}
+
+// Thaws those of these groves that are still asleep, and marks that in the almanac.
+fn Timeline.wake(edit self, groves: [Grove], cause: Cause) -> Woken {
+  proved require @forest.season == :winter and @winter is not :untouched
+
   var thawed = List<Grove>()
-  for at, grove in waiting {
-    invariant if thawed.is_empty() { identical(@forest, old @forest) } else { at > 0 }
+  for grove in groves {
+    invariant if thawed.is_empty() { identical(@forest, old @forest) }
 
     if @forest.thaw(grove) { thawed.push(grove) }
   }
 
-  if thawed.is_empty() {
-    is_in_vain = not marked.is_empty() and @brushed.is_empty()
-    return if is_in_vain { [:already_awake(@forest.year)] } else { [] }
-  }
+  if thawed.is_empty() { return Woken {} }
 
   // The cohorts are still as they were before the thaw.
-  were_due = @cohorts
+  already_due = @cohorts
     .filter(cohort => thawed.has(cohort.grove) and cohort.brood.summer == @forest.year)
     .sum(cohort => cohort.size)
   @cohorts = broods.census(@forest)
-  upset = Upset { year: @forest.year, cause: if is_wild { :freak_thaw } else { :brush } }
+  upset = Upset { year: @forest.year, cause }
   if not @upsets.has(upset) { @upsets.push(upset) }
-  if not is_wild {
-    @brushed.extend(thawed)
-    @brushed_already_due += were_due
-  }
+  Woken { groves: thawed, already_due }
+}
 
-  groves = if is_wild { thawed } else { @brushed }
-  already_due = if is_wild { were_due } else { @brushed_already_due }
-  cicadas = @cohorts.filter(cohort => groves.has(cohort.grove)).sum(cohort => cohort.size)
-  so_far = FalseSpring { year: @forest.year, groves: groves.size, cicadas, already_due, is_wild }
-  [:thawed(thawed, so_far)]
+fn Timeline.false_spring(self, woken: Woken, is_freak: Bool) -> FalseSpring {
+  FalseSpring {
+    year: @forest.year,
+    groves: woken.groves.size,
+    cicadas: @cohorts.filter(cohort => woken.groves.has(cohort.grove)).sum(cohort => cohort.size),
+    already_due: woken.already_due,
+    is_freak,
+  }
 }
 
 fn Timeline.cicadas_due(self) -> Int {
@@ -429,13 +454,34 @@ fn Timeline.begin_winter(edit self) {
 
   @forest.begin_winter()
   @phase = 0.0
-  @brushed.clear()
-  @brushed_already_due = 0
-  @this_new_year = none
+  @winter = :untouched
+  @woken_by_brush = Woken {}
+  @weather = weather_of(@forest.year, @seed, @is_wild)
+
+  // `as_new_year` can't be given self until its claims hold again, which takes this line.
   @true_new_year = proof_only(
     some(NewYear { forest: @forest, cohorts: @cohorts, almanac: @almanac, upsets: @upsets })
   )
-  @weather = weather_of(@forest.year, @seed, @is_wild)
+}
+
+// All that taking back restores, as it stands now.
+spec fn as_new_year(timeline: Timeline) -> NewYear {
+  NewYear {
+    forest: timeline.forest,
+    cohorts: timeline.cohorts,
+    almanac: timeline.almanac,
+    upsets: timeline.upsets,
+  }
+}
+
+// A stroke that was waiting either still waits for the same winter, or has left a way back to it.
+spec fn keeps_way_back(before: Timeline, after: Timeline) -> Bool {
+  if before.marked.is_empty() { return true }
+  if after.marked.is_empty() {
+    after.ways_back.last()?.forest.year == stroke_year(before.forest)
+  } else {
+    stroke_year(after.forest) == stroke_year(before.forest)
+  }
 }
 
 // The year of the winter that a stroke falls in, if it's made now.

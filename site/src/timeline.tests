@@ -45,7 +45,7 @@ test "time lingers while a brood is up" {
 test "a long stroke is one thaw in one winter, at any pace" (pace: Pace) {
   var timeline = Timeline.new(1)
   before = pulses(timeline)[0]
-  timeline.is_brushing = true
+  timeline.set_brushing(true)
   for grove in [2, 3, 2, 4] {
     timeline.mark(grove)
     run_for(edit timeline, 1s, pace)
@@ -64,13 +64,13 @@ test "a tap in summer thaws its grove in the next winter" {
     groves: 1,
     cicadas: 10_000,
     already_due: 0,
-    is_wild: false,
+    is_freak: false,
   })
 }
 
 test "skipping stops in the spring of the next brood" {
   var timeline = Timeline.new(1)
-  timeline.is_skipping = true
+  timeline.set_skipping(true)
   run_for(edit timeline, 1s, :years)
   expect (timeline.forest.year, timeline.forest.season) == (2076, :spring)
 }

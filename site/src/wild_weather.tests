@@ -42,7 +42,7 @@ test "a freak thaw gives way to a stroke, and isn't counted with one that follow
   if not is_brush_first { _ = timeline.advance(0.2, :years) }
   timeline.mark(grove)
   [:thawed(_, so_far)] = timeline.advance(0.2, :years) else panic("there wasn't just one thaw")
-  expect so_far.groves == 1 and not so_far.is_wild
+  expect so_far.groves == 1 and not so_far.is_freak
   expect timeline.forest.has_thawed[wild[0]] == not is_brush_first
 }
 

@@ -66,12 +66,12 @@ test "a cold summer is shown over the groves that it chills" {
 
 test "a thaw lasts while the brush is held, and then the frost comes back" {
   var world = World.new(1)
-  world.timeline.is_brushing = true
+  world.timeline.set_brushing(true)
   world.timeline.mark(2)
   run_for(edit world, 5s, :years)
   expect world.groves.map(grove => grove.thaw) == [0, 0, 1, 0, 0, 0, 0, 0, 0, 0]
 
-  world.timeline.is_brushing = false
+  world.timeline.set_brushing(false)
   run_for(edit world, 1600ms, :years)
   expect world.groves[2].thaw == 0 and world.timeline.forest.season == :winter
 }
