@@ -13,11 +13,11 @@ var first: PointerEvent? = none
 // This is given each `pointerup`, since a dialog's `click` doesn't reach the page.
 pub fn note(click: PointerEvent) {
   is_on_picture = browser.event_of(click.handle)?.target?.as<HTMLCanvasElement>() is not none
-  @first = if is_on_picture and not is_stray(click) { none } else { click }
+  @first = if is_on_picture and not began_elsewhere(click) { none } else { click }
 }
 
 // Whether a press on the picture is the rest of a double click that began somewhere else.
-pub fn is_stray(press: PointerEvent) -> Bool {
+pub fn began_elsewhere(press: PointerEvent) -> Bool {
   click = @first else return false
   reach = if press.touch or press.pen { finger_reach } else { mouse_reach }
   is_near = (press.client_x - click.client_x).hypot(press.client_y - click.client_y) <= reach

@@ -6,9 +6,25 @@ import ./double_clicks
 import ./rules/root { Grove }
 import ./scene/land
 
+// What's known of a press: the grove that it began over, and all that decides what it means.
+data Press {
+  grove: Grove = 0,
+  is_on_panel: Bool = false,
+  is_rest_of_double_click: Bool = false,
+  is_pinch: Bool = false,
+  is_in_zoomed_soil: Bool = false,
+}
+
+type Meaning = brush | move_view
+
+// A press that wasn't meant for the picture mustn't thaw it, though it may still move the view.
+fn Press.meaning(self) -> Meaning {
+  is_for_picture = not @is_on_panel and not @is_rest_of_double_click
+  if is_for_picture and not @is_pinch and not @is_in_zoomed_soil { :brush } else { :move_view }
+}
+
 var pointers = gestures.Pointers.new()
-var is_panning = false
-var pressed_grove: Grove = 0
+var latest = Press {}
 
 // The last grove that the brush touched, for as long as it's down.
 var stroke_end: Grove? = none
@@ -35,38 +51,45 @@ fn brush(grove: Grove) {
   @stroke_end = grove
 }
 
-// A drag brushes, unless it begins in the soil of a picture that's zoomed in, or wasn't meant for
-// the picture, when it only pans.
 pub fn press(event: PointerEvent) {
   if event.button != 0 { return }
   @pointers.press(event)
   is_in_soil = controls.viewport.place_at(event.x, event.y).y > 0
-  is_stray = is_on_panel(event) or double_clicks.is_stray(event)
-  @is_panning = is_stray or @pointers.count() > 1 or (controls.viewport.is_zoomed() and is_in_soil)
-  if @is_panning { @stroke_end = none }
-  @pressed_grove = grove_under(event)
+  @latest = Press {
+    grove: grove_under(event),
+    is_on_panel: is_on_panel(event),
+    is_rest_of_double_click: double_clicks.began_elsewhere(event),
+    is_pinch: @pointers.count() > 1,
+    is_in_zoomed_soil: is_in_soil and controls.viewport.is_zoomed(),
+  }
+
+  // A second finger ends the stroke that the first was making.
+  if @latest.meaning() == :move_view { @stroke_end = none }
 }
 
 // A mouse sends this straight after `press`, and only now says how many clicks in a row it has
 // made. A finger waits to brush until it moves or lifts, since it may be the first of a pinch.
 pub fn press_mouse(event: PointerEvent) {
   if event.button != 0 or @pointers.count() == 0 { return }
-  if double_clicks.is_stray(event) { @is_panning = true }
-  if not @is_panning { brush(@pressed_grove) }
+  if double_clicks.began_elsewhere(event) { @latest.is_rest_of_double_click = true }
+  if @latest.meaning() == :brush { brush(@latest.grove) }
 }
 
 pub fn move(event: PointerEvent) {
   controls.aim_at(grove_under(event))
   @is_over_panel = @pointers.count() == 0 and is_on_panel(event)
   motion = @pointers.move(event) else return
-  if @is_panning { return controls.move_view(motion) }
-  if @stroke_end is none { brush(@pressed_grove) }
+  if @latest.meaning() == :move_view { return controls.move_view(motion) }
+  if @stroke_end is none { brush(@latest.grove) }
   brush(grove_under(event))
 }
 
 pub fn lift(event: PointerEvent) {
   was_tap = @pointers.lift(event)
-  if was_tap and not @is_panning and @stroke_end is none { controls.thaw(grove_under(event)) }
+  if was_tap and @latest.meaning() == :brush and @stroke_end is none {
+    controls.thaw(grove_under(event))
+  }
+
   @stroke_end = none
 }
 
