@@ -40,7 +40,7 @@ task play {
   run while @screen is some(canvas)
   restart on controls.plantings
 
-  var world = World.new(Random.below(1_000_000))
+  var world = controls.new_world(Random.below(1_000_000))
   loop {
     if @has_gpu == true { await animate(edit world, canvas) }
     await sleep(20ms)

@@ -18,13 +18,22 @@ pub var has_brushed = false
 // The world starts over whenever this goes up.
 pub var plantings = 0
 
-// These wait for the next frame.
-type Order = thaw(Grove) | skip | stop_skipping | cancel_weather | take_back(is_wild: Bool)
+// These wait for the next frame, and are then carried out in turn, so it's as if each had been done
+// at once. Switching wild weather off cancels this year's even if it's back on by that frame, and
+// a year that's taken back begins under the switch as it stood at the press.
+type Order = thaw(Grove) | skip | stop_skipping | set_wild(is_on: Bool) | take_back
 var orders: List<Order> = []
 
 // The readings are a frame old, so they may not know of a stroke yet.
 pub live can_take_back =
   readings.can_take_back and not pointer.is_brushing and not @orders.any(order => order is :thaw(_))
+
+// A new forest begins under the switch as it stands.
+pub fn new_world(seed: Int) -> World {
+  var world = World.new(seed)
+  world.timeline.set_wild(@is_wild)
+  world
+}
 
 pub fn steer(edit world: World) {
   for order in replace(edit @orders, []) {
@@ -32,15 +41,11 @@ pub fn steer(edit world: World) {
       :thaw(grove) => world.timeline.mark(grove)
       :skip => world.timeline.set_skipping(true)
       :stop_skipping => world.timeline.set_skipping(false)
-      :cancel_weather => world.timeline.set_wild(false)
-      :take_back(is_wild) => {
-        world.timeline.set_wild(is_wild)
-        world.take_back()
-      }
+      :set_wild(is_on) => world.timeline.set_wild(is_on)
+      :take_back => world.take_back()
     }
   }
 
-  world.timeline.set_wild(@is_wild)
   world.timeline.set_brushing(pointer.is_brushing)
   world.aimed_at = @aimed_at
 }
@@ -56,10 +61,9 @@ pub fn skip_to_next_brood() {
   @orders.push(:skip)
 }
 
-// Switching off counts even if the switch is back on by the next frame.
 pub fn set_wild(is_on: Bool) {
   @is_wild = is_on
-  if not is_on { @orders.push(:cancel_weather) }
+  @orders.push(:set_wild(is_on))
 }
 
 pub fn thaw(grove: Grove) {
@@ -67,11 +71,10 @@ pub fn thaw(grove: Grove) {
   @has_brushed = true
 }
 
-// The year begins afresh under the switch as it stands now, even if it's flipped by the next frame.
 pub fn take_back() {
   if not @can_take_back { return }
   @pace = :paused
-  @orders.push(:take_back(@is_wild))
+  @orders.push(:take_back)
 }
 
 pub fn aim_at(grove: Grove?) { @aimed_at = grove }
