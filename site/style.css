@@ -31,15 +31,12 @@ main > .alert { position: fixed; margin: 1rem; }
 .tools { display: flex; justify-self: end; gap: 0.3rem; text-shadow: none; }
 .tools > div { position: static; }
 
-/* The dock only has the height that the masthead leaves, and if that's too little the news gives way. */
+/* The dock only has the height that the masthead leaves, and if that's too little the news gives way. Its layouts are at the end of this file. */
 .dock {
   min-height: 0;
   margin-top: auto;
   display: grid;
-  grid-template-columns: auto 1fr auto;
   align-items: end;
-  gap: 0.6rem 2rem;
-  padding: 1.5rem 1.4rem 0.9rem;
   background: linear-gradient(transparent, #0b0910dd 45%);
 }
 .time { display: grid; gap: 0.5rem; }
@@ -51,7 +48,7 @@ main > .alert { position: fixed; margin: 1rem; }
 .dock .counts { display: flex; flex-wrap: wrap; justify-content: center; gap: 0 1rem; margin-top: 0.3rem; }
 .swatch { display: inline-block; width: 0.7em; height: 0.7em; margin-right: 0.4em; border-radius: 2px; }
 
-.future { display: grid; width: 26rem; font-size: 0.8rem; }
+.future { display: grid; font-size: 0.8rem; }
 .dock .prospects { margin-top: 0.3rem; font-size: 0.85rem; line-height: 1.25; text-align: center; }
 .prospects span { display: inline-block; }
 .prospects span + span { color: #d9b98a; }
@@ -142,32 +139,72 @@ dialog.help { width: 38rem; max-width: calc(100vw - 1.5rem); }
 /* The table's columns share whatever width there is, so none has to be scrolled to. */
 .almanac table { width: 100%; min-width: 0; }
 
-@media (max-width: 640px) {
-  dialog.almanac { padding-inline: 0.75rem; }
-  .almanac :is(th, td) { padding-inline: 0.2rem; font-size: 0.8rem; }
-  .almanac th:nth-child(2) { width: 21%; }
-  .almanac th:nth-child(3) { width: 26%; }
-  .almanac th button { flex-direction: column; align-items: end; gap: 0; margin: 0; padding: 0; }
+/*
+  THE DOCK'S LAYOUTS
+
+  The dock has three parts: the controls (.time), the news (.story) and the chart (.future). Each
+  window gets exactly one of five layouts, and none of them builds on another. The aim is to leave
+  the trunks and a band of roots clear, which layout.tests checks on both sides of every size here.
+
+                          width: to 567   568-640    641-820    821-1100   from 1101
+    height: from 601             upright  upright    two rows   two rows   wide
+            521-600              upright  sideways   sideways   short      wide
+            390-520              upright  sideways   sideways   short      short
+            to 389               upright  sideways   sideways   sideways   sideways
+
+  568 is the smallest phone on its side, and has room for all the controls in one line. Past 640
+  the controls fit beside the chart, from 821 the news fits between them if the chart is narrowed,
+  and past 1100 it fits beside a full chart. Each height is about where the layout above it would
+  begin to cover the roots.
+*/
+
+/* Wide: the controls, the news and the chart share a row. */
+@media (width > 1100px) and (height > 520px) {
+  .dock { grid-template-columns: auto 1fr auto; gap: 0.6rem 2rem; padding: 1.5rem 1.4rem 0.9rem; }
+  .future { width: 26rem; }
 }
 
-/* In a narrow window the story gets a row of its own, and the tools lose their words. */
-@media (max-width: 1100px) {
-  .dock { grid-template-columns: auto minmax(0, 26rem); justify-content: space-between; }
-  .story { grid-row: 1; grid-column: 1 / -1; text-shadow: 0 0 6px #0b0910, 0 0 3px #0b0910; }
-  .future { width: auto; }
-  .tools > button span { position: absolute; clip-path: inset(50%); white-space: nowrap; width: 1px; overflow: hidden; }
+/* Two rows: the news is above the controls and the chart. The second case is only for a zoomed browser, whose width can fall between two whole pixels. */
+@media (640px < width <= 1100px) and (height > 600px), (820px < width < 821px) and (389px < height <= 600px) {
+  .dock { grid-template-columns: auto minmax(0, 26rem); justify-content: space-between; gap: 0.6rem 2rem; padding: 1.5rem 1.4rem 0.9rem; }
+  .story { grid-row: 1; grid-column: 1 / -1; }
 }
 
-@media (max-width: 640px) {
-  .masthead { padding-inline: 0.9rem; }
-  .masthead h1 { font-size: 1.1rem; }
-  .tools > div { display: none; }
-  .dock { grid-template-columns: 100%; gap: 0; padding: 0.6rem 0.9rem; background: linear-gradient(transparent, #0b0910dd 1.5rem); }
+/* Short: one row, as in a wide window, but with smaller words and a smaller chart. */
+@media (821px <= width <= 1100px) and (389px < height <= 600px), (width > 1100px) and (389px < height <= 520px) {
+  .dock { grid-template-columns: auto 1fr 15rem; gap: 1rem; padding: 0.8rem 1.4rem 0.4rem; }
+  .story { font-size: 0.85rem; }
+  .news { font-size: 0.95rem; }
+  .dock .prospects { font-size: inherit; }
+  .forecast { --tallest: 3rem; }
+}
+
+/* Sideways, as on a phone on its side: the controls are all in one line, under the news and the chart. */
+@media (568px <= width <= 820px) and (height <= 600px), (width > 820px) and (height <= 389px) {
+  .masthead { padding-block: 0.4rem; }
+  .dock { grid-template-columns: minmax(0, 1fr) auto; gap: 0.3rem 0; padding: 0.4rem 0.6rem 0.3rem; background: linear-gradient(transparent, #0b0910dd 1.5rem); }
+  .time { grid-area: 2 / 1 / auto / -1; display: flex; justify-self: center; align-items: center; gap: 0; }
+  .time .row { --gap: 0.3rem; flex-wrap: nowrap; margin-left: 0.3rem; }
+  .time :is(.segmented, .row) button { padding-inline: 0.4rem; }
+  .story, .time :is(button, label) { font-size: 0.8rem; }
+  .story { grid-row: 1; grid-column: 1; }
+  .news { font-size: 0.9rem; }
+  .dock :is(.hint, .counts) { margin-top: 0.1rem; line-height: 1.25; }
+  .future { grid-row: 1; width: min(45vw, 26rem); margin-left: 1rem; }
+  .forecast { --tallest: 2.8rem; }
+
+  /* At a short window's widths, the outlook's line is the size that it is there. */
+  @media (width >= 821px) {
+    .dock .prospects { font-size: inherit; }
+  }
+}
+
+/* Upright, as on a phone: the news, the chart and the controls are one above another. */
+@media (width < 568px), (width <= 640px) and (height > 600px) {
+  .dock { grid-template-columns: 100%; padding: 0.6rem 0.9rem; background: linear-gradient(transparent, #0b0910dd 1.5rem); }
   .time { grid-row: 3; grid-template-columns: 1fr auto; gap: 0.3rem 0; margin-top: 0.4rem; }
   .time .row { --gap: 0.3rem; grid-column: 1 / -1; }
-  .time .row button { padding-inline: 0.4rem; }
-  .time .segmented { display: flex; }
-  .time .segmented button { flex: 1; padding-inline: 0.4rem; }
+  .time :is(.segmented, .row) button { padding-inline: 0.4rem; }
   .story, .time :is(button, label) { font-size: 0.85rem; }
   .news { font-size: 0.95rem; }
   .dock .hint { line-height: 1.25; }
@@ -175,45 +212,52 @@ dialog.help { width: 38rem; max-width: calc(100vw - 1.5rem); }
   .forecast { --tallest: 2.8rem; }
 }
 
-@media (max-width: 567px) {
-  .masthead { grid-template-columns: 1fr auto; }
-  .date { grid-row: 2; justify-self: start; }
-}
+/*
+  WHAT GIVES WAY IN A SMALL WINDOW
 
-/* In a short window, the controls, the story and the chart share a row. */
-@media (min-width: 821px) and (max-height: 520px), (min-width: 821px) and (max-width: 1100px) and (max-height: 600px) {
-  .dock { grid-template-columns: auto 1fr 15rem; gap: 1rem; padding-block: 0.8rem 0.4rem; }
-  .story { grid-column: 2; font-size: 0.85rem; }
-  .news { font-size: 0.95rem; }
-  .time, .story, .future { grid-row: 1; }
-  .future { width: auto; }
-  .dock .prospects { font-size: inherit; }
-  .forecast { --tallest: 3rem; }
-}
+  These apply on top of any layout, and set nothing that a layout sets.
+*/
 
-/* If it's narrow too, or shorter still, the controls are all in one line, under the story and the chart. */
-@media (min-width: 568px) and (max-width: 820px) and (max-height: 600px), (min-width: 568px) and (max-height: 389px) {
-  .masthead { padding-block: 0.4rem; }
-  .dock { grid-template-columns: minmax(0, 1fr) auto; gap: 0.3rem 0; padding: 0.4rem 0.6rem 0.3rem; background: linear-gradient(transparent, #0b0910dd 1.5rem); }
-  .time { grid-area: 2 / 1 / auto / -1; display: flex; justify-self: center; align-items: center; gap: 0; margin: 0; }
-  .time .row { --gap: 0.3rem; flex-wrap: nowrap; margin-left: 0.3rem; }
-  .time :is(.segmented, .row) button { padding-inline: 0.4rem; }
-  .story, .time :is(button, label) { font-size: 0.8rem; }
-  .story { grid-column: 1; }
-  .news { font-size: 0.9rem; }
-  .dock :is(.hint, .counts) { margin-top: 0.1rem; line-height: 1.25; }
-  .future { grid-row: 1; width: min(45vw, 26rem); margin: 0 0 0 1rem; }
-  .forecast { --tallest: 2.8rem; }
-}
-
-/* Where the chart and its line would cover the roots, they fold away behind a button. */
-@media (max-height: 389px), (max-width: 820px) and (max-height: 479px), (max-width: 640px) and (max-height: 819px) {
+/* The chart and its line fold away behind a button, in the windows where they would cover the roots. The narrower the window, the taller its dock, so the more height it needs. */
+@media (height <= 389px), (width <= 820px) and (height <= 479px), (width <= 640px) and (height <= 819px) {
   .time .fold { display: inline-flex; align-self: center; margin-left: 0.3rem; }
   .fold[aria-expanded=true] { color: #1c1420; background: #fbf1e0; }
   .future.folded { display: none; }
 }
 
-/* Where its words would crowd the news or the chart, "Take back" is just its arrow. */
-@media (max-width: 385px), (min-width: 641px) and (max-width: 1000px), (min-width: 568px) and (max-width: 640px) and (max-height: 600px) {
-  .time button span { position: absolute; clip-path: inset(50%); white-space: nowrap; width: 1px; overflow: hidden; }
+/* The news may stand above the dock's dimming, so it gets a shadow. */
+@media (width <= 1100px) {
+  .story { text-shadow: 0 0 6px #0b0910, 0 0 3px #0b0910; }
+}
+
+/* At a phone's widths, a pinch does the zoom buttons' job, the speeds share their row evenly, and the almanac is squeezed to keep its five columns. */
+@media (width <= 640px) {
+  .masthead { padding-inline: 0.9rem; }
+  .masthead h1 { font-size: 1.1rem; }
+  .tools > div { display: none; }
+  .time .segmented { display: flex; }
+  .time .segmented button { flex: 1; }
+  dialog.almanac { padding-inline: 0.75rem; }
+  .almanac :is(th, td) { padding-inline: 0.2rem; font-size: 0.8rem; }
+  .almanac th:nth-child(2) { width: 21%; }
+  .almanac th:nth-child(3) { width: 26%; }
+  .almanac th button { flex-direction: column; align-items: end; gap: 0; margin: 0; padding: 0; }
+}
+
+/* The date has no room between the title and the tools, so it goes under the title. */
+@media (width <= 567px) {
+  .masthead { grid-template-columns: 1fr auto; }
+  .date { grid-row: 2; justify-self: start; }
+}
+
+/* The tools and "Take back" show just their icons, unless one of the two queries below finds room for their words. The words are clipped to nothing, and not removed, so that a screen reader still has them as the buttons' names. */
+.tools > button span, .time button span { position: absolute; clip-path: inset(50%); white-space: nowrap; width: 1px; overflow: hidden; }
+
+@media (width > 1100px) {
+  .tools > button span { all: revert-layer; }
+}
+
+/* "Take back" has no room where its words would wrap its row (to 385), crowd the news or the chart beside it (641-1000), or overfill the narrowest line of controls (568-640, sideways). */
+@media not ((width <= 385px) or (641px <= width <= 1000px) or ((568px <= width <= 640px) and (height <= 600px))) {
+  .time button span { all: revert-layer; }
 }
