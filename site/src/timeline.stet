@@ -219,6 +219,7 @@ pub fn Timeline.take_back(edit self) -> Bool {
 pub fn Timeline.advance(edit self, seconds: F64, pace: Pace) -> List<Event> {
   var events = List<Event>(), seconds_left = seconds
   loop {
+    // However many years this goes on for, no later winter takes the stroke's place.
     invariant keeps_way_back(old self, self)
 
     if @is_midwinter() { events.append(@thaw_what_is_waiting()) }
